@@ -1,0 +1,20 @@
+# Notes
+
+## Open questions about the spec
+- **What happens to a path that no rule matches?** We leave it where it is. So the single move
+  `src -> lib` can't be inverted, since `src` and a `lib` that was already there both end up at
+  `lib`. That's the spec's refusal, read over all paths. Callers who know that `lib` wasn't in use
+  can say so, and invert the table within the branches that were.
+- **Does an inverse have to work in both directions?** The spec refuses only when two paths meet, so
+  we invert a table such as `docs -> docs/v1`, which sends nothing to `docs`. Its inverse undoes it,
+  but it doesn't undo its inverse.
+
+## Rules that must always hold
+1. A path is moved by the longest rule that matches it, and by no other.
+2. A composed table sends every path exactly where its parts would send it in turn.
+3. Tables that act alike reduce to the same rules, and none of those rules could be left out.
+4. Asking what's behind a new path gives every old path that ends up there, and no other.
+5. Inversion is refused, with two example paths, whenever both would end up in the same place.
+   Otherwise the inverse takes every path back to where it was.
+6. A translated set of branches has exactly the paths that the original's paths are sent to, or
+   that are sent into it.
