@@ -1,0 +1,46 @@
+// What the other tests share: a slow model that follows the spec's words, and small inputs.
+import renaming { Renaming, Rule }
+
+// With so few segments, generated rules often overlap. A variant has no order, so this also shows
+// that the package doesn't need one.
+pub type Letter = a | b | c
+pub type Short = List<Letter> where it.size <= 3
+pub type Draft = List<(Short, Short)> where it.size <= 6
+
+// Keeps the first of a draft's rules for each prefix, so that they don't conflict.
+pub fn rules_of(draft: Draft) -> List<Rule<Letter>> {
+  var rules = List<Rule<Letter>>()
+  for (from, to) in draft {
+    if not rules.any(rule => rule.from == from) { rules.push(Rule { from, to }) }
+  }
+
+  rules
+}
+
+// Where the rules send a path.
+pub fn moved(rules: [Rule<Letter>], path: [Letter]) -> List<Letter> {
+  matching = rules.filter(rule => path.starts_with(rule.from))
+  longest = matching.max_by(rule => rule.from.size) else return copy path
+  longest.to + path[longest.from.size..]
+}
+
+pub fn paths_up_to(size: Int, letters: [Letter] = Letter.all) -> List<List<Letter>> {
+  var paths: List<List<Letter>> = [[]]
+  if size == 0 { return paths }
+  for rest in paths_up_to(size - 1, letters) {
+    for letter in letters { paths.push([letter] + rest) }
+  }
+
+  paths
+}
+
+// Reads "a/b" as a path. The root is "".
+pub fn path(text: Str) -> List<Text> {
+  if text.is_empty() { [] } else { text.split('/').map(segment => copy segment) }
+}
+
+pub fn rule(from: Str, to: Str) -> Rule<Text> { Rule { from: path(from), to: path(to) } }
+
+pub fn table_of(moves: [(Str, Str)]) -> Renaming<Text> {
+  Renaming.of(moves.map(((from, to)) => rule(from, to)))
+}
