@@ -18,7 +18,19 @@ Conflict<S: Shown> is Shown {
   fn text(self) -> Text { "{@from} is sent to both {@first} and {@second}" }
 }
 
-pub type Renaming<S: Key + Copy + Owned> { targets: PrefixMap<S, List<S>> }
+// A table of rules, which is always kept in its minimal form.
+pub type Renaming<S: Key + Copy + Owned> { targets: Targets<S> }
+
+// Has each rule's `to`, under its `from`.
+type Targets<S: Key + Copy + Owned> = PrefixMap<S, List<S>>
+
+// Two tables are equal exactly when they send every path to the same place.
+Renaming<S> is Equal {
+  fn equals(self, other: Self) -> Bool { @targets.entries == other.targets.entries }
+}
+
+// Returns the table that moves nothing.
+pub fn Renaming.identity() -> Renaming<S> { reduce(Map<List<S>, List<S>>()) }
 
 // Makes the table for one reorganization. Its rules take effect together, so their order doesn't
 // matter, and `a -> b` with `b -> a` is a swap. A rule may be given twice.
@@ -30,11 +42,52 @@ pub fn Renaming.of(rules: [Rule<S>]) -> Renaming<S> fails Conflict<S> {
     }
   }
 
-  Renaming { targets: PrefixMap.new(targets) }
+  reduce(targets)
 }
 
 // Returns where the path ends up.
-pub fn Renaming.apply(self, path: [S]) -> List<S> {
-  (size, to) = @targets.longest_match(path) else return copy path
+pub fn Renaming.apply(self, path: [S]) -> List<S> { destination(@targets, path) }
+
+// Returns the fewest rules that act as this table does.
+pub fn Renaming.rules(self) -> Set<Rule<S>> {
+  Set.of(@targets.entries.map((from, to) => Rule { from, to }))
+}
+
+// Returns the same rules in order of `from`, for printing or saving.
+pub fn Renaming.sorted_rules<S: Key + Copy + Owned + Ordered>(self) -> List<Rule<S>> {
+  @rules().into_list().sorted_by(rule => rule.from[..])
+}
+
+// Returns a path that the two tables send to different places, or none if they act alike.
+pub fn Renaming.disagreement(self, other: Renaming<S>) -> List<S>? {
+  // Any other path just follows its parent in both tables.
+  for from, to in @targets.entries {
+    if other.apply(from) != to { return from }
+  }
+
+  for from, to in other.targets.entries {
+    if @apply(from) != to { return from }
+  }
+
+  none
+}
+
+// Makes a table, without the rules that only send a path along with its parent. Each rule that's
+// left marks a path that parts from its parent, where any table that acts alike needs a rule too.
+// That's why the result is minimal, and depends only on where paths go.
+fn reduce<S: Key + Copy + Owned>(take targets: Map<List<S>, List<S>>) -> Renaming<S> {
+  given = PrefixMap.new(targets)
+  needed = given.entries.filter((from, to) => to != inherited_destination(given, from))
+  Renaming { targets: PrefixMap.new(needed) }
+}
+
+fn destination<S: Key + Copy + Owned>(targets: Targets<S>, path: [S]) -> List<S> {
+  (size, to) = targets.longest_match(path) else return copy path
   to + path[size..]
+}
+
+// Returns where a path would go if it had no rule of its own.
+fn inherited_destination<S: Key + Copy + Owned>(targets: Targets<S>, path: [S]) -> List<S> {
+  last = path.last() else return []
+  destination(targets, path[..path.size - 1]) + [last]
 }

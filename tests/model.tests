@@ -44,3 +44,18 @@ pub fn rule(from: Str, to: Str) -> Rule<Text> { Rule { from: path(from), to: pat
 pub fn table_of(moves: [(Str, Str)]) -> Renaming<Text> {
   Renaming.of(moves.map(((from, to)) => rule(from, to)))
 }
+
+// Every list of at most two rules, over the paths of at most two segments from two letters.
+pub fn small_rule_lists() -> List<List<Rule<Letter>>> {
+  paths = paths_up_to(2, [:a, :b])
+  singles = paths.flat_map(from => paths.map(to => Rule { from, to }))
+  var lists: List<List<Rule<Letter>>> = [[]]
+  for at, first in singles {
+    lists.push([first])
+    for second in singles[..at] {
+      if second.from != first.from { lists.push([first, second]) }
+    }
+  }
+
+  lists
+}
