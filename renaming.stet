@@ -19,10 +19,13 @@ Conflict<S: Shown> is Shown {
 }
 
 // A table of rules, which is always kept in its minimal form.
-pub type Renaming<S: Key + Copy + Owned> { targets: Targets<S> }
+pub type Renaming<S: Key + Copy + Owned> { targets: Targets<S>, sources: Sources<S> }
 
 // Has each rule's `to`, under its `from`.
 type Targets<S: Key + Copy + Owned> = PrefixMap<S, List<S>>
+
+// The same rules backward: has each rule's `from`, under its `to`.
+type Sources<S: Key + Copy + Owned> = PrefixMap<S, List<List<S>>>
 
 // Two tables are equal exactly when they send every path to the same place.
 Renaming<S> is Equal {
@@ -47,6 +50,23 @@ pub fn Renaming.of(rules: [Rule<S>]) -> Renaming<S> fails Conflict<S> {
 
 // Returns where the path ends up.
 pub fn Renaming.apply(self, path: [S]) -> List<S> { destination(@targets, path) }
+
+// Returns all the old paths that end up at this one. There may be none, and the path itself is one
+// of them if the table leaves it where it is.
+pub fn Renaming.origins(self, path: [S]) -> Set<List<S>> {
+  // Undoing a rule only gives a candidate, since a longer rule may send that somewhere else.
+  var found = Set<List<S>>()
+  if @apply(path) == path { found.add(path) }
+  for size in 0..path.size + 1 {
+    sources = @sources.get(path[..size]) else continue
+    for from in sources {
+      candidate = from + path[size..]
+      if @apply(candidate) == path { found.put(candidate) }
+    }
+  }
+
+  found
+}
 
 // Returns the fewest rules that act as this table does.
 pub fn Renaming.rules(self) -> Set<Rule<S>> {
@@ -78,7 +98,14 @@ pub fn Renaming.disagreement(self, other: Renaming<S>) -> List<S>? {
 fn reduce<S: Key + Copy + Owned>(take targets: Map<List<S>, List<S>>) -> Renaming<S> {
   given = PrefixMap.new(targets)
   needed = given.entries.filter((from, to) => to != inherited_destination(given, from))
-  Renaming { targets: PrefixMap.new(needed) }
+  sources = index_by_target(needed)
+  Renaming { targets: PrefixMap.new(needed), sources }
+}
+
+fn index_by_target<S: Key + Copy + Owned>(targets: Map<List<S>, List<S>>) -> Sources<S> {
+  var sources = Map<List<S>, List<List<S>>>()
+  for from, to in targets { sources.get_or_insert(to, []).push(from) }
+  PrefixMap.new(sources)
 }
 
 fn destination<S: Key + Copy + Owned>(targets: Targets<S>, path: [S]) -> List<S> {

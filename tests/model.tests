@@ -25,13 +25,13 @@ pub fn moved(rules: [Rule<Letter>], path: [Letter]) -> List<Letter> {
 }
 
 pub fn paths_up_to(size: Int, letters: [Letter] = Letter.all) -> List<List<Letter>> {
-  var paths: List<List<Letter>> = [[]]
-  if size == 0 { return paths }
+  var found: List<List<Letter>> = [[]]
+  if size == 0 { return found }
   for rest in paths_up_to(size - 1, letters) {
-    for letter in letters { paths.push([letter] + rest) }
+    for letter in letters { found.push([letter] + rest) }
   }
 
-  paths
+  found
 }
 
 // Reads "a/b" as a path. The root is "".
@@ -47,8 +47,8 @@ pub fn table_of(moves: [(Str, Str)]) -> Renaming<Text> {
 
 // Every list of at most two rules, over the paths of at most two segments from two letters.
 pub fn small_rule_lists() -> List<List<Rule<Letter>>> {
-  paths = paths_up_to(2, [:a, :b])
-  singles = paths.flat_map(from => paths.map(to => Rule { from, to }))
+  prefixes = paths_up_to(2, [:a, :b])
+  singles = prefixes.flat_map(from => prefixes.map(to => Rule { from, to }))
   var lists: List<List<Rule<Letter>>> = [[]]
   for at, first in singles {
     lists.push([first])
@@ -59,3 +59,5 @@ pub fn small_rule_lists() -> List<List<Rule<Letter>>> {
 
   lists
 }
+
+pub fn paths(texts: [Str]) -> Set<List<Text>> { Set.of(texts.map(path)) }
