@@ -51,6 +51,28 @@ pub fn Renaming.of(rules: [Rule<S>]) -> Renaming<S> fails Conflict<S> {
 // Returns where the path ends up.
 pub fn Renaming.apply(self, path: [S]) -> List<S> { destination(@targets, path) }
 
+// Returns the table that acts as this one followed by `next`.
+pub fn Renaming.then(self, next: Renaming<S>) -> Renaming<S> {
+  // A path can only part from its parent at one of our rules, or by landing on one of next's.
+  var targets = Map<List<S>, List<S>>()
+  for from, to in @targets.entries { targets[from] = next.apply(to) }
+  for from, to in next.targets.entries {
+    for origin in @origins(from) { targets[origin] = to }
+  }
+
+  reduce(targets)
+}
+
+// Collapses a series of tables, oldest first, into one. An empty series moves nothing.
+pub fn Renaming.chain(series: [Renaming<S>]) -> Renaming<S> {
+  if series.is_empty() { return Renaming.identity() }
+  if series.size == 1 { return series[0] }
+
+  // Adding one table at a time would rebuild all the earlier rules at each step.
+  middle = series.size / 2
+  Renaming.chain(series[..middle]).then(Renaming.chain(series[middle..]))
+}
+
 // Returns all the old paths that end up at this one. There may be none, and the path itself is one
 // of them if the table leaves it where it is.
 pub fn Renaming.origins(self, path: [S]) -> Set<List<S>> {
