@@ -6,7 +6,11 @@
 
 pub module
 
+import ./branches
 import ./prefix_map { PrefixMap }
+
+// A set of paths that's made of whole branches, which may have holes in them.
+pub type Branches<S: Key + Copy + Owned> = branches.Branches<S>
 
 // Moves `from`, and everything below it, to `to`. Either may be the empty path, which is the root.
 pub data Rule<S: Key + Copy + Owned> { from: List<S>, to: List<S> }

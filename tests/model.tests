@@ -1,5 +1,5 @@
 // What the other tests share: a slow model that follows the spec's words, and small inputs.
-import renaming { Renaming, Rule }
+import renaming { Branches, Renaming, Rule }
 
 // With so few segments, generated rules often overlap. A variant has no order, so this also shows
 // that the package doesn't need one.
@@ -61,3 +61,22 @@ pub fn small_rule_lists() -> List<List<Rule<Letter>>> {
 }
 
 pub fn paths(texts: [Str]) -> Set<List<Text>> { Set.of(texts.map(path)) }
+
+pub fn branches_of(included: [Str], excluded: [Str] = []) -> Branches<Text> {
+  Branches.of(included.map(path), excluded.map(path))
+}
+
+pub data Selection { included: List<Short>, excluded: List<Short> }
+  where included.size <= 5 and excluded.size <= 5
+
+// A path is selected if it's in some included branch, and in no hole that's as deep or deeper.
+pub fn Selection.has(self, path: [Letter]) -> Bool {
+  @included.any(root => {
+    path.starts_with(root)
+      and not @excluded.any(hole => path.starts_with(hole) and hole.size >= root.size)
+  })
+}
+
+pub fn Selection.branches(self) -> Branches<Letter> {
+  Branches.of(@included.map(root => root.list()), @excluded.map(root => root.list()))
+}

@@ -1,0 +1,40 @@
+import renaming { Branches }
+import ./model { Letter, Selection, branches_of, path, paths, paths_up_to }
+
+test "the longest prefix decides whether a path is in a set" {
+  set = branches_of(["src", "src/gen/keep"], excluded: ["src/gen"])
+  expect set.has(path(each("src", "src/io", "src/gen/keep/x")))
+  expect not set.has(path(each("", "docs", "src/gen", "src/gen/x")))
+}
+
+test "a set is described in the fewest prefixes" {
+  set = branches_of(["a", "a/x", "b"], excluded: ["a/y", "a/y/z", "b", "c"])
+  expect set.included() == paths(["a"]) and set.excluded() == paths(["a/y"])
+}
+
+test "nothing and everything are each other's complements" {
+  expect Branches<Text>.nothing().complement() == Branches.everything()
+  expect Branches<Text>.everything().complement().is_empty()
+  expect Branches<Text>.everything().has([])
+}
+
+test "a set has the model's paths, and can be rebuilt from its description" (chosen: Selection) {
+  set = chosen.branches()
+  for probe in paths_up_to(4) { expect set.has(probe) == chosen.has(probe) }
+  expect set.is_empty() == not paths_up_to(4).any(probe => chosen.has(probe))
+  expect Branches.of(set.included().into_list(), set.excluded().into_list()) == set
+}
+
+test "sets combine and compare path by path" (left: Selection, right: Selection) {
+  (first, second) = (left.branches(), right.branches())
+  expect_paths(first.union(second), probe => left.has(probe) or right.has(probe))
+  expect_paths(first.intersection(second), probe => left.has(probe) and right.has(probe))
+  expect_paths(first.difference(second), probe => left.has(probe) and not right.has(probe))
+  expect_paths(first.complement(), probe => not left.has(probe))
+  expect (first == second) == paths_up_to(4).all(probe => left.has(probe) == right.has(probe))
+  expect first.difference(second).union(first.intersection(second)) == first
+}
+
+fn expect_paths(set: Branches<Letter>, should_have: fn([Letter]) -> Bool) {
+  for probe in paths_up_to(4) { expect set.has(probe) == should_have(probe) }
+}
