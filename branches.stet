@@ -8,7 +8,7 @@ import ./prefix_map { PrefixMap }
 // Each mark says whether a branch is in the set. The longest one that matches a path decides, and
 // a path that none matches is out. A mark that agrees with its parent is never kept, so sets that
 // have the same paths have the same marks.
-pub type Branches<S: Key + Copy + Owned> { marks: PrefixMap<S, Bool> }
+pub type Branches<S: Key + Copy + Owned> { internal readonly marks: PrefixMap<S, Bool> }
 
 // Two sets are equal exactly when they have the same paths.
 Branches<S> is Equal {
@@ -29,6 +29,8 @@ pub fn Branches.nothing() -> Branches<S> { from_marks(Map<List<S>, Bool>()) }
 pub fn Branches.everything() -> Branches<S> { Branches.of([List<S>()]) }
 
 pub fn Branches.has(self, path: [S]) -> Bool { is_marked_in(@marks, path) }
+
+internal fn Branches.has_parent_of(self, path: [S]) -> Bool { is_parent_marked_in(@marks, path) }
 
 pub fn Branches.is_empty(self) -> Bool { @marks.entries.is_empty() }
 
@@ -66,7 +68,7 @@ fn Branches.combine(self, other: Branches<S>, keeps: pure fn(Bool, Bool) -> Bool
 }
 
 // Makes a set, without the marks that agree with their parents.
-fn from_marks<S: Key + Copy + Owned>(take marks: Map<List<S>, Bool>) -> Branches<S> {
+internal fn from_marks<S: Key + Copy + Owned>(take marks: Map<List<S>, Bool>) -> Branches<S> {
   given = PrefixMap.new(marks)
   needed = given.entries.filter((root, is_in) => is_in != is_parent_marked_in(given, root))
   Branches { marks: PrefixMap.new(needed) }

@@ -6,6 +6,8 @@
 
 pub module
 
+part translate
+
 import ./branches
 import ./prefix_map { PrefixMap }
 

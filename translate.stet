@@ -1,0 +1,52 @@
+// Translates sets of branches through a table, in both directions.
+
+part of renaming
+
+// Returns the old paths that end up in the set.
+pub fn Renaming.preimage(self, set: Branches<S>) -> Branches<S> {
+  // A path can only differ from its parent at one of our rules, or by landing on one of the marks.
+  var marks = Map<List<S>, Bool>()
+  for from, to in @targets.entries { marks[from] = set.has(to) }
+  for root, is_in in set.marks.entries {
+    for origin in @origins(root) { marks[origin] = is_in }
+  }
+
+  branches.from_marks(marks)
+}
+
+// Returns the places where the set's paths end up.
+pub fn Renaming.image(self, set: Branches<S>) -> Branches<S> {
+  // Pieces may land on each other, so one's hole may be filled by another. Counting those that
+  // cover each place settles that without comparing every pair of pieces.
+  var changes = Map<List<S>, Int>()
+  for cut in @cuts(set) {
+    // One piece starts here, and the piece above has a hole where this branch would have gone.
+    if set.has(cut) { changes.get_or_insert(@apply(cut), 0) += 1 }
+    if set.has_parent_of(cut) {
+      changes.get_or_insert(inherited_destination(@targets, cut), 0) -= 1
+    }
+  }
+
+  cover = PrefixMap.new(changes)
+  var marks = Map<List<S>, Bool>()
+  for place, _ in cover.entries { marks[place] = total_along(cover, place) > 0 }
+  branches.from_marks(marks)
+}
+
+// Returns the paths that have a rule or a mark. They cut the set into pieces that each move whole.
+fn Renaming.cuts(self, set: Branches<S>) -> Set<List<S>> {
+  var found = Set<List<S>>()
+  for from, _ in @targets.entries { found.add(from) }
+  for root, _ in set.marks.entries { found.add(root) }
+  found
+}
+
+// Adds up the changes at all of a path's prefixes.
+fn total_along<S: Key + Copy + Owned>(changes: PrefixMap<S, Int>, path: [S]) -> Int {
+  var total = 0
+  for size in 0..path.size + 1 {
+    if changes.get(path[..size]) is some(change) { total += change }
+  }
+
+  total
+}
