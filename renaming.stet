@@ -6,7 +6,7 @@
 
 pub module
 
-part translate
+part invert, translate
 
 import ./branches
 import ./prefix_map { PrefixMap }
