@@ -71,6 +71,9 @@ pub fn Renaming.then(self, next: Renaming<S>) -> Renaming<S> {
 
 // Collapses a series of tables, oldest first, into one. An empty series moves nothing.
 pub fn Renaming.chain(series: [Renaming<S>]) -> Renaming<S> {
+  // allow(deep-input): each call halves the series, so it goes at most 48 levels deep.
+  claim terminates
+
   if series.is_empty() { return Renaming.identity() }
   if series.size == 1 { return series[0] }
 
