@@ -7,22 +7,44 @@ pub type PrefixMap<S: Key + Copy + Owned, V: Owned> {
   pub readonly entries: Map<List<S>, V>,
   key_sizes: Set<Int>,
 }
+  claim every key, _ in @entries { @key_sizes.has(key.size) }
 
 pub fn PrefixMap.new(take entries: Map<List<S>, V>) -> PrefixMap<S, V> {
+  claim identical(result.entries, old entries)
+
   var key_sizes = Set<Int>()
   for key, _ in entries { key_sizes.add(key.size) }
   PrefixMap { entries, key_sizes }
 }
 
 pub fn PrefixMap.get(self, key: [S]) -> read V? {
+  claim identical(result, @entries.get(key))
+
   if @key_sizes.has(key.size) { @entries.get(key) } else { none }
 }
 
 // Returns the size and the value of the longest key that the path starts with.
 pub fn PrefixMap.longest_match(self, path: [S]) -> (Int, read V)? {
+  claim match result {
+    some((size, value)) =>
+      is_longest_match(@entries, path, size) and identical(value, @entries[path[..size]])
+    none => has_no_match(@entries, path)
+  }
+
   for size in reverse 0..path.size + 1 {
     if @get(path[..size]) is some(value) { return (size, value) }
   }
 
   none
+}
+
+// The path's first `size` segments are a key, and no more of them are.
+pub spec fn is_longest_match<S: Key, V>(entries: Map<List<S>, V>, path: [S], size: Int) -> Bool {
+  0 <= size <= path.size
+    and entries.has(path[..size])
+    and every longer in size + 1..=path.size { not entries.has(path[..longer]) }
+}
+
+pub spec fn has_no_match<S: Key, V>(entries: Map<List<S>, V>, path: [S]) -> Bool {
+  every size in 0..=path.size { not entries.has(path[..size]) }
 }

@@ -6,10 +6,10 @@
 
 pub module
 
-part invert, translate
+part invert, translate, proofs/moving
 
 import ./branches
-import ./prefix_map { PrefixMap }
+import ./prefix_map { PrefixMap, has_no_match, is_longest_match }
 
 // A set of paths that's made of whole branches, which may have holes in them.
 pub type Branches<S: Key + Copy + Owned> = branches.Branches<S>
@@ -26,6 +26,7 @@ Conflict<S: Shown> is Shown {
 
 // A table of rules, which is always kept in its minimal form.
 pub type Renaming<S: Key + Copy + Owned> { targets: Targets<S>, sources: Sources<S> }
+  claim is_reduced(@targets.entries)
 
 // Has each rule's `to`, under its `from`.
 type Targets<S: Key + Copy + Owned> = PrefixMap<S, List<S>>
@@ -39,23 +40,52 @@ Renaming<S> is Equal {
 }
 
 // Returns the table that moves nothing.
-pub fn Renaming.identity() -> Renaming<S> { reduce(Map<List<S>, List<S>>()) }
+pub fn Renaming.identity() -> Renaming<S> {
+  claim every path: AnyPath<S> { result.moved(path.segments) == path.segments }
+
+  reduce(Map<List<S>, List<S>>())
+}
 
 // Makes the table for one reorganization. Its rules take effect together, so their order doesn't
 // matter, and `a -> b` with `b -> a` is a swap. A rule may be given twice.
 pub fn Renaming.of(rules: [Rule<S>]) -> Renaming<S> fails Conflict<S> {
+  claim fails == any one in rules {
+    any other in rules { one.from == other.from and one.to != other.to }
+  }
+
+  claim if succeeds {
+    every path: List<S> {
+      every rule in rules {
+        if decides(rule, rules, path) { result.moved(path) == rule.to + path[rule.from.size..] }
+      }
+    }
+  }
+
+  claim if succeeds {
+    every path: List<S> {
+      if not rules.any(rule => rule.from.is_prefix_of(path)) { result.moved(path) == path }
+    }
+  }
+
   var targets = Map<List<S>, List<S>>()
-  for rule in rules {
+  for at, rule in rules {
+    invariant holds_rules(targets, rules[..at])
+
     if targets.put(rule.from, rule.to) is some(first) and first != rule.to {
       fail Conflict { from: rule.from, first, second: rule.to }
     }
   }
 
+  proof moves_by_longest_rule(targets, rules)
   reduce(targets)
 }
 
 // Returns where the path ends up.
-pub fn Renaming.apply(self, path: [S]) -> List<S> { destination(@targets, path) }
+pub fn Renaming.apply(self, path: [S]) -> List<S> {
+  claim result == @moved(path)
+
+  destination(@targets, path)
+}
 
 // Returns the table that acts as this one followed by `next`.
 pub fn Renaming.then(self, next: Renaming<S>) -> Renaming<S> {
@@ -71,7 +101,6 @@ pub fn Renaming.then(self, next: Renaming<S>) -> Renaming<S> {
 
 // Collapses a series of tables, oldest first, into one. An empty series moves nothing.
 pub fn Renaming.chain(series: [Renaming<S>]) -> Renaming<S> {
-  // allow(deep-input): each call halves the series, so it goes at most 48 levels deep.
   claim terminates
 
   if series.is_empty() { return Renaming.identity() }
@@ -79,6 +108,8 @@ pub fn Renaming.chain(series: [Renaming<S>]) -> Renaming<S> {
 
   // Adding one table at a time would rebuild all the earlier rules at each step.
   middle = series.size / 2
+
+  // allow(deep-input): each call halves the series, so it goes at most 48 levels deep.
   Renaming.chain(series[..middle]).then(Renaming.chain(series[middle..]))
 }
 
@@ -127,8 +158,25 @@ pub fn Renaming.disagreement(self, other: Renaming<S>) -> List<S>? {
 // left marks a path that parts from its parent, where any table that acts alike needs a rule too.
 // That's why the result is minimal, and depends only on where paths go.
 fn reduce<S: Key + Copy + Owned>(take targets: Map<List<S>, List<S>>) -> Renaming<S> {
+  claim every path: AnyPath<S> {
+    result.moved(path.segments) == moved(old targets, path.segments)
+  }
+
   given = PrefixMap.new(targets)
-  needed = given.entries.filter((from, to) => to != inherited_destination(given, from))
+  var needed = Map<List<S>, List<S>>()
+  for from, to in given.entries {
+    invariant every key, end in needed {
+      given.entries.get(key) == end and end != inherited(given.entries, key)
+    }
+
+    invariant every key, end in given.entries {
+      _rest.has(key) or needed.has(key) or end == inherited(given.entries, key)
+    }
+
+    if to != inherited_destination(given, from) { needed[from] = to }
+  }
+
+  proof dropping_implied_rules(given.entries, needed)
   sources = index_by_target(needed)
   Renaming { targets: PrefixMap.new(needed), sources }
 }
@@ -140,12 +188,55 @@ fn index_by_target<S: Key + Copy + Owned>(targets: Map<List<S>, List<S>>) -> Sou
 }
 
 fn destination<S: Key + Copy + Owned>(targets: Targets<S>, path: [S]) -> List<S> {
+  claim result == moved(targets.entries, path)
+
+  proof if has_no_match(targets.entries, path) { unmatched_paths_stay(targets.entries, path) }
   (size, to) = targets.longest_match(path) else return copy path
+  proof longest_rule_decides(targets.entries, path, size)
   to + path[size..]
 }
 
 // Returns where a path would go if it had no rule of its own.
 fn inherited_destination<S: Key + Copy + Owned>(targets: Targets<S>, path: [S]) -> List<S> {
+  claim result == inherited(targets.entries, path)
+
   last = path.last() else return []
   destination(targets, path[..path.size - 1]) + [last]
+}
+
+// The claims are written in terms of these definitions, which are never compiled.
+
+// `every path: List<S>` would leave out the paths that are too long for memory, and a series could
+// pass through one of those.
+pub spec data AnyPath<S> { segments: List<S> }
+
+pub spec fn Renaming.moved(self, path: [S]) -> [S] { moved(@targets.entries, path) }
+
+// A path goes where its own rule says, or else along with its parent. `longest_rule_decides` and
+// `unmatched_paths_stay` prove that this is the same as going by the longest match.
+spec fn moved<S: Key>(targets: Map<List<S>, List<S>>, path: [S]) -> [S] {
+  if targets.get(path) is some(to) { return to }
+  if path.is_empty() { [] } else { moved(targets, parent(path)) + [path[path.size - 1]] }
+}
+
+spec fn inherited<S: Key>(targets: Map<List<S>, List<S>>, path: [S]) -> [S] {
+  if path.is_empty() { [] } else { moved(targets, parent(path)) + [path[path.size - 1]] }
+}
+
+inline spec fn parent<S: Exact>(path: [S]) -> [S] {
+  require not path.is_empty()
+
+  path[..path.size - 1]
+}
+
+// No rule only sends a path along with its parent.
+spec fn is_reduced<S: Key>(targets: Map<List<S>, List<S>>) -> Bool {
+  every from, to in targets { to != inherited(targets, from) }
+}
+
+// The rule matches the path, and no longer one does.
+spec fn decides<S: Key + Copy + Owned>(rule: Rule<S>, rules: [Rule<S>], path: [S]) -> Bool {
+  rule.from.is_prefix_of(path) and every other in rules {
+    if other.from.is_prefix_of(path) { other.from.size <= rule.from.size }
+  }
 }

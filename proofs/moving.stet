@@ -1,0 +1,78 @@
+part of renaming
+
+proof fn longest_rule_decides<S: Key>(targets: Map<List<S>, List<S>>, path: [S], size: Int) {
+  require is_longest_match(targets, path, size)
+  claim moved(targets, path) == targets[path[..size]] + path[size..]
+  decreases path.size
+
+  if size < path.size { longest_rule_decides(targets, parent(path), size) }
+}
+
+proof fn unmatched_paths_stay<S: Key>(targets: Map<List<S>, List<S>>, path: [S]) {
+  require has_no_match(targets, path)
+  claim moved(targets, path) == path
+
+  if not path.is_empty() { unmatched_paths_stay(targets, parent(path)) }
+}
+
+spec fn holds_rules<S: Key + Copy + Owned>(
+  targets: Map<List<S>, List<S>>,
+  rules: [Rule<S>],
+) -> Bool {
+  (every rule in rules { targets.get(rule.from) == rule.to }) and every from, _ in targets {
+    any rule in rules { rule.from == from }
+  }
+}
+
+proof fn moves_by_longest_rule<S: Key + Copy + Owned>(
+  targets: Map<List<S>, List<S>>,
+  rules: [Rule<S>],
+) {
+  require holds_rules(targets, rules)
+  claim every path: List<S> {
+    every rule in rules {
+      if decides(rule, rules, path) { moved(targets, path) == rule.to + path[rule.from.size..] }
+    }
+  } by {
+    longest_rule_decides(targets, path, rule.from.size)
+  }
+
+  claim every path: List<S> {
+    if not rules.any(rule => rule.from.is_prefix_of(path)) { moved(targets, path) == path }
+  } by {
+    unmatched_paths_stay(targets, path)
+  }
+}
+
+// `kept` is `given`, without the rules that only send a path along with its parent.
+spec fn has_needed_rules<S: Key>(
+  given: Map<List<S>, List<S>>,
+  kept: Map<List<S>, List<S>>,
+) -> Bool {
+  (every from, to in kept { given.get(from) == to and to != inherited(given, from) })
+    and every from, to in given { kept.has(from) or to == inherited(given, from) }
+}
+
+proof fn dropping_implied_rules<S: Key>(given: Map<List<S>, List<S>>, kept: Map<List<S>, List<S>>) {
+  require has_needed_rules(given, kept)
+  claim every path: AnyPath<S> { moved(kept, path.segments) == moved(given, path.segments) } by {
+    dropping_keeps_path(given, kept, path.segments)
+  }
+
+  claim is_reduced(kept)
+
+  prove every from, to in kept { to != inherited(kept, from) } by {
+    if not from.is_empty() { dropping_keeps_path(given, kept, parent(from)) }
+  }
+}
+
+proof fn dropping_keeps_path<S: Key>(
+  given: Map<List<S>, List<S>>,
+  kept: Map<List<S>, List<S>>,
+  path: [S],
+) {
+  require has_needed_rules(given, kept)
+  claim moved(kept, path) == moved(given, path)
+
+  if not path.is_empty() { dropping_keeps_path(given, kept, parent(path)) }
+}
