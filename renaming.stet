@@ -6,7 +6,7 @@
 
 pub module
 
-part invert, translate, proofs/moving
+part invert, translate, proofs/moving, proofs/comparing
 
 import ./branches
 import ./prefix_map { PrefixMap, has_no_match, is_longest_match }
@@ -36,7 +36,12 @@ type Sources<S: Key + Copy + Owned> = PrefixMap<S, List<List<S>>>
 
 // Two tables are equal exactly when they send every path to the same place.
 Renaming<S> is Equal {
-  fn equals(self, other: Self) -> Bool { @targets.entries == other.targets.entries }
+  fn equals(self, other: Self) -> Bool {
+    claim result == act_alike(@targets.entries, other.targets.entries)
+
+    proof reduced_form_is_unique(@targets.entries, other.targets.entries)
+    @targets.entries == other.targets.entries
+  }
 }
 
 // Returns the table that moves nothing.
@@ -132,6 +137,21 @@ pub fn Renaming.origins(self, path: [S]) -> Set<List<S>> {
 
 // Returns the fewest rules that act as this table does.
 pub fn Renaming.rules(self) -> Set<Rule<S>> {
+  // These depend only on where paths go, so tables that act alike have the same ones.
+  claim every rule: Rule<S> {
+    result.has(rule)
+      == (rule.to == @moved(rule.from) and rule.to != inherited(@targets.entries, rule.from))
+  }
+
+  // Any other rules that act alike have to include all of them.
+  claim every other: Map<List<S>, List<S>> {
+    if act_alike(@targets.entries, other) {
+      every rule in result { other.get(rule.from) == rule.to }
+    }
+  } by {
+    every_rule_is_needed(@targets.entries, other)
+  }
+
   Set.of(@targets.entries.map((from, to) => Rule { from, to }))
 }
 
@@ -142,6 +162,11 @@ pub fn Renaming.sorted_rules<S: Key + Copy + Owned + Ordered>(self) -> List<Rule
 
 // Returns a path that the two tables send to different places, or none if they act alike.
 pub fn Renaming.disagreement(self, other: Renaming<S>) -> List<S>? {
+  claim match result {
+    some(path) => @moved(path) != other.moved(path)
+    none => act_alike(@targets.entries, other.targets.entries)
+  }
+
   // Any other path just follows its parent in both tables.
   for from, to in @targets.entries {
     if other.apply(from) != to { return from }
@@ -151,6 +176,7 @@ pub fn Renaming.disagreement(self, other: Renaming<S>) -> List<S>? {
     if @apply(from) != to { return from }
   }
 
+  proof agreeing_on_rules_is_enough(@targets.entries, other.targets.entries)
   none
 }
 
@@ -239,4 +265,8 @@ spec fn decides<S: Key + Copy + Owned>(rule: Rule<S>, rules: [Rule<S>], path: [S
   rule.from.is_prefix_of(path) and every other in rules {
     if other.from.is_prefix_of(path) { other.from.size <= rule.from.size }
   }
+}
+
+spec fn act_alike<S: Key>(one: Map<List<S>, List<S>>, other: Map<List<S>, List<S>>) -> Bool {
+  every path: List<S> { moved(one, path) == moved(other, path) }
 }

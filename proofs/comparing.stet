@@ -1,0 +1,56 @@
+// Why tables that act alike reduce to the same rules.
+
+part of renaming
+
+// A reduced table's rule marks a path that parts from its parent, which takes a rule in any table.
+proof fn every_rule_is_needed<S: Key>(
+  reduced: Map<List<S>, List<S>>,
+  other: Map<List<S>, List<S>>,
+) {
+  require is_reduced(reduced), act_alike(reduced, other)
+  claim every from, to in reduced { other.get(from) == to } by {
+    prove moved(reduced, from) == moved(other, from)
+    prove inherited(reduced, from) == inherited(other, from)
+  }
+}
+
+proof fn reduced_form_is_unique<S: Key>(one: Map<List<S>, List<S>>, other: Map<List<S>, List<S>>) {
+  require is_reduced(one), is_reduced(other)
+  claim (one == other) == act_alike(one, other)
+
+  if one == other { agreeing_on_rules_is_enough(one, other) }
+  if act_alike(one, other) {
+    every_rule_is_needed(one, other)
+    every_rule_is_needed(other, one)
+  }
+}
+
+spec fn sends_as_listed<S: Key>(
+  targets: Map<List<S>, List<S>>,
+  listed: Map<List<S>, List<S>>,
+) -> Bool {
+  every from, to in listed { moved(targets, from) == to }
+}
+
+proof fn agreeing_on_rules_is_enough<S: Key>(
+  one: Map<List<S>, List<S>>,
+  other: Map<List<S>, List<S>>,
+) {
+  require sends_as_listed(one, other), sends_as_listed(other, one)
+  claim act_alike(one, other)
+
+  prove every path: List<S> { moved(one, path) == moved(other, path) } by {
+    agree_on_path(one, other, path)
+  }
+}
+
+proof fn agree_on_path<S: Key>(
+  one: Map<List<S>, List<S>>,
+  other: Map<List<S>, List<S>>,
+  path: [S],
+) {
+  require sends_as_listed(one, other), sends_as_listed(other, one)
+  claim moved(one, path) == moved(other, path)
+
+  if not path.is_empty() { agree_on_path(one, other, parent(path)) }
+}
