@@ -6,7 +6,7 @@
 
 pub module
 
-part invert, translate, proofs/moving, proofs/comparing
+part invert, translate, proofs/moving, proofs/comparing, proofs/origins, proofs/composing
 
 import ./branches
 import ./prefix_map { PrefixMap, has_no_match, is_longest_match }
@@ -27,6 +27,7 @@ Conflict<S: Shown> is Shown {
 // A table of rules, which is always kept in its minimal form.
 pub type Renaming<S: Key + Copy + Owned> { targets: Targets<S>, sources: Sources<S> }
   claim is_reduced(@targets.entries)
+  claim is_indexed(@targets.entries, @sources.entries)
 
 // Has each rule's `to`, under its `from`.
 type Targets<S: Key + Copy + Owned> = PrefixMap<S, List<S>>
@@ -94,11 +95,44 @@ pub fn Renaming.apply(self, path: [S]) -> List<S> {
 
 // Returns the table that acts as this one followed by `next`.
 pub fn Renaming.then(self, next: Renaming<S>) -> Renaming<S> {
+  claim every path: AnyPath<S> {
+    result.moved(path.segments) == next.moved(@moved(path.segments))
+  }
+
   // A path can only part from its parent at one of our rules, or by landing on one of next's.
   var targets = Map<List<S>, List<S>>()
-  for from, to in @targets.entries { targets[from] = next.apply(to) }
+  for from, to in @targets.entries {
+    invariant follows_both(self, next, targets)
+    invariant every key, _ in @targets.entries { _rest.has(key) or targets.has(key) }
+
+    targets[from] = next.apply(to)
+  }
+
   for from, to in next.targets.entries {
-    for origin in @origins(from) { targets[origin] = to }
+    invariant follows_both(self, next, targets)
+    invariant every key, _ in @targets.entries { targets.has(key) }
+    invariant every start: AnyPath<S> {
+      if next.targets.entries.has(@moved(start.segments)) {
+        _rest.has(@moved(start.segments)) or targets.has(start.segments)
+      }
+    }
+
+    spec before = targets
+    origins = @origins(from)
+    for origin in origins {
+      invariant follows_both(self, next, targets)
+      invariant every key, _ in before { targets.has(key) }
+      invariant every key in origins { _rest.has(key) or targets.has(key) }
+
+      prove @moved(AnyPath { segments: origin }.segments) == from
+      targets[origin] = to
+    }
+  }
+
+  prove every path: AnyPath<S> {
+    moved(targets, path.segments) == next.moved(@moved(path.segments))
+  } by {
+    composes_on_path(self, next, targets, path.segments)
   }
 
   reduce(targets)
@@ -106,6 +140,10 @@ pub fn Renaming.then(self, next: Renaming<S>) -> Renaming<S> {
 
 // Collapses a series of tables, oldest first, into one. An empty series moves nothing.
 pub fn Renaming.chain(series: [Renaming<S>]) -> Renaming<S> {
+  claim every path: AnyPath<S> {
+    result.moved(path.segments) == moved_in_turn(series, path.segments)
+  }
+
   claim terminates
 
   if series.is_empty() { return Renaming.identity() }
@@ -113,6 +151,14 @@ pub fn Renaming.chain(series: [Renaming<S>]) -> Renaming<S> {
 
   // Adding one table at a time would rebuild all the earlier rules at each step.
   middle = series.size / 2
+  prove every path: AnyPath<S> {
+    moved_in_turn(series, path.segments) == moved_in_turn(
+      series[middle..],
+      AnyPath { segments: moved_in_turn(series[..middle], path.segments) }.segments,
+    )
+  } by {
+    series_splits(series, middle, path.segments)
+  }
 
   // allow(deep-input): each call halves the series, so it goes at most 48 levels deep.
   Renaming.chain(series[..middle]).then(Renaming.chain(series[middle..]))
@@ -121,15 +167,32 @@ pub fn Renaming.chain(series: [Renaming<S>]) -> Renaming<S> {
 // Returns all the old paths that end up at this one. There may be none, and the path itself is one
 // of them if the table leaves it where it is.
 pub fn Renaming.origins(self, path: [S]) -> Set<List<S>> {
+  claim every start: AnyPath<S> {
+    result.has(start.segments) == (@moved(start.segments) == path)
+  }
+
   // Undoing a rule only gives a candidate, since a longer rule may send that somewhere else.
   var found = Set<List<S>>()
   if @apply(path) == path { found.add(path) }
   for size in 0..path.size + 1 {
+    invariant every start in found { @moved(start) == path }
+    invariant is_settled(self, path, path, found)
+    invariant has_undone_rules(self, path, size, found)
+
     sources = @sources.get(path[..size]) else continue
-    for from in sources {
+    for at, from in sources {
+      invariant every start in found { @moved(start) == path }
+      invariant is_settled(self, path, path, found)
+      invariant has_undone_rules(self, path, size, found)
+      invariant every i in 0..at { is_settled(self, path, sources[i] + path[size..], found) }
+
       candidate = from + path[size..]
       if @apply(candidate) == path { found.put(candidate) }
     }
+  }
+
+  prove every start: AnyPath<S> { is_settled(self, path, start.segments, found) } by {
+    every_origin_is_a_candidate(self, path, start.segments, found)
   }
 
   found
@@ -208,8 +271,17 @@ fn reduce<S: Key + Copy + Owned>(take targets: Map<List<S>, List<S>>) -> Renamin
 }
 
 fn index_by_target<S: Key + Copy + Owned>(targets: Map<List<S>, List<S>>) -> Sources<S> {
+  claim is_indexed(targets, result.entries)
+
   var sources = Map<List<S>, List<List<S>>>()
-  for from, to in targets { sources.get_or_insert(to, []).push(from) }
+  for from, to in targets {
+    invariant every key, end in targets {
+      _rest.has(key) or (sources.get(end) is some(listed) and listed.has(key))
+    }
+
+    sources.get_or_insert(to, []).push(from)
+  }
+
   PrefixMap.new(sources)
 }
 
@@ -245,6 +317,12 @@ spec fn moved<S: Key>(targets: Map<List<S>, List<S>>, path: [S]) -> [S] {
   if path.is_empty() { [] } else { moved(targets, parent(path)) + [path[path.size - 1]] }
 }
 
+// Where a path ends up after each of the tables has moved it.
+pub spec fn moved_in_turn<S: Key + Copy + Owned>(series: [Renaming<S>], path: [S]) -> [S] {
+  last = series.last() else return path
+  last.moved(moved_in_turn(series[..series.size - 1], path))
+}
+
 spec fn inherited<S: Key>(targets: Map<List<S>, List<S>>, path: [S]) -> [S] {
   if path.is_empty() { [] } else { moved(targets, parent(path)) + [path[path.size - 1]] }
 }
@@ -269,4 +347,11 @@ spec fn decides<S: Key + Copy + Owned>(rule: Rule<S>, rules: [Rule<S>], path: [S
 
 spec fn act_alike<S: Key>(one: Map<List<S>, List<S>>, other: Map<List<S>, List<S>>) -> Bool {
   every path: List<S> { moved(one, path) == moved(other, path) }
+}
+
+spec fn is_indexed<S: Key>(
+  targets: Map<List<S>, List<S>>,
+  sources: Map<List<S>, List<List<S>>>,
+) -> Bool {
+  every from, to in targets { sources.get(to) is some(listed) and listed.has(from) }
 }

@@ -1,0 +1,44 @@
+// Why a composed table sends every path where its parts would.
+
+part of renaming
+
+// Each of the rules sends its own prefix where the two tables would.
+spec fn follows_both<S: Key + Copy + Owned>(
+  first: Renaming<S>,
+  next: Renaming<S>,
+  targets: Map<List<S>, List<S>>,
+) -> Bool {
+  every from, to in targets { to == next.moved(first.moved(from)) }
+}
+
+// A path that has no rule in the result follows its parent through both tables.
+proof fn composes_on_path<S: Key + Copy + Owned>(
+  first: Renaming<S>,
+  next: Renaming<S>,
+  targets: Map<List<S>, List<S>>,
+  path: [S],
+) {
+  require follows_both(first, next, targets)
+  require every from, _ in first.targets.entries { targets.has(from) }
+  require every start: AnyPath<S> {
+    if next.targets.entries.has(first.moved(start.segments)) { targets.has(start.segments) }
+  }
+
+  claim moved(targets, path) == next.moved(first.moved(path))
+
+  if not targets.has(path) {
+    prove not next.targets.entries.has(first.moved(AnyPath { segments: path }.segments))
+    if not path.is_empty() {
+      composes_on_path(first, next, targets, parent(path))
+      prove parent(first.moved(path)) == first.moved(parent(path))
+    }
+  }
+}
+
+proof fn series_splits<S: Key + Copy + Owned>(series: [Renaming<S>], middle: Int, path: [S]) {
+  require 0 <= middle <= series.size
+  claim moved_in_turn(series, path)
+    == moved_in_turn(series[middle..], moved_in_turn(series[..middle], path))
+
+  if middle < series.size { series_splits(series[..series.size - 1], middle, path) }
+}
