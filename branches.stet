@@ -3,16 +3,24 @@
 // A branch can have holes in it, and a hole can have branches in it. Without those, a translation
 // couldn't be exact, since a table can move part of a branch and leave the rest.
 
-import ./prefix_map { PrefixMap }
+part proofs/marking
+
+import ./prefix_map { AnyPath, PrefixMap, has_no_match, is_longest_match, parent }
 
 // Each mark says whether a branch is in the set. The longest one that matches a path decides, and
 // a path that none matches is out. A mark that agrees with its parent is never kept, so sets that
 // have the same paths have the same marks.
 pub type Branches<S: Key + Copy + Owned> { internal readonly marks: PrefixMap<S, Bool> }
+  claim is_reduced(@marks.entries)
 
 // Two sets are equal exactly when they have the same paths.
 Branches<S> is Equal {
-  fn equals(self, other: Self) -> Bool { @marks.entries == other.marks.entries }
+  fn equals(self, other: Self) -> Bool {
+    claim result == every path: List<S> { @contains(path) == other.contains(path) }
+
+    proof reduced_form_is_unique(@marks.entries, other.marks.entries)
+    @marks.entries == other.marks.entries
+  }
 }
 
 // Makes the set of the `included` branches, with holes at the `excluded` ones. The longest prefix
@@ -26,9 +34,23 @@ pub fn Branches.of(included: [List<S>], excluded: [List<S>] = []) -> Branches<S>
 
 pub fn Branches.nothing() -> Branches<S> { from_marks(Map<List<S>, Bool>()) }
 
-pub fn Branches.everything() -> Branches<S> { Branches.of([List<S>()]) }
+pub fn Branches.everything() -> Branches<S> {
+  claim every path: AnyPath<S> { result.contains(path.segments) }
 
-pub fn Branches.has(self, path: [S]) -> Bool { is_marked_in(@marks, path) }
+  var marks = Map<List<S>, Bool>()
+  marks[[]] = true
+  prove every path: AnyPath<S> { marked(marks, path.segments) } by {
+    root_marks_everything(marks, path.segments)
+  }
+
+  from_marks(marks)
+}
+
+pub fn Branches.has(self, path: [S]) -> Bool {
+  claim result == @contains(path)
+
+  is_marked_in(@marks, path)
+}
 
 internal fn Branches.has_parent_of(self, path: [S]) -> Bool { is_parent_marked_in(@marks, path) }
 
@@ -69,16 +91,45 @@ fn Branches.combine(self, other: Branches<S>, keeps: pure fn(Bool, Bool) -> Bool
 
 // Makes a set, without the marks that agree with their parents.
 internal fn from_marks<S: Key + Copy + Owned>(take marks: Map<List<S>, Bool>) -> Branches<S> {
+  claim every path: AnyPath<S> {
+    result.contains(path.segments) == marked(old marks, path.segments)
+  }
+
   given = PrefixMap.new(marks)
   needed = given.entries.filter((root, is_in) => is_in != is_parent_marked_in(given, root))
+  proof dropping_implied_marks(given.entries, needed)
   Branches { marks: PrefixMap.new(needed) }
 }
 
 fn is_marked_in<S: Key + Copy + Owned>(marks: PrefixMap<S, Bool>, path: [S]) -> Bool {
-  (_, is_in) = marks.longest_match(path) else return false
+  claim result == marked(marks.entries, path)
+
+  proof if has_no_match(marks.entries, path) { unmatched_paths_are_out(marks.entries, path) }
+  (size, is_in) = marks.longest_match(path) else return false
+  proof longest_mark_decides(marks.entries, path, size)
   is_in
 }
 
 fn is_parent_marked_in<S: Key + Copy + Owned>(marks: PrefixMap<S, Bool>, path: [S]) -> Bool {
+  claim result == parent_marked(marks.entries, path)
+
   not path.is_empty() and is_marked_in(marks, path[..path.size - 1])
+}
+
+// The claims are written in terms of these definitions, which are never compiled.
+
+pub spec fn Branches.contains(self, path: [S]) -> Bool { marked(@marks.entries, path) }
+
+// A path is in the set if its own mark says so, or it has none and its parent is in.
+internal spec fn marked<S: Key>(marks: Map<List<S>, Bool>, path: [S]) -> Bool {
+  if marks.get(path) is some(is_in) { return is_in }
+  not path.is_empty() and marked(marks, parent(path))
+}
+
+internal spec fn parent_marked<S: Key>(marks: Map<List<S>, Bool>, path: [S]) -> Bool {
+  not path.is_empty() and marked(marks, parent(path))
+}
+
+spec fn is_reduced<S: Key>(marks: Map<List<S>, Bool>) -> Bool {
+  every root, is_in in marks { is_in != parent_marked(marks, root) }
 }

@@ -38,6 +38,18 @@ pub fn PrefixMap.longest_match(self, path: [S]) -> (Int, read V)? {
   none
 }
 
+// Claims are written in terms of these definitions, which are never compiled.
+
+// `every path: List<S>` would leave out the paths that are too long for memory, and a series could
+// pass through one of those.
+pub spec data AnyPath<S> { segments: List<S> }
+
+pub inline spec fn parent<S: Exact>(path: [S]) -> [S] {
+  require not path.is_empty()
+
+  path[..path.size - 1]
+}
+
 // The path's first `size` segments are a key, and no more of them are.
 pub spec fn is_longest_match<S: Key, V>(entries: Map<List<S>, V>, path: [S], size: Int) -> Bool {
   0 <= size <= path.size

@@ -6,10 +6,16 @@
 
 pub module
 
-part invert, translate, proofs/moving, proofs/comparing, proofs/origins, proofs/composing
+part invert
+part translate
+part proofs/moving
+part proofs/comparing
+part proofs/origins
+part proofs/composing
+part proofs/translating
 
 import ./branches
-import ./prefix_map { PrefixMap, has_no_match, is_longest_match }
+import ./prefix_map { AnyPath, PrefixMap, has_no_match, is_longest_match, parent }
 
 // A set of paths that's made of whole branches, which may have holes in them.
 pub type Branches<S: Key + Copy + Owned> = branches.Branches<S>
@@ -304,10 +310,6 @@ fn inherited_destination<S: Key + Copy + Owned>(targets: Targets<S>, path: [S]) 
 
 // The claims are written in terms of these definitions, which are never compiled.
 
-// `every path: List<S>` would leave out the paths that are too long for memory, and a series could
-// pass through one of those.
-pub spec data AnyPath<S> { segments: List<S> }
-
 pub spec fn Renaming.moved(self, path: [S]) -> [S] { moved(@targets.entries, path) }
 
 // A path goes where its own rule says, or else along with its parent. `longest_rule_decides` and
@@ -325,12 +327,6 @@ pub spec fn moved_in_turn<S: Key + Copy + Owned>(series: [Renaming<S>], path: [S
 
 spec fn inherited<S: Key>(targets: Map<List<S>, List<S>>, path: [S]) -> [S] {
   if path.is_empty() { [] } else { moved(targets, parent(path)) + [path[path.size - 1]] }
-}
-
-inline spec fn parent<S: Exact>(path: [S]) -> [S] {
-  require not path.is_empty()
-
-  path[..path.size - 1]
 }
 
 // No rule only sends a path along with its parent.

@@ -4,11 +4,44 @@ part of renaming
 
 // Returns the old paths that end up in the set.
 pub fn Renaming.preimage(self, set: Branches<S>) -> Branches<S> {
+  claim every path: AnyPath<S> {
+    result.contains(path.segments) == set.contains(@moved(path.segments))
+  }
+
   // A path can only differ from its parent at one of our rules, or by landing on one of the marks.
   var marks = Map<List<S>, Bool>()
-  for from, to in @targets.entries { marks[from] = set.has(to) }
+  for from, to in @targets.entries {
+    invariant marks_what_arrives(self, set, marks)
+    invariant every key, _ in @targets.entries { _rest.has(key) or marks.has(key) }
+
+    marks[from] = set.has(to)
+  }
+
   for root, is_in in set.marks.entries {
-    for origin in @origins(root) { marks[origin] = is_in }
+    invariant marks_what_arrives(self, set, marks)
+    invariant every key, _ in @targets.entries { marks.has(key) }
+    invariant every start: AnyPath<S> {
+      if set.marks.entries.has(@moved(start.segments)) {
+        _rest.has(@moved(start.segments)) or marks.has(start.segments)
+      }
+    }
+
+    spec before = marks
+    origins = @origins(root)
+    for origin in origins {
+      invariant marks_what_arrives(self, set, marks)
+      invariant every key, _ in before { marks.has(key) }
+      invariant every key in origins { _rest.has(key) or marks.has(key) }
+
+      prove @moved(AnyPath { segments: origin }.segments) == root
+      marks[origin] = is_in
+    }
+  }
+
+  prove every path: AnyPath<S> {
+    branches.marked(marks, path.segments) == set.contains(@moved(path.segments))
+  } by {
+    pulls_back_path(self, set, marks, path.segments)
   }
 
   branches.from_marks(marks)
