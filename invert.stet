@@ -14,15 +14,46 @@ Collision<S: Shown> is Shown {
 // A path that no rule matches counts too, so `a -> b` alone is refused: `b` was already there. If
 // you know that it wasn't, use `inverse_within`.
 pub fn Renaming.inverse(self) -> Renaming<S> fails Collision<S> {
+  claim if fails Collision(found) { @shows(found) }
+  claim if succeeds {
+    every path: AnyPath<S> { result.moved(@moved(path.segments)) == path.segments }
+  }
+
+  // No inverse is ever given for a table that merges two paths.
+  claim every one: List<S> {
+    every other: List<S> {
+      if one != other and @moved(one) == @moved(other) { fails }
+    }
+  }
+
   @inverse_within(Branches.everything())
 }
 
 // Returns a table that takes every path of `used` back to where it was, or fails if two of those
 // would meet. Other paths may not come back.
 pub fn Renaming.inverse_within(self, used: Branches<S>) -> Renaming<S> fails Collision<S> {
+  claim if fails Collision(found) {
+    @shows(found) and used.contains(found.first) and used.contains(found.second)
+  }
+
+  claim if succeeds {
+    every path: AnyPath<S> {
+      if used.contains(path.segments) { result.moved(@moved(path.segments)) == path.segments }
+    }
+  }
+
   // Each piece of `used` moves whole, so one rule takes it back.
   var starts = Map<List<S>, List<S>>()
-  for cut in @cuts(used) {
+  cuts = @cuts(used)
+  for cut in cuts {
+    invariant every end, start in starts {
+      used.contains(start) and @moved(start) == end and not _rest.has(start)
+    }
+
+    invariant every start in cuts {
+      _rest.has(start) or not used.contains(start) or starts.get(@moved(start)) == start
+    }
+
     if not used.has(cut) { continue }
     end = @apply(cut)
     if starts.put(end, cut) is some(other) {
@@ -33,11 +64,30 @@ pub fn Renaming.inverse_within(self, used: Branches<S>) -> Renaming<S> fails Col
   // A piece may also land inside another. That's only safe if the other has a hole there.
   back = PrefixMap.new(starts)
   for end, start in back.entries {
+    invariant every key, _ in back.entries {
+      _rest.has(key) or lands_alone(self, used, back.entries, key)
+    }
+
     other = inherited_destination(back, end)
     if other != start and used.has(other) and @apply(other) == end {
       fail Collision { first: start, second: other, destination: end }
     }
   }
 
+  prove every path: AnyPath<S> {
+    if used.contains(path.segments) {
+      moved(back.entries, AnyPath { segments: @moved(path.segments) }.segments) == path.segments
+    }
+  } by {
+    takes_path_back(self, used, back.entries, path.segments)
+  }
+
   reduce(back.entries)
+}
+
+// The collision's two paths are different, and this table sends both to its destination.
+pub spec fn Renaming.shows(self, collision: Collision<S>) -> Bool {
+  collision.first != collision.second
+    and @moved(collision.first) == collision.destination
+    and @moved(collision.second) == collision.destination
 }

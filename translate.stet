@@ -68,9 +68,12 @@ pub fn Renaming.image(self, set: Branches<S>) -> Branches<S> {
 
 // Returns the paths that have a rule or a mark. They cut the set into pieces that each move whole.
 fn Renaming.cuts(self, set: Branches<S>) -> Set<List<S>> {
-  var found = Set<List<S>>()
-  for from, _ in @targets.entries { found.add(from) }
-  for root, _ in set.marks.entries { found.add(root) }
+  claim every path: AnyPath<S> {
+    result.has(path.segments) == is_cut(self, set, path.segments)
+  }
+
+  var found = Set.of(@targets.entries.keys())
+  found.extend(set.marks.entries.keys())
   found
 }
 

@@ -2,6 +2,10 @@
 
 part of renaming
 
+spec fn is_cut<S: Key + Copy + Owned>(moves: Renaming<S>, set: Branches<S>, path: [S]) -> Bool {
+  moves.targets.entries.has(path) or set.marks.entries.has(path)
+}
+
 // Each mark says whether its own path ends up in the set.
 spec fn marks_what_arrives<S: Key + Copy + Owned>(
   moves: Renaming<S>,
