@@ -12,7 +12,7 @@ part proofs/moving
 part proofs/comparing
 part proofs/origins
 part proofs/composing
-part proofs/translating, proofs/inverting
+part proofs/translating, proofs/inverting, proofs/counting
 
 import ./branches
 import ./prefix_map { AnyPath, PrefixMap, has_no_match, is_longest_match, parent }

@@ -49,10 +49,41 @@ pub fn Renaming.preimage(self, set: Branches<S>) -> Branches<S> {
 
 // Returns the places where the set's paths end up.
 pub fn Renaming.image(self, set: Branches<S>) -> Branches<S> {
+  claim every end: AnyPath<S> { result.contains(end.segments) == @reaches(set, end.segments) }
+
   // Pieces may land on each other, so one's hole may be filled by another. Counting those that
   // cover each place settles that without comparing every pair of pieces.
+  cuts = @cuts(set).into_list()
+  changes = @changes_in_cover(set, cuts)
+  var marks = Map<List<S>, Bool>()
+  for place, _ in changes.entries {
+    invariant every key, is_in in marks { is_in == (total_of(changes.entries, key) > 0) }
+    invariant every key, _ in changes.entries { _rest.has(key) or marks.has(key) }
+
+    marks[place] = total_along(changes, place) > 0
+  }
+
+  spec listed = as_paths(cuts)
+  prove lists_cuts(self, set, listed) by { set_lists_cuts(self, set, cuts) }
+  prove every end: AnyPath<S> {
+    branches.marked(marks, end.segments) == @reaches(set, end.segments)
+  } by {
+    marks_follow_totals(changes.entries, marks, end.segments)
+    total_counts_arrivals(self, set, listed, changes.entries, end.segments)
+    arrivals_show_reach(self, set, listed, end.segments)
+  }
+
+  branches.from_marks(marks)
+}
+
+// Returns how many more pieces cover each place than cover its parent.
+fn Renaming.changes_in_cover(self, set: Branches<S>, cuts: [List<S>]) -> PrefixMap<S, Int> {
+  claim has_changes(self, set, as_paths(cuts), result.entries)
+
   var changes = Map<List<S>, Int>()
-  for cut in @cuts(set) {
+  for at, cut in cuts {
+    invariant has_changes(self, set, as_paths(cuts)[..at], changes)
+
     // One piece starts here, and the piece above has a hole where this branch would have gone.
     if set.has(cut) { changes.get_or_insert(@apply(cut), 0) += 1 }
     if set.has_parent_of(cut) {
@@ -60,10 +91,7 @@ pub fn Renaming.image(self, set: Branches<S>) -> Branches<S> {
     }
   }
 
-  cover = PrefixMap.new(changes)
-  var marks = Map<List<S>, Bool>()
-  for place, _ in cover.entries { marks[place] = total_along(cover, place) > 0 }
-  branches.from_marks(marks)
+  PrefixMap.new(changes)
 }
 
 // Returns the paths that have a rule or a mark. They cut the set into pieces that each move whole.
@@ -79,10 +107,21 @@ fn Renaming.cuts(self, set: Branches<S>) -> Set<List<S>> {
 
 // Adds up the changes at all of a path's prefixes.
 fn total_along<S: Key + Copy + Owned>(changes: PrefixMap<S, Int>, path: [S]) -> Int {
+  claim result == total_of(changes.entries, path)
+
   var total = 0
   for size in 0..path.size + 1 {
+    invariant total == if size == 0 { 0 } else { total_of(changes.entries, path[..size - 1]) }
+
     if changes.get(path[..size]) is some(change) { total += change }
   }
 
   total
+}
+
+// This table sends some path of the set to `end`.
+pub spec fn Renaming.reaches(self, set: Branches<S>, end: [S]) -> Bool {
+  any start: AnyPath<S> {
+    set.contains(start.segments) and @moved(start.segments) == end
+  }
 }

@@ -1,0 +1,237 @@
+// Why the count that `image` keeps for a place is the number of the set's paths that end up there.
+
+part of renaming
+
+spec fn as_paths<S: Key>(paths: [List<S>]) -> [AnyPath<S>] {
+  claim result.size == paths.size and every i in 0..paths.size { result[i].segments == paths[i] }
+
+  paths.map(path => AnyPath { segments: path })
+}
+
+spec fn lists_cuts<S: Key + Copy + Owned>(
+  moves: Renaming<S>,
+  set: Branches<S>,
+  cuts: [AnyPath<S>],
+) -> Bool {
+  cuts.all_distinct(cut => cut)
+    and every path: AnyPath<S> { cuts.has(path) == is_cut(moves, set, path.segments) }
+}
+
+proof fn set_lists_cuts<S: Key + Copy + Owned>(
+  moves: Renaming<S>,
+  set: Branches<S>,
+  cuts: [List<S>],
+) {
+  require cuts.all_distinct(cut => cut)
+  require every path: AnyPath<S> { cuts.has(path.segments) == is_cut(moves, set, path.segments) }
+  claim lists_cuts(moves, set, as_paths(cuts))
+
+  prove every path: AnyPath<S> { as_paths(cuts).has(path) == cuts.has(path.segments) }
+}
+
+// The path is in the set, and ends up at `end`.
+spec fn arrives<S: Key + Copy + Owned>(
+  moves: Renaming<S>,
+  set: Branches<S>,
+  path: AnyPath<S>,
+  end: [S],
+) -> Bool {
+  set.contains(path.segments) and moves.moved(path.segments) == end
+}
+
+// The path would arrive at `end` if it followed its parent.
+spec fn would_arrive<S: Key + Copy + Owned>(
+  moves: Renaming<S>,
+  set: Branches<S>,
+  path: AnyPath<S>,
+  end: [S],
+) -> Bool {
+  branches.parent_marked(set.marks.entries, path.segments)
+    and inherited(moves.targets.entries, path.segments) == end
+}
+
+spec fn change_at<S: Key + Copy + Owned>(
+  moves: Renaming<S>,
+  set: Branches<S>,
+  cuts: [AnyPath<S>],
+  end: [S],
+) -> Int {
+  cuts.count(cut => arrives(moves, set, cut, end))
+    - cuts.count(cut => would_arrive(moves, set, cut, end))
+}
+
+spec fn has_changes<S: Key + Copy + Owned>(
+  moves: Renaming<S>,
+  set: Branches<S>,
+  cuts: [AnyPath<S>],
+  changes: Map<List<S>, Int>,
+) -> Bool {
+  every end: AnyPath<S> {
+    (changes.get(end.segments) else 0) == change_at(moves, set, cuts, end.segments)
+  }
+}
+
+spec fn total_of<S: Key>(changes: Map<List<S>, Int>, path: [S]) -> Int {
+  (changes.get(path) else 0) + if path.is_empty() { 0 } else { total_of(changes, parent(path)) }
+}
+
+proof fn marks_follow_totals<S: Key>(
+  changes: Map<List<S>, Int>,
+  marks: Map<List<S>, Bool>,
+  path: [S],
+) {
+  require every place, is_in in marks { is_in == (total_of(changes, place) > 0) }
+  require every place, _ in changes { marks.has(place) }
+  claim branches.marked(marks, path) == (total_of(changes, path) > 0)
+
+  if not path.is_empty() { marks_follow_totals(changes, marks, parent(path)) }
+}
+
+// Lists the paths that arrive at `end`. Each is a cut, or else follows a parent that arrives at
+// the parent of `end`.
+spec fn arrivals<S: Key + Copy + Owned>(
+  moves: Renaming<S>,
+  set: Branches<S>,
+  cuts: [AnyPath<S>],
+  end: [S],
+) -> [AnyPath<S>] {
+  landed = cuts.filter(cut => arrives(moves, set, cut, end))
+  last = end.last() else return landed
+  landed + children(arrivals(moves, set, cuts, parent(end)), last)
+    .filter(child => not is_cut(moves, set, child.segments))
+}
+
+// Adds one segment to each path.
+spec fn children<S: Key>(paths: [AnyPath<S>], last: S) -> [AnyPath<S>] {
+  claim result.size == paths.size
+  claim every i in 0..paths.size {
+    result[i].segments == paths[i].segments + [last]
+      and parent(result[i].segments) == paths[i].segments
+  }
+
+  claim if paths.all_distinct(path => path) { result.all_distinct(path => path) }
+
+  paths.map(path => AnyPath { segments: path.segments + [last] })
+}
+
+proof fn arrivals_arrive<S: Key + Copy + Owned>(
+  moves: Renaming<S>,
+  set: Branches<S>,
+  cuts: [AnyPath<S>],
+  end: [S],
+) {
+  claim every path in arrivals(moves, set, cuts, end) { arrives(moves, set, path, end) }
+
+  if end.last() is some(last) {
+    arrivals_arrive(moves, set, cuts, parent(end))
+    prove every child in children(arrivals(moves, set, cuts, parent(end)), last) {
+      would_arrive(moves, set, child, end)
+    }
+  }
+}
+
+proof fn arrivals_are_complete<S: Key + Copy + Owned>(
+  moves: Renaming<S>,
+  set: Branches<S>,
+  cuts: [AnyPath<S>],
+  path: AnyPath<S>,
+  end: [S],
+) {
+  require lists_cuts(moves, set, cuts), arrives(moves, set, path, end)
+  claim arrivals(moves, set, cuts, end).has(path)
+  decreases end.size
+
+  if is_cut(moves, set, path.segments) {
+    prove cuts.filter(cut => arrives(moves, set, cut, end)).has(path)
+  } else {
+    arrivals_are_complete(
+      moves,
+      set,
+      cuts,
+      AnyPath { segments: parent(path.segments) },
+      parent(end),
+    )
+    last = end[end.size - 1]
+    prove path.segments == parent(path.segments) + [last]
+    prove children(arrivals(moves, set, cuts, parent(end)), last).has(path)
+  }
+}
+
+proof fn arrivals_are_distinct<S: Key + Copy + Owned>(
+  moves: Renaming<S>,
+  set: Branches<S>,
+  cuts: [AnyPath<S>],
+  end: [S],
+) {
+  require lists_cuts(moves, set, cuts)
+  claim arrivals(moves, set, cuts, end).all_distinct(path => path)
+
+  if not end.is_empty() { arrivals_are_distinct(moves, set, cuts, parent(end)) }
+}
+
+proof fn arrivals_show_reach<S: Key + Copy + Owned>(
+  moves: Renaming<S>,
+  set: Branches<S>,
+  cuts: [AnyPath<S>],
+  end: [S],
+) {
+  require lists_cuts(moves, set, cuts)
+  claim (arrivals(moves, set, cuts, end).size > 0) == moves.reaches(set, end)
+
+  arrivals_arrive(moves, set, cuts, end)
+  if arrivals(moves, set, cuts, end).first() is some(path) {
+    prove arrives(moves, set, path, end)
+  } else {
+    prove every start: AnyPath<S> { not arrives(moves, set, start, end) } by {
+      arrivals_are_complete(moves, set, cuts, start, end)
+    }
+  }
+}
+
+// The children that stop following their parents to `end` are the cuts that would have arrived.
+proof fn holes_match_cuts<S: Key + Copy + Owned>(
+  moves: Renaming<S>,
+  set: Branches<S>,
+  cuts: [AnyPath<S>],
+  end: [S],
+) {
+  require lists_cuts(moves, set, cuts), not end.is_empty()
+
+  spec below = children(arrivals(moves, set, cuts, parent(end)), end[end.size - 1])
+  claim below.count(child => is_cut(moves, set, child.segments))
+    == cuts.count(cut => would_arrive(moves, set, cut, end))
+
+  stopped = below.filter(child => is_cut(moves, set, child.segments))
+  holes = cuts.filter(cut => would_arrive(moves, set, cut, end))
+  arrivals_arrive(moves, set, cuts, parent(end))
+  arrivals_are_distinct(moves, set, cuts, parent(end))
+  prove every child in below { would_arrive(moves, set, child, end) }
+  prove every child in stopped { holes.has(child) }
+  prove every cut in holes { stopped.has(cut) } by {
+    prove would_arrive(moves, set, cut, end) and is_cut(moves, set, cut.segments)
+    arrivals_are_complete(moves, set, cuts, AnyPath { segments: parent(cut.segments) }, parent(end))
+    prove cut.segments == parent(cut.segments) + [end[end.size - 1]]
+    prove below.has(cut)
+  }
+
+  pigeonhole(stopped, path => path, holes)
+  pigeonhole(holes, path => path, stopped)
+}
+
+proof fn total_counts_arrivals<S: Key + Copy + Owned>(
+  moves: Renaming<S>,
+  set: Branches<S>,
+  cuts: [AnyPath<S>],
+  changes: Map<List<S>, Int>,
+  end: [S],
+) {
+  require lists_cuts(moves, set, cuts), has_changes(moves, set, cuts, changes)
+  claim total_of(changes, end) == arrivals(moves, set, cuts, end).size
+
+  prove (changes.get(AnyPath { segments: end }.segments) else 0) == change_at(moves, set, cuts, end)
+
+  if not end.is_empty() {
+    total_counts_arrivals(moves, set, cuts, changes, parent(end))
+    holes_match_cuts(moves, set, cuts, end)
+  }
+}
