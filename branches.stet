@@ -68,24 +68,64 @@ fn Branches.roots_marked(self, wanted: Bool) -> Set<List<S>> {
 }
 
 pub fn Branches.union(self, other: Branches<S>) -> Branches<S> {
+  claim every path: AnyPath<S> {
+    result.contains(path.segments) == (@contains(path.segments) or other.contains(path.segments))
+  }
+
   @combine(other, (in_this, in_other) => in_this or in_other)
 }
 
 pub fn Branches.intersection(self, other: Branches<S>) -> Branches<S> {
+  claim every path: AnyPath<S> {
+    result.contains(path.segments) == (@contains(path.segments) and other.contains(path.segments))
+  }
+
   @combine(other, (in_this, in_other) => in_this and in_other)
 }
 
 pub fn Branches.difference(self, other: Branches<S>) -> Branches<S> {
+  claim every path: AnyPath<S> {
+    result.contains(path.segments)
+      == (@contains(path.segments) and not other.contains(path.segments))
+  }
+
   @combine(other, (in_this, in_other) => in_this and not in_other)
 }
 
-pub fn Branches.complement(self) -> Branches<S> { Branches<S>.everything().difference(self) }
+pub fn Branches.complement(self) -> Branches<S> {
+  claim every path: AnyPath<S> { result.contains(path.segments) != @contains(path.segments) }
 
-// `keeps` has to refuse a path that's in neither set.
+  Branches<S>.everything().difference(self)
+}
+
 fn Branches.combine(self, other: Branches<S>, keeps: pure fn(Bool, Bool) -> Bool) -> Branches<S> {
+  proved require not keeps(false, false)
+  claim every path: AnyPath<S> {
+    result.contains(path.segments) == keeps(@contains(path.segments), other.contains(path.segments))
+  }
+
   var marks = Map<List<S>, Bool>()
-  for root, is_in in @marks.entries { marks[root] = keeps(is_in, other.has(root)) }
-  for root, is_in in other.marks.entries { marks[root] = keeps(@has(root), is_in) }
+  for root, is_in in @marks.entries {
+    invariant every key, mark in marks { mark == keeps(@contains(key), other.contains(key)) }
+    invariant every key, _ in @marks.entries { _rest.has(key) or marks.has(key) }
+
+    marks[root] = keeps(is_in, other.has(root))
+  }
+
+  for root, is_in in other.marks.entries {
+    invariant every key, mark in marks { mark == keeps(@contains(key), other.contains(key)) }
+    invariant every key, _ in @marks.entries { marks.has(key) }
+    invariant every key, _ in other.marks.entries { _rest.has(key) or marks.has(key) }
+
+    marks[root] = keeps(@has(root), is_in)
+  }
+
+  prove every path: AnyPath<S> {
+    marked(marks, path.segments) == keeps(@contains(path.segments), other.contains(path.segments))
+  } by {
+    combines_on_path(@marks.entries, other.marks.entries, keeps, marks, path.segments)
+  }
+
   from_marks(marks)
 }
 

@@ -85,3 +85,19 @@ proof fn every_mark_is_needed<S: Key>(reduced: Map<List<S>, Bool>, other: Map<Li
     prove parent_marked(reduced, root) == parent_marked(other, root)
   }
 }
+
+proof fn combines_on_path<S: Key>(
+  one: Map<List<S>, Bool>,
+  other: Map<List<S>, Bool>,
+  keeps: fn(Bool, Bool) -> Bool,
+  marks: Map<List<S>, Bool>,
+  path: [S],
+) {
+  require not keeps(false, false)
+  require every root, is_in in marks { is_in == keeps(marked(one, root), marked(other, root)) }
+  require every root, _ in one { marks.has(root) }
+  require every root, _ in other { marks.has(root) }
+  claim marked(marks, path) == keeps(marked(one, path), marked(other, path))
+
+  if not path.is_empty() { combines_on_path(one, other, keeps, marks, parent(path)) }
+}
