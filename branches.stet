@@ -39,10 +39,6 @@ pub fn Branches.everything() -> Branches<S> {
 
   var marks = Map<List<S>, Bool>()
   marks[[]] = true
-  prove every path: AnyPath<S> { marked(marks, path.segments) } by {
-    root_marks_everything(marks, path.segments)
-  }
-
   from_marks(marks)
 }
 
@@ -144,7 +140,6 @@ internal fn from_marks<S: Key + Copy + Owned>(take marks: Map<List<S>, Bool>) ->
 fn is_marked_in<S: Key + Copy + Owned>(marks: PrefixMap<S, Bool>, path: [S]) -> Bool {
   claim result == marked(marks.entries, path)
 
-  proof if has_no_match(marks.entries, path) { unmatched_paths_are_out(marks.entries, path) }
   (size, is_in) = marks.longest_match(path) else return false
   proof longest_mark_decides(marks.entries, path, size)
   is_in

@@ -80,9 +80,7 @@ pub fn Renaming.of(rules: [Rule<S>]) -> Renaming<S> fails Conflict<S> {
   }
 
   var targets = Map<List<S>, List<S>>()
-  for at, rule in rules {
-    invariant holds_rules(targets, rules[..at])
-
+  for rule in rules {
     if targets.put(rule.from, rule.to) is some(first) and first != rule.to {
       fail Conflict { from: rule.from, first, second: rule.to }
     }
@@ -162,8 +160,6 @@ pub fn Renaming.chain(series: [Renaming<S>]) -> Renaming<S> {
       series[middle..],
       AnyPath { segments: moved_in_turn(series[..middle], path.segments) }.segments,
     )
-  } by {
-    series_splits(series, middle, path.segments)
   }
 
   // allow(deep-input): each call halves the series, so it goes at most 48 levels deep.
@@ -181,10 +177,6 @@ pub fn Renaming.origins(self, path: [S]) -> Set<List<S>> {
   var found = Set<List<S>>()
   if @apply(path) == path { found.add(path) }
   for size in 0..path.size + 1 {
-    invariant every start in found { @moved(start) == path }
-    invariant is_settled(self, path, path, found)
-    invariant has_undone_rules(self, path, size, found)
-
     sources = @sources.get(path[..size]) else continue
     for at, from in sources {
       invariant every start in found { @moved(start) == path }
@@ -217,8 +209,6 @@ pub fn Renaming.rules(self) -> Set<Rule<S>> {
     if act_alike(@targets.entries, other) {
       every rule in result { other.get(rule.from) == rule.to }
     }
-  } by {
-    every_rule_is_needed(@targets.entries, other)
   }
 
   Set.of(@targets.entries.map((from, to) => Rule { from, to }))
@@ -294,7 +284,6 @@ fn index_by_target<S: Key + Copy + Owned>(targets: Map<List<S>, List<S>>) -> Sou
 fn destination<S: Key + Copy + Owned>(targets: Targets<S>, path: [S]) -> List<S> {
   claim result == moved(targets.entries, path)
 
-  proof if has_no_match(targets.entries, path) { unmatched_paths_stay(targets.entries, path) }
   (size, to) = targets.longest_match(path) else return copy path
   proof longest_rule_decides(targets.entries, path, size)
   to + path[size..]

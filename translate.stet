@@ -56,12 +56,7 @@ pub fn Renaming.image(self, set: Branches<S>) -> Branches<S> {
   cuts = @cuts(set).into_list()
   changes = @changes_in_cover(set, cuts)
   var marks = Map<List<S>, Bool>()
-  for place, _ in changes.entries {
-    invariant every key, is_in in marks { is_in == (total_of(changes.entries, key) > 0) }
-    invariant every key, _ in changes.entries { _rest.has(key) or marks.has(key) }
-
-    marks[place] = total_along(changes, place) > 0
-  }
+  for place, _ in changes.entries { marks[place] = total_along(changes, place) > 0 }
 
   spec listed = as_paths(cuts)
   prove lists_cuts(self, set, listed) by { set_lists_cuts(self, set, cuts) }

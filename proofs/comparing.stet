@@ -8,10 +8,7 @@ proof fn every_rule_is_needed<S: Key>(
   other: Map<List<S>, List<S>>,
 ) {
   require is_reduced(reduced), act_alike(reduced, other)
-  claim every from, to in reduced { other.get(from) == to } by {
-    prove moved(reduced, from) == moved(other, from)
-    prove inherited(reduced, from) == inherited(other, from)
-  }
+  claim every from, to in reduced { other.get(from) == to }
 }
 
 proof fn reduced_form_is_unique<S: Key>(one: Map<List<S>, List<S>>, other: Map<List<S>, List<S>>) {
@@ -19,6 +16,8 @@ proof fn reduced_form_is_unique<S: Key>(one: Map<List<S>, List<S>>, other: Map<L
   claim (one == other) == act_alike(one, other)
 
   if one == other { agreeing_on_rules_is_enough(one, other) }
+
+  // Each has all of the other's rules.
   if act_alike(one, other) {
     every_rule_is_needed(one, other)
     every_rule_is_needed(other, one)
@@ -38,19 +37,4 @@ proof fn agreeing_on_rules_is_enough<S: Key>(
 ) {
   require sends_as_listed(one, other), sends_as_listed(other, one)
   claim act_alike(one, other)
-
-  prove every path: List<S> { moved(one, path) == moved(other, path) } by {
-    agree_on_path(one, other, path)
-  }
-}
-
-proof fn agree_on_path<S: Key>(
-  one: Map<List<S>, List<S>>,
-  other: Map<List<S>, List<S>>,
-  path: [S],
-) {
-  require sends_as_listed(one, other), sends_as_listed(other, one)
-  claim moved(one, path) == moved(other, path)
-
-  if not path.is_empty() { agree_on_path(one, other, parent(path)) }
 }

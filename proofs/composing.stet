@@ -26,19 +26,5 @@ proof fn composes_on_path<S: Key + Copy + Owned>(
 
   claim moved(targets, path) == next.moved(first.moved(path))
 
-  if not targets.has(path) {
-    prove not next.targets.entries.has(first.moved(AnyPath { segments: path }.segments))
-    if not path.is_empty() {
-      composes_on_path(first, next, targets, parent(path))
-      prove parent(first.moved(path)) == first.moved(parent(path))
-    }
-  }
-}
-
-proof fn series_splits<S: Key + Copy + Owned>(series: [Renaming<S>], middle: Int, path: [S]) {
-  require 0 <= middle <= series.size
-  claim moved_in_turn(series, path)
-    == moved_in_turn(series[middle..], moved_in_turn(series[..middle], path))
-
-  if middle < series.size { series_splits(series[..series.size - 1], middle, path) }
+  if not path.is_empty() { composes_on_path(first, next, targets, parent(path)) }
 }

@@ -25,8 +25,6 @@ proof fn set_lists_cuts<S: Key + Copy + Owned>(
   require cuts.all_distinct(cut => cut)
   require every path: AnyPath<S> { cuts.has(path.segments) == is_cut(moves, set, path.segments) }
   claim lists_cuts(moves, set, as_paths(cuts))
-
-  prove every path: AnyPath<S> { as_paths(cuts).has(path) == cuts.has(path.segments) }
 }
 
 // The path is in the set, and ends up at `end`.
@@ -141,9 +139,7 @@ proof fn arrivals_are_complete<S: Key + Copy + Owned>(
   claim arrivals(moves, set, cuts, end).has(path)
   decreases end.size
 
-  if is_cut(moves, set, path.segments) {
-    prove cuts.filter(cut => arrives(moves, set, cut, end)).has(path)
-  } else {
+  if not is_cut(moves, set, path.segments) {
     arrivals_are_complete(
       moves,
       set,
@@ -152,7 +148,6 @@ proof fn arrivals_are_complete<S: Key + Copy + Owned>(
       parent(end),
     )
     last = end[end.size - 1]
-    prove path.segments == parent(path.segments) + [last]
     prove children(arrivals(moves, set, cuts, parent(end)), last).has(path)
   }
 }
@@ -205,12 +200,9 @@ proof fn holes_match_cuts<S: Key + Copy + Owned>(
   holes = cuts.filter(cut => would_arrive(moves, set, cut, end))
   arrivals_arrive(moves, set, cuts, parent(end))
   arrivals_are_distinct(moves, set, cuts, parent(end))
-  prove every child in below { would_arrive(moves, set, child, end) }
   prove every child in stopped { holes.has(child) }
   prove every cut in holes { stopped.has(cut) } by {
-    prove would_arrive(moves, set, cut, end) and is_cut(moves, set, cut.segments)
     arrivals_are_complete(moves, set, cuts, AnyPath { segments: parent(cut.segments) }, parent(end))
-    prove cut.segments == parent(cut.segments) + [end[end.size - 1]]
     prove below.has(cut)
   }
 

@@ -32,7 +32,5 @@ proof fn takes_path_back<S: Key + Copy + Owned>(
 
   if not is_cut(moves, used, AnyPath { segments: path }.segments) {
     takes_path_back(moves, used, back, parent(path))
-    prove parent(moves.moved(path)) == moves.moved(parent(path))
-    prove inherited(back, moves.moved(path)) == path
   }
 }

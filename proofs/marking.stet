@@ -10,20 +10,6 @@ proof fn longest_mark_decides<S: Key>(marks: Map<List<S>, Bool>, path: [S], size
   if size < path.size { longest_mark_decides(marks, parent(path), size) }
 }
 
-proof fn unmatched_paths_are_out<S: Key>(marks: Map<List<S>, Bool>, path: [S]) {
-  require has_no_match(marks, path)
-  claim not marked(marks, path)
-
-  if not path.is_empty() { unmatched_paths_are_out(marks, parent(path)) }
-}
-
-proof fn root_marks_everything<S: Key>(marks: Map<List<S>, Bool>, path: [S]) {
-  require marks.has(path[..0]), every _, is_in in marks { is_in }
-  claim marked(marks, path)
-
-  if not path.is_empty() { root_marks_everything(marks, parent(path)) }
-}
-
 // `kept` is `given`, without the marks that agree with their parents.
 spec fn has_needed_marks<S: Key>(given: Map<List<S>, Bool>, kept: Map<List<S>, Bool>) -> Bool {
   (every root, is_in in kept {
@@ -33,26 +19,9 @@ spec fn has_needed_marks<S: Key>(given: Map<List<S>, Bool>, kept: Map<List<S>, B
 
 proof fn dropping_implied_marks<S: Key>(given: Map<List<S>, Bool>, kept: Map<List<S>, Bool>) {
   require has_needed_marks(given, kept)
-  claim every path: AnyPath<S> { marked(kept, path.segments) == marked(given, path.segments) } by {
-    dropping_keeps_path(given, kept, path.segments)
-  }
+  claim every path: AnyPath<S> { marked(kept, path.segments) == marked(given, path.segments) }
 
   claim is_reduced(kept)
-
-  prove every root, is_in in kept { is_in != parent_marked(kept, root) } by {
-    if not root.is_empty() { dropping_keeps_path(given, kept, parent(root)) }
-  }
-}
-
-proof fn dropping_keeps_path<S: Key>(
-  given: Map<List<S>, Bool>,
-  kept: Map<List<S>, Bool>,
-  path: [S],
-) {
-  require has_needed_marks(given, kept)
-  claim marked(kept, path) == marked(given, path)
-
-  if not path.is_empty() { dropping_keeps_path(given, kept, parent(path)) }
 }
 
 proof fn reduced_form_is_unique<S: Key>(one: Map<List<S>, Bool>, other: Map<List<S>, Bool>) {
@@ -64,11 +33,6 @@ proof fn reduced_form_is_unique<S: Key>(one: Map<List<S>, Bool>, other: Map<List
       equal_marks_agree(one, other, path)
     }
   }
-
-  if every path: List<S> { marked(one, path) == marked(other, path) } {
-    every_mark_is_needed(one, other)
-    every_mark_is_needed(other, one)
-  }
 }
 
 proof fn equal_marks_agree<S: Key>(one: Map<List<S>, Bool>, other: Map<List<S>, Bool>, path: [S]) {
@@ -76,14 +40,6 @@ proof fn equal_marks_agree<S: Key>(one: Map<List<S>, Bool>, other: Map<List<S>, 
   claim marked(one, path) == marked(other, path)
 
   if not path.is_empty() { equal_marks_agree(one, other, parent(path)) }
-}
-
-proof fn every_mark_is_needed<S: Key>(reduced: Map<List<S>, Bool>, other: Map<List<S>, Bool>) {
-  require is_reduced(reduced), every path: List<S> { marked(reduced, path) == marked(other, path) }
-  claim every root, is_in in reduced { other.get(root) == is_in } by {
-    prove marked(reduced, root) == marked(other, root)
-    prove parent_marked(reduced, root) == parent_marked(other, root)
-  }
 }
 
 proof fn combines_on_path<S: Key>(

@@ -1,3 +1,5 @@
+// Why the longest matching rule decides a path, and why dropping implied rules changes nothing.
+
 part of renaming
 
 proof fn longest_rule_decides<S: Key>(targets: Map<List<S>, List<S>>, path: [S], size: Int) {
@@ -39,8 +41,6 @@ proof fn moves_by_longest_rule<S: Key + Copy + Owned>(
 
   claim every path: List<S> {
     if not rules.any(rule => rule.from.is_prefix_of(path)) { moved(targets, path) == path }
-  } by {
-    unmatched_paths_stay(targets, path)
   }
 }
 
@@ -55,24 +55,7 @@ spec fn has_needed_rules<S: Key>(
 
 proof fn dropping_implied_rules<S: Key>(given: Map<List<S>, List<S>>, kept: Map<List<S>, List<S>>) {
   require has_needed_rules(given, kept)
-  claim every path: AnyPath<S> { moved(kept, path.segments) == moved(given, path.segments) } by {
-    dropping_keeps_path(given, kept, path.segments)
-  }
+  claim every path: AnyPath<S> { moved(kept, path.segments) == moved(given, path.segments) }
 
   claim is_reduced(kept)
-
-  prove every from, to in kept { to != inherited(kept, from) } by {
-    if not from.is_empty() { dropping_keeps_path(given, kept, parent(from)) }
-  }
-}
-
-proof fn dropping_keeps_path<S: Key>(
-  given: Map<List<S>, List<S>>,
-  kept: Map<List<S>, List<S>>,
-  path: [S],
-) {
-  require has_needed_rules(given, kept)
-  claim moved(kept, path) == moved(given, path)
-
-  if not path.is_empty() { dropping_keeps_path(given, kept, parent(path)) }
 }

@@ -41,8 +41,6 @@ proof fn every_origin_is_a_candidate<S: Key + Copy + Owned>(
     unmatched_paths_stay(targets, start)
   } else if moves.moved(start) == path {
     longest_rule_decides(targets, start, size)
-    to = targets[start[..size]]
-    prove to.is_prefix_of(path) and start == start[..size] + path[to.size..]
   }
 }
 

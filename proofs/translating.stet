@@ -30,11 +30,5 @@ proof fn pulls_back_path<S: Key + Copy + Owned>(
 
   claim branches.marked(marks, path) == set.contains(moves.moved(path))
 
-  if not marks.has(path) {
-    prove not set.marks.entries.has(moves.moved(AnyPath { segments: path }.segments))
-    if not path.is_empty() {
-      pulls_back_path(moves, set, marks, parent(path))
-      prove parent(moves.moved(path)) == moves.moved(parent(path))
-    }
-  }
+  if not path.is_empty() { pulls_back_path(moves, set, marks, parent(path)) }
 }
