@@ -18,3 +18,10 @@
    Otherwise the inverse takes every path back to where it was.
 6. A translated set of branches has exactly the paths that the original's paths are sent to, or
    that are sent into it.
+
+## Other rules that a user would notice
+- If several pairs of paths collide, or two tables disagree on several paths, which example is given
+  may depend on the order in which the rules were given. So may the order of a returned Set.
+- The root is a path like any other, and so is a branch's own prefix. Moving all of a path's
+  children isn't the same as moving that path, even if the segment type has only a few values.
+- An inverse moves the paths that nothing reached by whichever of its rules match them.

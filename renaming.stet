@@ -12,7 +12,9 @@ part proofs/moving
 part proofs/comparing
 part proofs/origins
 part proofs/composing
-part proofs/translating, proofs/inverting, proofs/counting
+part proofs/translating
+part proofs/inverting
+part proofs/counting
 
 import ./branches
 import ./prefix_map { AnyPath, PrefixMap, has_no_match, is_longest_match, parent }
