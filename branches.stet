@@ -4,6 +4,7 @@
 // couldn't be exact, since a table can move part of a branch and leave the rest.
 
 part proofs/marking
+part proofs/describing
 
 import ./prefix_map { AnyPath, PrefixMap, has_no_match, is_longest_match, parent }
 
@@ -26,13 +27,28 @@ Branches<S> is Equal {
 // Makes the set of the `included` branches, with holes at the `excluded` ones. The longest prefix
 // that matches a path decides, and one that's in both lists is excluded.
 pub fn Branches.of(included: [List<S>], excluded: [List<S>] = []) -> Branches<S> {
+  claim every path: AnyPath<S> {
+    result.contains(path.segments) == selects(included, excluded, path.segments)
+  }
+
   var marks = Map<List<S>, Bool>()
   for root in included { marks[root] = true }
   for root in excluded { marks[root] = false }
+  prove holds_roots(marks, included, excluded)
+  prove every path: AnyPath<S> {
+    marked(marks, path.segments) == selects(included, excluded, path.segments)
+  } by {
+    marks_select(marks, included, excluded, path.segments)
+  }
+
   from_marks(marks)
 }
 
-pub fn Branches.nothing() -> Branches<S> { from_marks(Map<List<S>, Bool>()) }
+pub fn Branches.nothing() -> Branches<S> {
+  claim every path: AnyPath<S> { not result.contains(path.segments) }
+
+  from_marks(Map<List<S>, Bool>())
+}
 
 pub fn Branches.everything() -> Branches<S> {
   claim every path: AnyPath<S> { result.contains(path.segments) }
@@ -154,6 +170,15 @@ fn is_parent_marked_in<S: Key + Copy + Owned>(marks: PrefixMap<S, Bool>, path: [
 // The claims are written in terms of these definitions, which are never compiled.
 
 pub spec fn Branches.contains(self, path: [S]) -> Bool { marked(@marks.entries, path) }
+
+// The path is in some included branch, and in no hole that's as deep or deeper.
+pub spec fn selects<S: Key>(included: [List<S>], excluded: [List<S>], path: [S]) -> Bool {
+  any root in included {
+    root.is_prefix_of(path) and every hole in excluded {
+      if hole.is_prefix_of(path) { hole.size < root.size }
+    }
+  }
+}
 
 // A path is in the set if its own mark says so, or it has none and its parent is in.
 internal spec fn marked<S: Key>(marks: Map<List<S>, Bool>, path: [S]) -> Bool {

@@ -7,6 +7,19 @@ test "the longest prefix decides whether a path is in a set" {
   expect not set.has(path(each("", "docs", "src/gen", "src/gen/x")))
 }
 
+test "a root that's in both lists is excluded, even inside a branch" {
+  set = branches_of(["a", "a/x", "a/x/y"], excluded: ["a/x"])
+  expect set.has(path("a")) and not set.has(path("a/x")) and set.has(path("a/x/y"))
+}
+
+test "every small set has the model's paths" {
+  probes = paths_up_to(4, [:a, :b])
+  for chosen in model.small_selections() {
+    set = chosen.branches()
+    expect probes.all(probe => set.has(probe) == chosen.has(probe))
+  }
+}
+
 test "a set is described in the fewest prefixes" {
   set = branches_of(["a", "a/x", "b"], excluded: ["a/y", "a/y/z", "b", "c"])
   expect set.included() == paths(["a"]) and set.excluded() == paths(["a/y"])

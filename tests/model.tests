@@ -80,3 +80,11 @@ pub fn Selection.has(self, path: [Letter]) -> Bool {
 pub fn Selection.branches(self) -> Branches<Letter> {
   Branches.of(@included.map(root => root.list()), @excluded.map(root => root.list()))
 }
+
+// Every way to include, exclude, do both or do neither with five roots, four of which are nested.
+pub fn small_selections() -> List<Selection> {
+  roots: List<Short> = [[], [:a], [:a, :a], [:a, :a, :b], [:b]]
+  var subsets: List<List<Short>> = [[]]
+  for root in roots { subsets.append(subsets.map(subset => subset + [root])) }
+  subsets.flat_map(included => subsets.map(excluded => Selection { included, excluded }))
+}
