@@ -31,6 +31,15 @@ pub fn Branches.of(included: [List<S>], excluded: [List<S>] = []) -> Branches<S>
     result.contains(path.segments) == selects(included, excluded, path.segments)
   }
 
+  // However a set is described, the lists have all the roots that its own description has.
+  claim every root: AnyPath<S> {
+    if result.has_branch_at(root.segments) { included.has(root.segments) }
+  }
+
+  claim every root: AnyPath<S> {
+    if result.has_hole_at(root.segments) { excluded.has(root.segments) }
+  }
+
   var marks = Map<List<S>, Bool>()
   for root in included { marks[root] = true }
   for root in excluded { marks[root] = false }
@@ -66,16 +75,33 @@ pub fn Branches.has(self, path: [S]) -> Bool {
 
 internal fn Branches.has_parent_of(self, path: [S]) -> Bool { is_parent_marked_in(@marks, path) }
 
-pub fn Branches.is_empty(self) -> Bool { @marks.entries.is_empty() }
+pub fn Branches.is_empty(self) -> Bool {
+  claim result == every path: AnyPath<S> { not @contains(path.segments) }
+
+  proof only_empty_set_has_no_marks(@marks.entries)
+  @marks.entries.is_empty()
+}
 
 // Returns the roots of the set's branches. With `excluded`, it's the shortest description of the
 // set that `Branches.of` takes.
-pub fn Branches.included(self) -> Set<List<S>> { @roots_marked(true) }
+pub fn Branches.included(self) -> Set<List<S>> {
+  claim every root: AnyPath<S> { result.has(root.segments) == @has_branch_at(root.segments) }
+
+  @roots_marked(true)
+}
 
 // Returns the roots of the holes in the set's branches.
-pub fn Branches.excluded(self) -> Set<List<S>> { @roots_marked(false) }
+pub fn Branches.excluded(self) -> Set<List<S>> {
+  claim every root: AnyPath<S> { result.has(root.segments) == @has_hole_at(root.segments) }
+
+  @roots_marked(false)
+}
 
 fn Branches.roots_marked(self, wanted: Bool) -> Set<List<S>> {
+  claim every root: AnyPath<S> {
+    result.has(root.segments) == (@marks.entries.get(root.segments) == wanted)
+  }
+
   Set.of(@marks.entries.filter((_, is_in) => is_in == wanted).keys())
 }
 
@@ -170,6 +196,16 @@ fn is_parent_marked_in<S: Key + Copy + Owned>(marks: PrefixMap<S, Bool>, path: [
 // The claims are written in terms of these definitions, which are never compiled.
 
 pub spec fn Branches.contains(self, path: [S]) -> Bool { marked(@marks.entries, path) }
+
+// The path is in the set, and has no parent that is.
+pub spec fn Branches.has_branch_at(self, path: [S]) -> Bool {
+  @contains(path) and (path.is_empty() or not @contains(parent(path)))
+}
+
+// The path isn't in the set, but its parent is.
+pub spec fn Branches.has_hole_at(self, path: [S]) -> Bool {
+  not @contains(path) and not path.is_empty() and @contains(parent(path))
+}
 
 // The path is in some included branch, and in no hole that's as deep or deeper.
 pub spec fn selects<S: Key>(included: [List<S>], excluded: [List<S>], path: [S]) -> Bool {

@@ -26,3 +26,45 @@ proof fn marks_select<S: Key>(
 
   if not path.is_empty() { marks_select(marks, included, excluded, parent(path)) }
 }
+
+// Each mark of a reduced set differs from its parent, so one of the two is in the set.
+proof fn only_empty_set_has_no_marks<S: Key + Copy>(marks: Map<List<S>, Bool>) {
+  require is_reduced(marks)
+  claim marks.is_empty() == every path: AnyPath<S> { not marked(marks, path.segments) }
+
+  if marks.keys().first() is some(root) {
+    prove marked(marks, AnyPath { segments: root }.segments)
+      or (not root.is_empty() and marked(marks, AnyPath { segments: parent(root) }.segments))
+  }
+}
+
+// The roots of a set's branches and holes are its marks, so they select its paths.
+internal proof fn roots_describe_set<S: Key + Copy + Owned>(
+  set: Branches<S>,
+  included: [List<S>],
+  excluded: [List<S>],
+) {
+  require every root: AnyPath<S> {
+    included.has(root.segments) == set.has_branch_at(root.segments)
+  }
+
+  require every root: AnyPath<S> {
+    excluded.has(root.segments) == set.has_hole_at(root.segments)
+  }
+
+  claim every path: AnyPath<S> {
+    selects(included, excluded, path.segments) == set.contains(path.segments)
+  } by {
+    marks_select(set.marks.entries, included, excluded, path.segments)
+  }
+
+  prove every root in included { set.has_branch_at(root) } by {
+    prove included.has(AnyPath { segments: root }.segments)
+  }
+
+  prove every root in excluded { set.has_hole_at(root) } by {
+    prove excluded.has(AnyPath { segments: root }.segments)
+  }
+
+  prove holds_roots(set.marks.entries, included, excluded)
+}

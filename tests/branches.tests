@@ -25,6 +25,12 @@ test "a set is described in the fewest prefixes" {
   expect set.included() == paths(["a"]) and set.excluded() == paths(["a/y"])
 }
 
+test "a hole with no branch around it leaves a set empty" {
+  set = branches_of(each([], ["a"], ["a/x"]), excluded: ["a", "a/x"])
+  expect set.is_empty() and set == Branches.nothing()
+  expect set.included().is_empty() and set.excluded().is_empty()
+}
+
 test "nothing and everything are each other's complements" {
   expect Branches<Text>.nothing().complement() == Branches.everything()
   expect Branches<Text>.everything().complement().is_empty()
@@ -36,6 +42,20 @@ test "a set has the model's paths, and can be rebuilt from its description" (cho
   for probe in paths_up_to(4) { expect set.has(probe) == chosen.has(probe) }
   expect set.is_empty() == not paths_up_to(4).any(probe => chosen.has(probe))
   expect Branches.of(set.included().into_list(), set.excluded().into_list()) == set
+}
+
+test "all the small sets with the same paths have one description, and none is shorter" {
+  probes = paths_up_to(4, [:a, :b])
+  var by_paths = Map<List<Bool>, (Set<List<Letter>>, Set<List<Letter>>)>()
+  for chosen in model.small_selections() {
+    set = chosen.branches()
+    (included, excluded) = (set.included(), set.excluded())
+    members = probes.map(probe => chosen.has(probe))
+    expect by_paths.get_or_insert(members, (included, excluded)) == (included, excluded)
+    expect included.size <= chosen.included.size and excluded.size <= chosen.excluded.size
+    expect set.is_empty() == not members.has(true)
+    expect Branches.of(included.into_list(), excluded.into_list()) == set
+  }
 }
 
 test "sets combine and compare path by path" (left: Selection, right: Selection) {
