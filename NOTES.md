@@ -22,6 +22,8 @@
 ## Other rules that a user would notice
 - If several pairs of paths collide, or two tables disagree on several paths, which example is given
   may depend on the order in which the rules were given. So may the order of a returned Set.
+- If several rules conflict, the `Conflict` names the earliest one that contradicts a rule before
+  it. A rule conflicts even if it would have changed nothing.
 - The root is a path like any other, and so is a branch's own prefix. Moving all of a path's
   children isn't the same as moving that path, even if the segment type has only a few values.
 - An inverse moves the paths that nothing reached by whichever of its rules match them.

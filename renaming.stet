@@ -25,7 +25,8 @@ pub type Branches<S: Key + Copy + Owned> = branches.Branches<S>
 // Moves `from`, and everything below it, to `to`. Either may be the empty path, which is the root.
 pub data Rule<S: Key + Copy + Owned> { from: List<S>, to: List<S> }
 
-// Two rules of one table send `from` to different places.
+// Two rules of one table send `from` to different places. `second` is from the earliest rule that
+// contradicts one before it, and `first` is from that one.
 pub data Conflict<S: Key + Copy + Owned> { from: List<S>, first: List<S>, second: List<S> }
 
 Conflict<S: Shown> is Shown {
@@ -67,6 +68,7 @@ pub fn Renaming.of(rules: [Rule<S>]) -> Renaming<S> fails Conflict<S> {
     any other in rules { one.from == other.from and one.to != other.to }
   }
 
+  claim if fails Conflict(found) { is_first_conflict(found, rules) }
   claim if succeeds {
     every path: List<S> {
       every rule in rules {
@@ -329,6 +331,20 @@ spec fn is_reduced<S: Key>(targets: Map<List<S>, List<S>>) -> Bool {
 spec fn decides<S: Key + Copy + Owned>(rule: Rule<S>, rules: [Rule<S>], path: [S]) -> Bool {
   rule.from.is_prefix_of(path) and every other in rules {
     if other.from.is_prefix_of(path) { other.from.size <= rule.from.size }
+  }
+}
+
+// Both of the conflict's rules were given, in its order, and no rules conflict before its second.
+spec fn is_first_conflict<S: Key + Copy + Owned>(conflict: Conflict<S>, rules: [Rule<S>]) -> Bool {
+  conflict.first != conflict.second and any at in 0..rules.size {
+    rules[at].from == conflict.from
+      and rules[at].to == conflict.second
+      and (any earlier in rules[..at] {
+        earlier.from == conflict.from and earlier.to == conflict.first
+      })
+      and every one in rules[..at] {
+        every other in rules[..at] { one.from != other.from or one.to == other.to }
+      }
   }
 }
 

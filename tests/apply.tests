@@ -1,5 +1,5 @@
 import renaming { Conflict, Renaming, Rule }
-import ./model { Draft, moved, path, paths_up_to, rules_of, table_of }
+import ./model { Draft, Letter, moved, path, paths_up_to, rules_of, table_of }
 
 test "the longest matching rule decides, whatever their order" {
   general = ("src", "lib")
@@ -34,6 +34,34 @@ test "a prefix can be given twice, but can't have two targets" {
   }
 
   expect "{Conflict<Int> { from: [1], first: [2], second: [] }}" == "[1] is sent to both [2] and []"
+}
+
+test "a conflict names the earliest rule that contradicts another" {
+  moves = [("a", "b"), ("x", "y"), ("a", "b"), ("x", ""), ("a", "c"), ("x", "z")]
+  expect table_of(moves) fails Conflict { from: ["x"], first: ["y"], second: [] }
+}
+
+test "rules conflict even if one of them changes nothing" {
+  expect table_of([("a", "b"), ("a/x", "c"), ("a/x", "b/x")]) fails Conflict {
+    from: ["a", "x"],
+    first: ["c"],
+    second: ["b", "x"],
+  }
+
+  expect table_of([("", "v1"), ("", "")]) fails Conflict { from: [], first: ["v1"], second: [] }
+}
+
+test "any rules are accepted, or refused with their first conflict" (draft: Draft) {
+  // The other tests' rules come from `rules_of`, which leaves out conflicts and repeats.
+  rules = draft.map(((from, to)) => Rule<Letter> { from, to })
+  expected = model.first_conflict(rules)
+  moves = Renaming.of(rules) catch Conflict(found) {
+    expect expected == found
+    return
+  }
+
+  expect expected is none
+  for start in paths_up_to(4) { expect moves.apply(start) == moved(rules, start) }
 }
 
 data Part { kind: Char, number: Int }

@@ -1,5 +1,5 @@
 // What the other tests share: a slow model that follows the spec's words, and small inputs.
-import renaming { Branches, Renaming, Rule }
+import renaming { Branches, Conflict, Renaming, Rule }
 
 // With so few segments, generated rules often overlap. A variant has no order, so this also shows
 // that the package doesn't need one.
@@ -15,6 +15,19 @@ pub fn rules_of(draft: Draft) -> List<Rule<Letter>> {
   }
 
   rules
+}
+
+// Compares each rule with all those before it.
+pub fn first_conflict(rules: [Rule<Letter>]) -> Conflict<Letter>? {
+  for at, later in rules {
+    for earlier in rules[..at] {
+      if earlier.from == later.from and earlier.to != later.to {
+        return Conflict { from: later.from, first: earlier.to, second: later.to }
+      }
+    }
+  }
+
+  none
 }
 
 // Where the rules send a path.
