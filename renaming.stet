@@ -15,6 +15,7 @@ part proofs/composing
 part proofs/translating
 part proofs/inverting
 part proofs/counting
+part proofs/sorting
 
 import ./branches
 import ./prefix_map { AnyPath, PrefixMap, has_no_match, is_longest_match, parent }
@@ -203,10 +204,7 @@ pub fn Renaming.origins(self, path: [S]) -> Set<List<S>> {
 // Returns the fewest rules that act as this table does.
 pub fn Renaming.rules(self) -> Set<Rule<S>> {
   // These depend only on where paths go, so tables that act alike have the same ones.
-  claim every rule: Rule<S> {
-    result.has(rule)
-      == (rule.to == @moved(rule.from) and rule.to != inherited(@targets.entries, rule.from))
-  }
+  claim every rule: Rule<S> { result.has(rule) == @needs(rule) }
 
   // Any other rules that act alike have to include all of them.
   claim every other: Map<List<S>, List<S>> {
@@ -220,7 +218,13 @@ pub fn Renaming.rules(self) -> Set<Rule<S>> {
 
 // Returns the same rules in order of `from`, for printing or saving.
 pub fn Renaming.sorted_rules<S: Key + Copy + Owned + Ordered>(self) -> List<Rule<S>> {
-  @rules().into_list().sorted_by(rule => rule.from[..])
+  claim every rule: Rule<S> { result.has(rule) == @needs(rule) }
+  claim result.strictly_sorted((one, other) => one.from < other.from)
+
+  listed = @rules().into_list()
+  proof prefixes_are_ordered(listed)
+  prove listed.all_distinct(rule => rule.from)
+  listed.sorted_by(rule => rule.from[..])
 }
 
 // Returns a path that the two tables send to different places, or none if they act alike.
@@ -304,6 +308,11 @@ fn inherited_destination<S: Key + Copy + Owned>(targets: Targets<S>, path: [S]) 
 // The claims are written in terms of these definitions, which are never compiled.
 
 pub spec fn Renaming.moved(self, path: [S]) -> [S] { moved(@targets.entries, path) }
+
+// The rule sends its prefix where the table does, and following its parent wouldn't get it there.
+pub spec fn Renaming.needs(self, rule: Rule<S>) -> Bool {
+  rule.to == @moved(rule.from) and rule.to != inherited(@targets.entries, rule.from)
+}
 
 // A path goes where its own rule says, or else along with its parent. `longest_rule_decides` and
 // `unmatched_paths_stay` prove that this is the same as going by the longest match.
