@@ -2,7 +2,7 @@
 // for its proof. This file has no `pub module` line, so users can't import it.
 
 import ./branches
-import ./renaming { Branches }
+import ./renaming { Branches, Renaming, Rule }
 
 // A set can be saved by `included` and `excluded`, and loaded by `Branches.of`.
 pub fn reload_set<S: Key + Copy + Owned>(set: Branches<S>) -> Branches<S> {
@@ -12,4 +12,37 @@ pub fn reload_set<S: Key + Copy + Owned>(set: Branches<S>) -> Branches<S> {
   excluded = set.excluded().into_list()
   proof branches.roots_describe_set(set, included, excluded)
   Branches.of(included, excluded)
+}
+
+// A table's own rules are never refused, and make the same table again.
+pub fn reload_table<S: Key + Copy + Owned>(moves: Renaming<S>) -> Renaming<S> {
+  claim succeeds and result == moves
+
+  saved = moves.rules().into_list()
+  loaded = Renaming.of(saved)
+  proof renaming.rules_describe_table(moves, saved, loaded)
+  loaded
+}
+
+pub fn reload_sorted_table<S: Key + Copy + Owned + Ordered>(moves: Renaming<S>) -> Renaming<S> {
+  claim succeeds and result == moves
+
+  saved = moves.sorted_rules()
+  loaded = Renaming.of(saved)
+  proof renaming.rules_describe_table(moves, saved, loaded)
+  loaded
+}
+
+// Two tables save the same list exactly when they act alike, so saved tables can be compared.
+pub fn save_alike<S: Key + Copy + Owned + Ordered>(one: Renaming<S>, other: Renaming<S>) -> Bool {
+  claim result == (one == other)
+
+  (first, second) = (one.sorted_rules(), other.sorted_rules())
+  prove if first == second { one == other } by { renaming.rules_describe_table(other, second, one) }
+  prove if one == other { first == second } by {
+    prove every rule: Rule<S> { one.needs(rule) == other.needs(rule) }
+    same_members_sorted(first, second, (a, b) => a.from < b.from)
+  }
+
+  first == second
 }

@@ -71,6 +71,10 @@ pub fn Renaming.of(rules: [Rule<S>]) -> Renaming<S> fails Conflict<S> {
 
   claim if fails Conflict(found) { is_first_conflict(found, rules) }
   claim if succeeds {
+    every rule in rules { result.moved(rule.from) == rule.to }
+  }
+
+  claim if succeeds {
     every path: List<S> {
       every rule in rules {
         if decides(rule, rules, path) { result.moved(path) == rule.to + path[rule.from.size..] }
@@ -81,6 +85,13 @@ pub fn Renaming.of(rules: [Rule<S>]) -> Renaming<S> fails Conflict<S> {
   claim if succeeds {
     every path: List<S> {
       if not rules.any(rule => rule.from.is_prefix_of(path)) { result.moved(path) == path }
+    }
+  }
+
+  // The table has no rule that wasn't given.
+  claim if succeeds {
+    every rule: Rule<S> {
+      if result.needs(rule) { rules.has(rule) }
     }
   }
 

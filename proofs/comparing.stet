@@ -38,3 +38,28 @@ proof fn agreeing_on_rules_is_enough<S: Key>(
   require sends_as_listed(one, other), sends_as_listed(other, one)
   claim act_alike(one, other)
 }
+
+// If one table follows all of another's rules, and has none besides, the two act alike.
+internal proof fn rules_describe_table<S: Key + Copy + Owned>(
+  moves: Renaming<S>,
+  rules: [Rule<S>],
+  loaded: Renaming<S>,
+) {
+  require every rule: Rule<S> { rules.has(rule) == moves.needs(rule) }
+  require every rule in rules { loaded.moved(rule.from) == rule.to }
+  require every rule: Rule<S> {
+    if loaded.needs(rule) { rules.has(rule) }
+  }
+
+  claim act_alike(loaded.targets.entries, moves.targets.entries)
+
+  prove every from, to in moves.targets.entries { loaded.moved(from) == to } by {
+    prove rules.has(Rule { from, to })
+  }
+
+  prove every from, to in loaded.targets.entries { moves.moved(from) == to } by {
+    prove rules.has(Rule { from, to })
+  }
+
+  agreeing_on_rules_is_enough(loaded.targets.entries, moves.targets.entries)
+}

@@ -28,3 +28,21 @@ test "the sorted rules are the table's rules, each once and in order" (draft: Dr
   expect Set.of(sorted) == moves.rules()
   for at in 1..sorted.size { expect sorted[at - 1].from < sorted[at].from }
 }
+
+test "a saved table loads as it was, and saves the same way again" (draft: Draft) {
+  moves = Renaming.of(numbered(draft))
+  loaded = Renaming.of(moves.sorted_rules())
+  expect loaded == moves and loaded.sorted_rules() == moves.sorted_rules()
+  expect Renaming.of(numbered(draft).reversed()).sorted_rules() == moves.sorted_rules()
+}
+
+test "a composed table loads as it was, in either order of its rules" (one: Draft, two: Draft) {
+  both = Renaming.of(rules_of(one)).then(Renaming.of(rules_of(two)))
+  saved = both.rules().into_list()
+  expect Renaming.of(saved) == both and Renaming.of(saved.reversed()) == both
+}
+
+test "the table that moves nothing is saved as no rules" {
+  expect Renaming<Text>.identity().sorted_rules().is_empty()
+  expect Renaming<Text>.of([]) == Renaming.identity()
+}
