@@ -19,6 +19,13 @@ pub fn Renaming.inverse(self) -> Renaming<S> fails Collision<S> {
     every path: AnyPath<S> { result.moved(@moved(path.segments)) == path.segments }
   }
 
+  // The table undoes its inverse at just the places that it reaches.
+  claim if succeeds {
+    every end: AnyPath<S> {
+      (@moved(result.moved(end.segments)) == end.segments) == @has_origin(end.segments)
+    }
+  }
+
   // No inverse is ever given for a table that merges two paths.
   claim every one: List<S> {
     every other: List<S> {
@@ -39,6 +46,16 @@ pub fn Renaming.inverse_within(self, used: Branches<S>) -> Renaming<S> fails Col
   claim if succeeds {
     every path: AnyPath<S> {
       if used.contains(path.segments) { result.moved(@moved(path.segments)) == path.segments }
+    }
+  }
+
+  // Wherever a path of `used` arrives, the inverse leads into `used`, and the table undoes that.
+  claim if succeeds {
+    every end: AnyPath<S> {
+      if @reaches(used, end.segments) {
+        used.contains(result.moved(end.segments))
+          and @moved(result.moved(end.segments)) == end.segments
+      }
     }
   }
 
@@ -90,4 +107,9 @@ pub spec fn Renaming.shows(self, collision: Collision<S>) -> Bool {
   collision.first != collision.second
     and @moved(collision.first) == collision.destination
     and @moved(collision.second) == collision.destination
+}
+
+// This table sends some path to `end`.
+pub spec fn Renaming.has_origin(self, end: [S]) -> Bool {
+  any start: AnyPath<S> { @moved(start.segments) == end }
 }

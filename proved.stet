@@ -2,6 +2,7 @@
 // for its proof. This file has no `pub module` line, so users can't import it.
 
 import ./branches
+import ./prefix_map { AnyPath }
 import ./renaming { Branches, Renaming, Rule }
 
 // A set can be saved by `included` and `excluded`, and loaded by `Branches.of`.
@@ -45,4 +46,26 @@ pub fn save_alike<S: Key + Copy + Owned + Ordered>(one: Renaming<S>, other: Rena
   }
 
   first == second
+}
+
+// A table followed by its inverse is the table that moves nothing.
+pub fn undoes_table<S: Key + Copy + Owned>(moves: Renaming<S>) -> Bool {
+  claim if succeeds { result }
+
+  moves.then(moves.inverse()) == Renaming.identity()
+}
+
+// So is the inverse followed by the table, exactly when the table leaves no place unreached.
+pub fn undoes_inverse<S: Key + Copy + Owned>(moves: Renaming<S>) -> Bool {
+  claim if succeeds {
+    result == every end: AnyPath<S> { moves.has_origin(end.segments) }
+  }
+
+  back = moves.inverse()
+  there_again = back.then(moves)
+  prove every end: AnyPath<S> {
+    (there_again.moved(end.segments) == end.segments) == moves.has_origin(end.segments)
+  }
+
+  there_again == Renaming.identity()
 }

@@ -49,8 +49,17 @@ type Sources<S: Key + Copy + Owned> = PrefixMap<S, List<List<S>>>
 Renaming<S> is Equal {
   fn equals(self, other: Self) -> Bool {
     claim result == act_alike(@targets.entries, other.targets.entries)
+    claim if result {
+      every path: AnyPath<S> { @moved(path.segments) == other.moved(path.segments) }
+    }
 
     proof reduced_form_is_unique(@targets.entries, other.targets.entries)
+    prove if @targets.entries == other.targets.entries {
+      every path: AnyPath<S> { @moved(path.segments) == other.moved(path.segments) }
+    } by {
+      equal_rules_agree(@targets.entries, other.targets.entries)
+    }
+
     @targets.entries == other.targets.entries
   }
 }

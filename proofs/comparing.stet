@@ -24,6 +24,11 @@ proof fn reduced_form_is_unique<S: Key>(one: Map<List<S>, List<S>>, other: Map<L
   }
 }
 
+proof fn equal_rules_agree<S: Key>(one: Map<List<S>, List<S>>, other: Map<List<S>, List<S>>) {
+  require one == other
+  claim every path: AnyPath<S> { moved(one, path.segments) == moved(other, path.segments) }
+}
+
 spec fn sends_as_listed<S: Key>(
   targets: Map<List<S>, List<S>>,
   listed: Map<List<S>, List<S>>,

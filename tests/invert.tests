@@ -1,5 +1,7 @@
 import renaming { Branches, Collision, Renaming, Rule }
-import ./model { Draft, Letter, Selection, Short, branches_of, moved, paths_up_to, rule, table_of }
+import ./model {
+  Draft, Letter, Selection, Short, branches_of, moved, path, paths_up_to, rule, table_of,
+}
 
 test "a rotation is undone in both directions" {
   rotate = table_of([("a", "b"), ("b", "c"), ("c", "a")])
@@ -34,6 +36,21 @@ test "a branch that's pushed down is lifted back, though that can't be inverted 
   expect back.sorted_rules() == [rule("docs/v1", "docs")]
   expect back.inverse() fails Collision { .. }
   expect table_of([("", "v1")]).inverse().sorted_rules() == [rule("v1", "")]
+}
+
+test "a table doesn't undo its inverse at a place that nothing reaches" {
+  moves = table_of([("docs", "docs/v1")])
+  back = moves.inverse()
+  expect moves.apply(back.apply(path("docs/v1/faq"))) == path("docs/v1/faq")
+  expect moves.origins(path("docs/faq")).is_empty()
+    and back.apply(path("docs/faq")) == path("docs/faq")
+  expect moves.apply(back.apply(path("docs/faq"))) == path("docs/v1/faq")
+}
+
+test "a place that nothing reaches is still moved by the inverse's rules" {
+  back = table_of([("a", "b"), ("b", "a"), ("a/x", "b/x/v1")]).inverse()
+  expect back.apply(path("b/x/v1/faq")) == path("a/x/faq")
+  expect back.apply(path("b/x/faq")) == path("a/x/faq")
 }
 
 test "a move can be undone if its target wasn't in use" {
@@ -97,4 +114,25 @@ test "a series in which no paths meet is always undone" (steps: SafeSteps) {
   // It's an inverse from the other side too, unless there's a place where nothing arrives.
   is_onto = moves.image(Branches.everything()) == Branches.everything()
   expect (back.then(moves) == Renaming.identity()) == is_onto
+}
+
+test "a table undoes its inverse at just the places that it reaches" (steps: SafeSteps) {
+  series = steps.map(rules_for)
+  back = Renaming.chain(series.map(rules => Renaming.of(rules))).inverse()
+  for end in paths_up_to(3) {
+    var there_again = back.apply(end)
+    for rules in series { there_again = moved(rules, there_again) }
+    expect (there_again == end) == is_reached(series, end)
+  }
+}
+
+// Follows the path back through each step. It either stayed where it was, or was moved by a rule.
+fn is_reached(series: [List<Rule<Letter>>], end: [Letter]) -> Bool {
+  rules = series.last() else return true
+  candidates = [copy end] + rules
+    .filter(undone => end.starts_with(undone.to))
+    .map(undone => undone.from + end[undone.to.size..])
+  candidates.any(
+    start => moved(rules, start) == end and is_reached(series[..series.size - 1], start)
+  )
 }
