@@ -69,3 +69,33 @@ pub fn undoes_inverse<S: Key + Copy + Owned>(moves: Renaming<S>) -> Bool {
 
   there_again == Renaming.identity()
 }
+
+// Generic code is only proved for the types that it's called with. So this makes every call that a
+// user can, and a new one belongs here too.
+fn call_everything<S: Key + Copy + Owned + Ordered>(rules: [Rule<S>], roots: [List<S>], path: [S]) {
+  set = Branches.of(roots).union(Branches.nothing()).intersection(Branches.everything())
+  _ = (set.has(path), set.is_empty(), set.difference(set) == set.complement(), reload_set(set))
+
+  moves = Renaming.chain([Renaming.of(rules), Renaming.identity()])
+  _ = (moves.apply(path), moves.origins(path), moves.disagreement(moves.then(moves)))
+  _ = (moves.image(set), moves.preimage(set), moves.inverse_within(set))
+  _ = (reload_table(moves), reload_sorted_table(moves), save_alike(moves, moves))
+  _ = (undoes_table(moves), undoes_inverse(moves))
+}
+
+pub fn with_int_segments(rules: [Rule<Int>], roots: [List<Int>], path: [Int]) {
+  call_everything(rules, roots, path)
+}
+
+pub fn with_text_segments(rules: [Rule<Text>], roots: [List<Text>], path: [Text]) {
+  call_everything(rules, roots, path)
+}
+
+// A user's own segment type may be a record, which is compared and ordered field by field.
+pub data Part { name: Text, number: Int }
+
+Part is Ordered
+
+pub fn with_record_segments(rules: [Rule<Part>], roots: [List<Part>], path: [Part]) {
+  call_everything(rules, roots, path)
+}
