@@ -73,6 +73,8 @@ pub fn undoes_inverse<S: Key + Copy + Owned>(moves: Renaming<S>) -> Bool {
 // Generic code is only proved for the types that it's called with. So this makes every call that a
 // user can, and a new one belongs here too.
 fn call_everything<S: Key + Copy + Owned + Ordered>(rules: [Rule<S>], roots: [List<S>], path: [S]) {
+  claim terminates
+
   set = Branches.of(roots).union(Branches.nothing()).intersection(Branches.everything())
   _ = (set.has(path), set.is_empty(), set.difference(set) == set.complement(), reload_set(set))
 

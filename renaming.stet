@@ -6,6 +6,9 @@
 
 pub module
 
+// No index, slice or call here may be out of range, whatever a user passes.
+must only panic explicitly
+
 part invert
 part translate
 part proofs/moving

@@ -55,11 +55,13 @@ pub fn Renaming.image(self, set: Branches<S>) -> Branches<S> {
   // cover each place settles that without comparing every pair of pieces.
   cuts = @cuts(set).into_list()
   changes = @changes_in_cover(set, cuts)
+  spec listed = as_paths(cuts)
+  prove lists_cuts(self, set, listed) by { set_lists_cuts(self, set, cuts) }
+  proof totals_fit(self, set, listed, changes.entries)
+
   var marks = Map<List<S>, Bool>()
   for place, _ in changes.entries { marks[place] = total_along(changes, place) > 0 }
 
-  spec listed = as_paths(cuts)
-  prove lists_cuts(self, set, listed) by { set_lists_cuts(self, set, cuts) }
   prove every end: AnyPath<S> {
     branches.marked(marks, end.segments) == @reaches(set, end.segments)
   } by {
@@ -102,12 +104,16 @@ fn Renaming.cuts(self, set: Branches<S>) -> Set<List<S>> {
 
 // Adds up the changes at all of a path's prefixes.
 fn total_along<S: Key + Copy + Owned>(changes: PrefixMap<S, Int>, path: [S]) -> Int {
+  proved require has_small_totals(changes.entries)
   claim result == total_of(changes.entries, path)
 
   var total = 0
   for size in 0..path.size + 1 {
     invariant total == if size == 0 { 0 } else { total_of(changes.entries, path[..size - 1]) }
 
+    prove 0
+      <= total_of(changes.entries, AnyPath { segments: path[..size] }.segments)
+      <= Size.max_items()
     if changes.get(path[..size]) is some(change) { total += change }
   }
 

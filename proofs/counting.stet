@@ -227,3 +227,42 @@ proof fn total_counts_arrivals<S: Key + Copy + Owned>(
     holes_match_cuts(moves, set, cuts, end)
   }
 }
+
+// No place is covered by more pieces than a list can hold, so adding up its changes can't overflow.
+spec fn has_small_totals<S: Key>(changes: Map<List<S>, Int>) -> Bool {
+  every end: AnyPath<S> { 0 <= total_of(changes, end.segments) <= Size.max_items() }
+}
+
+proof fn totals_fit<S: Key + Copy + Owned>(
+  moves: Renaming<S>,
+  set: Branches<S>,
+  cuts: [AnyPath<S>],
+  changes: Map<List<S>, Int>,
+) {
+  require lists_cuts(moves, set, cuts), has_changes(moves, set, cuts, changes)
+  require cuts.size <= Size.max_items()
+  claim has_small_totals(changes)
+
+  prove every end: AnyPath<S> { 0 <= total_of(changes, end.segments) <= cuts.size } by {
+    total_counts_arrivals(moves, set, cuts, changes, end.segments)
+    each_piece_arrives_once(moves, set, cuts, end.segments)
+  }
+}
+
+// Each arrival belongs to a different piece, which lands no deeper than `end`.
+proof fn each_piece_arrives_once<S: Key + Copy + Owned>(
+  moves: Renaming<S>,
+  set: Branches<S>,
+  cuts: [AnyPath<S>],
+  end: [S],
+) {
+  claim arrivals(moves, set, cuts, end).size
+    <= cuts.count(cut => moves.moved(cut.segments).size <= end.size)
+
+  if not end.is_empty() {
+    each_piece_arrives_once(moves, set, cuts, parent(end))
+    prove cuts.count(cut => arrives(moves, set, cut, end))
+        + cuts.count(cut => moves.moved(cut.segments).size <= parent(end).size)
+      <= cuts.count(cut => moves.moved(cut.segments).size <= end.size)
+  }
+}

@@ -12,7 +12,11 @@ fn timed(name: Str, check: fn() -> Bool) {
   Console.print("{name}: {(Clock.monotonic() - start).ms()} ms")
 }
 
-fn numbers(count: Int) -> List<Int> { List.filled_by(count, n => n) }
+fn numbers(count: Int) -> List<Int> {
+  require count >= 0
+
+  List.filled_by(count, n => n)
+}
 
 fn folder(n: Int) -> List<Text> { ["home", "projects", "p{n}"] }
 
