@@ -65,6 +65,21 @@ fn large_merge() {
   })
 }
 
+fn saving() {
+  rotate = rotation(1)
+  timed("save and load a table", () => {
+    saved = rotate.sorted_rules()
+    loaded = Renaming.of(saved) catch _ { return false }
+    saved.size == many and saved.is_sorted_by(rule => rule.from[..]) and loaded == rotate
+  })
+
+  set = Branches.of(numbers(many).map(folder), numbers(many).map(n => folder(n) + ["tmp"]))
+  timed("save and load a set", () => {
+    (included, excluded) = (set.included().into_list(), set.excluded().into_list())
+    included.size == many and excluded.size == many and Branches.of(included, excluded) == set
+  })
+}
+
 fn deep_paths() {
   deep = numbers(many).map(n => "s{n}")
   push_down = single(deep, deep + deep)
@@ -75,5 +90,6 @@ fn main() {
   wide_tables()
   long_series()
   large_merge()
+  saving()
   deep_paths()
 }

@@ -1,5 +1,7 @@
-import renaming { Renaming }
-import ./model { Draft, Letter, moved, paths_up_to, rule, rules_of, table_of }
+import renaming { Collision, Renaming }
+import ./model {
+  Draft, Letter, branches_of, moved, path, paths, paths_up_to, rule, rules_of, table_of,
+}
 
 test "a branch that's moved twice is forwarded from both of its old places" {
   both = table_of([("a", "b")]).then(table_of([("b", "c")]))
@@ -10,6 +12,14 @@ test "a later move of a sub-branch reaches back to its old name" {
   both = table_of([("src", "lib")]).then(table_of([("lib/tests", "tests")]))
   expect both.sorted_rules()
     == [rule("lib/tests", "tests"), rule("src", "lib"), rule("src/tests", "tests")]
+}
+
+test "the README's example gives the answers in its comments" {
+  both = table_of([("src", "lib")]).then(table_of([("lib/tests", "tests")]))
+  expect both.apply(path("src/tests/io")) == path("tests/io")
+  expect both.origins(path("tests/io")) == paths(["src/tests/io", "lib/tests/io", "tests/io"])
+  expect both.inverse() fails Collision { .. }
+  expect both.inverse_within(branches_of(["src"])).apply(path("tests/io")) == path("src/tests/io")
 }
 
 test "a rule for a branch that's already been emptied is dropped" {
