@@ -41,7 +41,6 @@ pub fn save_alike<S: Key + Copy + Owned + Ordered>(one: Renaming<S>, other: Rena
   (first, second) = (one.sorted_rules(), other.sorted_rules())
   prove if first == second { one == other } by { renaming.rules_describe_table(other, second, one) }
   prove if one == other { first == second } by {
-    prove every rule: Rule<S> { one.needs(rule) == other.needs(rule) }
     same_members_sorted(first, second, (a, b) => a.from < b.from)
   }
 
@@ -61,13 +60,7 @@ pub fn undoes_inverse<S: Key + Copy + Owned>(moves: Renaming<S>) -> Bool {
     result == every end: AnyPath<S> { moves.has_origin(end.segments) }
   }
 
-  back = moves.inverse()
-  there_again = back.then(moves)
-  prove every end: AnyPath<S> {
-    (there_again.moved(end.segments) == end.segments) == moves.has_origin(end.segments)
-  }
-
-  there_again == Renaming.identity()
+  moves.inverse().then(moves) == Renaming.identity()
 }
 
 // Generic code is only proved for the types that it's called with. So this makes every call that a

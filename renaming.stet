@@ -56,6 +56,7 @@ Renaming<S> is Equal {
       every path: AnyPath<S> { @moved(path.segments) == other.moved(path.segments) }
     }
 
+    // A table is kept reduced, and only one reduced table acts in any given way.
     proof reduced_form_is_unique(@targets.entries, other.targets.entries)
     prove if @targets.entries == other.targets.entries {
       every path: AnyPath<S> { @moved(path.segments) == other.moved(path.segments) }

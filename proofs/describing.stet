@@ -58,13 +58,6 @@ internal proof fn roots_describe_set<S: Key + Copy + Owned>(
     marks_select(set.marks.entries, included, excluded, path.segments)
   }
 
-  prove every root in included { set.has_branch_at(root) } by {
-    prove included.has(AnyPath { segments: root }.segments)
-  }
-
-  prove every root in excluded { set.has_hole_at(root) } by {
-    prove excluded.has(AnyPath { segments: root }.segments)
-  }
-
-  prove holds_roots(set.marks.entries, included, excluded)
+  prove every root in included { set.has_branch_at(root) }
+  prove every root in excluded { set.has_hole_at(root) }
 }
