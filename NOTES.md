@@ -18,6 +18,10 @@
    Otherwise the inverse takes every path back to where it was.
 6. A translated set of branches has exactly the paths that the original's paths are sent to, or
    that are sent into it.
+7. A new set has exactly the paths that its branches and holes describe.
+8. A table that's made from another's rules equals it. So does a set that's made from another's
+   branches and holes.
+9. A table undoes its inverse at every place that some path reaches.
 
 ## Other rules that a user would notice
 - If several pairs of paths collide, or two tables disagree on several paths, which example is given

@@ -39,6 +39,8 @@ demo/main.stet is a longer example, with a site's redirects.
 
 **A plain move is also a merge.** After `src -> lib`, the path `lib/x` may have been `src/x` or `lib/x`, so `inverse` refuses. If `lib` wasn't in use, say so with `t.inverse_within(Branches.of([["lib"]]).complement())`.
 
+To save a table, keep its `sorted_rules()`, and load them with `Renaming.of`.
+
 An inverse undoes its table. The table undoes the inverse too, unless it leaves a place that nothing reaches, as `docs -> docs/v1` does.
 
 ## Sets of branches
@@ -58,13 +60,28 @@ Moving a path takes at most one hash lookup for each of its prefixes. Composing 
 Every merge leaves two old names for what's below it, so a minimal table can be exponentially larger than its series. Ten rounds of lifting `a` and `b` into the root need 2,046 rules. `chain` collapses each half of a series first, and those tables may be larger than the result. The package sets no limit, so bound a series that comes from a stranger.
 
 ## What's proved
-- A table sends each path where the longest of its given rules says, and leaves the others alone. Rules are refused exactly when a prefix has two targets.
+**Tables**
+- A table sends each path where the longest of its given rules says, and leaves the others alone. Rules are refused exactly when a prefix has two targets. The `Conflict` then holds the earliest rule that contradicts one before it, and that one's target.
 - A composed table, or a collapsed series, sends every path exactly where its parts would in turn.
 - Tables are equal exactly when they act alike, and then they have the same rules. Any rules that act alike have to include all of those. A disagreement is found whenever there is one, and it's real.
+- `sorted_rules` has each of the table's rules once, in order of `from`, and no other. Two tables give the same list exactly when they're equal.
+- `Renaming.of` never refuses what `rules` or `sorted_rules` gave, and makes an equal table from it.
 - `origins` gives every path that ends up there, and no other.
 - An inverse takes every path back, or every path of `used`. Otherwise it's refused, with two different such paths that do end up in the same place.
+- A table undoes its `inverse` at exactly the places that some path reaches. So `t.then(t.inverse())` is the identity, and `t.inverse().then(t)` is too exactly when every place is reached. A table undoes `inverse_within(used)` wherever a path of `used` arrives, and nothing is claimed of other places.
+
+**Sets**
+- `Branches.of` makes the set of the paths that are in an included branch, and in no hole that's as deep or deeper. `nothing` has no path, and `everything` has them all. `has` and `is_empty` answer truly.
+- `included` gives exactly the paths that are in the set and have no parent in it, and `excluded` those that are out while their parent is in. `Branches.of` makes an equal set from those, and any lists that make that set have to include them all.
 - An image, a preimage, a union, an intersection, a difference and a complement have exactly the paths that they should. Sets are equal exactly when they have the same paths.
 
-The proofs are about calls that return, and are checked with Int segments, and for the calls in the demo and test/ with Text too.
+**Every call** in the two lists of calls above comes to an end, and none of the package's own indexes or slices can be out of range.
 
-Making a set with `Branches.of` or `nothing`, its `is_empty`, `included` and `excluded`, `sorted_rules`, what a `Conflict` holds and the failures' messages are only tested. The tests also compare the operations above with a slow model, on generated tables. That `image`'s counts don't overflow is checked at run time.
+### Where the proofs stop
+- They're checked for segments that are Int, Text, or a record of a Text and an Int (proved.stet). Bool and variant segments are only tested. For another type, a claim on your own function that calls the package is proved for that type.
+- They're about calls that return, so they don't rule out running out of memory, and they say nothing about speed. They assume the claims of Stet's standard library.
+- Saving and loading are proved for the lists themselves. Writing those to a file, and reading them back, is up to you.
+- Two things are checked at run time: that `image`'s count at a place doesn't overflow as it goes up or down by one, and that `chain`, which recurses at most 48 levels deep, has enough stack.
+- The failures' messages are only tested, and so are the sizes under "Size and speed". test/large.stet checks its answers and prints its times, but sets no limit on them.
+
+The tests also compare the operations with a slow model, on generated tables and sets, and try some on every small one.
