@@ -1,6 +1,7 @@
 import renaming { Branches, Collision, Renaming, Rule }
 import ./model {
-  Draft, Letter, Selection, Short, branches_of, moved, path, paths_up_to, rule, table_of,
+  Draft, Letter, SafeSteps, Selection, branches_of, moved, path, paths_up_to, rule, rules_for,
+  table_of,
 }
 
 test "a rotation is undone in both directions" {
@@ -92,18 +93,6 @@ test "every small table is undone, or two paths meet" {
   everything = Selection { included: [[]], excluded: [] }
   starts = paths_up_to(4)
   for rules in model.small_rule_lists() { expect_undone_or_refused(rules, everything, starts) }
-}
-
-// Generated rules nearly always collide, so these tables are built from steps that can't.
-type SafeStep = swap(Short, Short) | push_down(Short, Letter)
-type SafeSteps = List<SafeStep> where it.size <= 8
-
-fn rules_for(step: SafeStep) -> List<Rule<Letter>> {
-  match step {
-    :swap(one, other) if one.starts_with(other) or other.starts_with(one) => []
-    :swap(one, other) => [Rule { from: one, to: other }, Rule { from: other, to: one }]
-    :push_down(from, letter) => [Rule { from, to: from + [letter] }]
-  }
 }
 
 test "a series in which no paths meet is always undone" (steps: SafeSteps) {

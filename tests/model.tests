@@ -17,6 +17,18 @@ pub fn rules_of(draft: Draft) -> List<Rule<Letter>> {
   rules
 }
 
+// Generated rules nearly always collide, so tables to invert are built from steps that can't.
+pub type SafeStep = swap(Short, Short) | push_down(Short, Letter)
+pub type SafeSteps = List<SafeStep> where it.size <= 8
+
+pub fn rules_for(step: SafeStep) -> List<Rule<Letter>> {
+  match step {
+    :swap(one, other) if one.starts_with(other) or other.starts_with(one) => []
+    :swap(one, other) => [Rule { from: one, to: other }, Rule { from: other, to: one }]
+    :push_down(from, letter) => [Rule { from, to: from + [letter] }]
+  }
+}
+
 // Compares each rule with all those before it.
 pub fn first_conflict(rules: [Rule<Letter>]) -> Conflict<Letter>? {
   for at, later in rules {
