@@ -57,7 +57,9 @@ A branch is a path and all that's below it. A table can move part of a branch, s
 ## Size and speed
 Moving a path takes at most one hash lookup for each of its prefixes. Composing or inverting tables of 100,000 rules takes about a quarter of a second, and collapsing 100,000 moves takes about a second (test/large.stet).
 
-Every merge leaves two old names for what's below it, so a minimal table can be exponentially larger than its series. Ten rounds of lifting `a` and `b` into the root need 2,046 rules. `chain` collapses each half of a series first, and those tables may be larger than the result. The package sets no limit, so bound a series that comes from a stranger.
+Every merge leaves two old names for what's below it, so a minimal table can be exponentially larger than its series. Ten rounds of lifting `a` and `b` into the root need 2,046 rules. The package sets no limit, so bound a series that comes from a stranger.
+
+A series whose result is small doesn't grow like that on the way. Where steps would grow on their own, as a long rollback's do, `chain` adds them a few at a time to the table so far. That rebuilds the table each time, so rolling back 1,000 nested moves beside 100,000 other rules takes about ten seconds.
 
 ## What's proved
 **Tables**
@@ -81,7 +83,7 @@ Every merge leaves two old names for what's below it, so a minimal table can be 
 - They're checked for segments that are Int, Text, or a record of a Text and an Int (proved.stet). Bool and variant segments are only tested. For another type, a claim on your own function that calls the package is proved for that type.
 - They're about calls that return, so they don't rule out running out of memory, and they say nothing about speed. They assume the claims of Stet's standard library.
 - Saving and loading are proved for the lists themselves. Writing those to a file, and reading them back, is up to you.
-- Two things are checked at run time: that `image`'s count at a place doesn't overflow as it goes up or down by one, and that `chain`, which recurses at most 48 levels deep, has enough stack.
+- Two things are checked at run time: that `image`'s count at a place doesn't overflow as it goes up or down by one, and that `chain`, which recurses about 50 levels deep at most, has enough stack.
 - The failures' messages are only tested, and so are the sizes under "Size and speed". test/large.stet checks its answers and prints its times, but sets no limit on them.
 
 The tests also compare the operations with a slow model, on generated tables and sets, and try some on every small one.

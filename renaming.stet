@@ -9,6 +9,7 @@ pub module
 // No index, slice or call here may be out of range, whatever a user passes.
 must only panic explicitly
 
+part chain
 part invert
 part translate
 part proofs/moving
@@ -132,6 +133,18 @@ pub fn Renaming.then(self, next: Renaming<S>) -> Renaming<S> {
     result.moved(path.segments) == next.moved(@moved(path.segments))
   }
 
+  @then_within(next, Size.max_items()) else panic("no table has that many rules")
+}
+
+// Does what `then` does, but gives up once it has found more than `limit` rules.
+fn Renaming.then_within(self, next: Renaming<S>, limit: Int) -> Renaming<S>? {
+  claim if limit >= Size.max_items() { result is not none }
+  claim if result is some(both) {
+    every path: AnyPath<S> {
+      both.moved(path.segments) == next.moved(@moved(path.segments))
+    }
+  }
+
   // A path can only part from its parent at one of our rules, or by landing on one of next's.
   var targets = Map<List<S>, List<S>>()
   for from, to in @targets.entries {
@@ -160,6 +173,8 @@ pub fn Renaming.then(self, next: Renaming<S>) -> Renaming<S> {
       prove @moved(AnyPath { segments: origin }.segments) == from
       targets[origin] = to
     }
+
+    if targets.size > limit { return none }
   }
 
   prove every path: AnyPath<S> {
@@ -169,30 +184,6 @@ pub fn Renaming.then(self, next: Renaming<S>) -> Renaming<S> {
   }
 
   reduce(targets)
-}
-
-// Collapses a series of tables, oldest first, into one. An empty series moves nothing.
-pub fn Renaming.chain(series: [Renaming<S>]) -> Renaming<S> {
-  claim every path: AnyPath<S> {
-    result.moved(path.segments) == moved_in_turn(series, path.segments)
-  }
-
-  claim terminates
-
-  if series.is_empty() { return Renaming.identity() }
-  if series.size == 1 { return series[0] }
-
-  // Adding one table at a time would rebuild all the earlier rules at each step.
-  middle = series.size / 2
-  prove every path: AnyPath<S> {
-    moved_in_turn(series, path.segments) == moved_in_turn(
-      series[middle..],
-      AnyPath { segments: moved_in_turn(series[..middle], path.segments) }.segments,
-    )
-  }
-
-  // allow(deep-input): each call halves the series, so it goes at most 48 levels deep.
-  Renaming.chain(series[..middle]).then(Renaming.chain(series[middle..]))
 }
 
 // Returns all the old paths that end up at this one. There may be none, and the path itself is one
@@ -270,6 +261,8 @@ pub fn Renaming.disagreement(self, other: Renaming<S>) -> List<S>? {
   proof agreeing_on_rules_is_enough(@targets.entries, other.targets.entries)
   none
 }
+
+fn Renaming.rule_count(self) -> Size { @targets.entries.size }
 
 // Makes a table, without the rules that only send a path along with its parent. Each rule that's
 // left marks a path that parts from its parent, where any table that acts alike needs a rule too.
