@@ -1,14 +1,23 @@
-// Runs each operation on large inputs, checks the answers, and prints how long it took. The shapes
+// Runs each operation on large inputs, checks the answers, and limits how long it takes. The shapes
 // are ones that would take quadratic time if rules, pieces or prefixes were compared in pairs.
 import renaming { Branches, Renaming, Rule }
+import tasks
 
 const many = 100_000
 
 data Wrong { check: Text }
+data Stopped { check: Text, report: tasks.StopReport }
 
-fn timed(name: Str, check: fn() -> Bool) {
+// Each check takes a second or two at most, and would take many minutes if it were quadratic.
+const limits = tasks.Limits { cpu: :total(30s) }
+
+fn timed(name: Str, check: concurrent fn() -> Bool) {
   start = Clock.monotonic()
-  if not check() { fail Wrong { check: name } }
+  is_right = tasks.isolated(limits, f: check) catch tasks.StopReport(report) {
+    fail Stopped { check: name, report }
+  }
+
+  if not is_right { fail Wrong { check: name } }
   Console.print("{name}: {(Clock.monotonic() - start).ms()} ms")
 }
 
@@ -65,6 +74,17 @@ fn large_merge() {
   })
 }
 
+// Every folder is merged into one, apart from its blog. So nothing is behind the merged one's
+// posts.
+fn merge_with_holes() {
+  merged = Renaming.of(numbers(many).map(n => Rule<Text> { from: folder(n), to: ["all"] }))
+  merge = merged.then(single(["all", "blog"], ["archive"]))
+  posts = numbers(many).map(n => ["all", "blog", "post{n}"].map(segment => copy segment))
+  tidy = Renaming.of(posts.map(post => Rule<Text> { from: post, to: ["posts"] + post[2..] }))
+  timed("compose past a merge's holes", () => merge.then(tidy) == merge)
+  timed("preimage of a merge's holes", () => merge.preimage(Branches.of(posts)).is_empty())
+}
+
 fn saving() {
   rotate = rotation(1)
   timed("save and load a table", () => {
@@ -90,6 +110,7 @@ fn main() {
   wide_tables()
   long_series()
   large_merge()
+  merge_with_holes()
   saving()
   deep_paths()
 }
