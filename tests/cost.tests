@@ -1,7 +1,7 @@
 // Calls whose answers are small have to be cheap. Each input here is built from a known answer.
-import renaming { Renaming, Rule }
+import renaming { Branches, Renaming, Rule }
 import tasks
-import ./model { Draft, Letter, SafeSteps, rules_for, rules_of, table_of }
+import ./model { Draft, Letter, SafeSteps, paths_up_to, rules_for, rules_of, table_of }
 
 // A test fails if it goes over these. They're far more than any of its answers needs.
 const limits = tasks.Limits { cpu: :total(5s), memory: 64 << 20 }
@@ -33,4 +33,37 @@ test "any steps inside an emptied branch are cheap, wherever they come in a seri
     + [empty_out]
     + [inside(:a, one), inside(:a, two)].repeat(100)
   expect tasks.isolated(limits, f: () => Renaming.chain(series)) == empty_out
+}
+
+fn under(root: Int, path: [Letter]) -> List<Int> { [root] + path.map(letter => Int(letter)) }
+
+// Merges the branches 1, 2 and so on into branch 0. Each has the draft's rules on the way.
+fn merge_copies(draft: Draft, copies: Size) -> Renaming<Int> {
+  var rules = rules_of(draft)
+  if not rules.any(rule => rule.from.is_empty()) { rules.push(Rule { from: [], to: [] }) }
+  Renaming.of(List.filled_by(copies, n => n + 1).flat_map(root => {
+    rules.map(rule => Rule { from: under(root, rule.from), to: under(0, rule.to) })
+  }))
+}
+
+test "places that a large merge doesn't reach are cheap to move and to trace" (draft: Draft) {
+  (small, large) = (merge_copies(draft, 1), merge_copies(draft, 3000))
+  reached = small.image(Branches.of([[1]]))
+  gaps = paths_up_to(3).map(path => under(0, path)).filter(place => not reached.has(place))
+  if gaps.is_empty() { return }
+
+  // Another branch is moved into a gap, so that moving the places leaves holes inside holes.
+  fill = Renaming.of([Rule { from: [-1], to: gaps[0] }])
+  places = List.filled_by(3000, n => gaps[n % gaps.size] + [10 + n])
+  next = Renaming.of(places.map(from => Rule { from, to: [-2] + from }))
+  set = Branches.of(places)
+  (once, twice, behind) = tasks.isolated(limits, f: () => {
+    filled = large.then(fill)
+    moved = filled.then(next)
+    (moved, moved.then(next), filled.preimage(set))
+  })
+
+  // The other copies only add their own rules.
+  expect once.rules() == large.rules().union(small.then(fill).then(next).rules())
+  expect twice == once and behind == small.then(fill).preimage(set)
 }
