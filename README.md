@@ -55,7 +55,7 @@ A branch is a path and all that's below it. A table can move part of a branch, s
 | `s.union(other)`, `s.intersection(other)`, `s.difference(other)`, `s.complement()` | Makes another set. |
 
 ## Size and speed
-Moving a path takes at most one hash lookup for each of its prefixes. Composing or inverting tables of 100,000 rules takes about a quarter of a second, and collapsing 100,000 moves takes about a second (test/large.stet).
+Moving a path takes at most one hash lookup for each of its prefixes. Composing or inverting tables of 100,000 rules takes about a quarter of a second, and collapsing 100,000 moves takes a second or two (test/large.stet). Each call of `origins` tries every branch that was merged above the path, even if none of them reaches it. To ask about many paths, use `preimage`, which shares that work.
 
 Every merge leaves two old names for what's below it, so a minimal table can be exponentially larger than its series. Ten rounds of lifting `a` and `b` into the root need 2,046 rules. The package sets no limit, so bound a series that comes from a stranger.
 
@@ -84,6 +84,6 @@ A series whose result is small doesn't grow like that on the way. Where steps wo
 - They're about calls that return, so they don't rule out running out of memory, and they say nothing about speed. They assume the claims of Stet's standard library.
 - Saving and loading are proved for the lists themselves. Writing those to a file, and reading them back, is up to you.
 - Two things are checked at run time: that `image`'s count at a place doesn't overflow as it goes up or down by one, and that `chain`, which recurses about 50 levels deep at most, has enough stack.
-- The failures' messages are only tested, and so are the sizes under "Size and speed". test/large.stet checks its answers and prints its times, but sets no limit on them.
+- The failures' messages are only tested, and so are the sizes under "Size and speed". The tests limit time and memory loosely, to catch work that grows much faster than the answer. The times given there are only measured.
 
 The tests also compare the operations with a slow model, on generated tables and sets, and try some on every small one.

@@ -11,6 +11,7 @@ must only panic explicitly
 
 part chain
 part invert
+part origins
 part translate
 part proofs/moving
 part proofs/comparing
@@ -154,7 +155,9 @@ fn Renaming.then_within(self, next: Renaming<S>, limit: Int) -> Renaming<S>? {
     targets[from] = next.apply(to)
   }
 
+  var holes = @holes()
   for from, to in next.targets.entries {
+    invariant @knows(holes)
     invariant follows_both(self, next, targets)
     invariant every key, _ in @targets.entries { targets.has(key) }
     invariant every start: AnyPath<S> {
@@ -164,7 +167,7 @@ fn Renaming.then_within(self, next: Renaming<S>, limit: Int) -> Renaming<S>? {
     }
 
     spec before = targets
-    origins = @origins(from)
+    origins = @origins_past(edit holes, from)
     for origin in origins {
       invariant follows_both(self, next, targets)
       invariant every key, _ in before { targets.has(key) }
@@ -184,36 +187,6 @@ fn Renaming.then_within(self, next: Renaming<S>, limit: Int) -> Renaming<S>? {
   }
 
   reduce(targets)
-}
-
-// Returns all the old paths that end up at this one. There may be none, and the path itself is one
-// of them if the table leaves it where it is.
-pub fn Renaming.origins(self, path: [S]) -> Set<List<S>> {
-  claim every start: AnyPath<S> {
-    result.has(start.segments) == (@moved(start.segments) == path)
-  }
-
-  // Undoing a rule only gives a candidate, since a longer rule may send that somewhere else.
-  var found = Set<List<S>>()
-  if @apply(path) == path { found.add(path) }
-  for size in 0..path.size + 1 {
-    sources = @sources.get(path[..size]) else continue
-    for at, from in sources {
-      invariant every start in found { @moved(start) == path }
-      invariant is_settled(self, path, path, found)
-      invariant has_undone_rules(self, path, size, found)
-      invariant every i in 0..at { is_settled(self, path, sources[i] + path[size..], found) }
-
-      candidate = from + path[size..]
-      if @apply(candidate) == path { found.put(candidate) }
-    }
-  }
-
-  prove every start: AnyPath<S> { is_settled(self, path, start.segments, found) } by {
-    every_origin_is_a_candidate(self, path, start.segments, found)
-  }
-
-  found
 }
 
 // Returns the fewest rules that act as this table does.

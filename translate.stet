@@ -17,7 +17,9 @@ pub fn Renaming.preimage(self, set: Branches<S>) -> Branches<S> {
     marks[from] = set.has(to)
   }
 
+  var holes = @holes()
   for root, is_in in set.marks.entries {
+    invariant @knows(holes)
     invariant marks_what_arrives(self, set, marks)
     invariant every key, _ in @targets.entries { marks.has(key) }
     invariant every start: AnyPath<S> {
@@ -27,7 +29,7 @@ pub fn Renaming.preimage(self, set: Branches<S>) -> Branches<S> {
     }
 
     spec before = marks
-    origins = @origins(root)
+    origins = @origins_past(edit holes, root)
     for origin in origins {
       invariant marks_what_arrives(self, set, marks)
       invariant every key, _ in before { marks.has(key) }

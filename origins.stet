@@ -1,0 +1,109 @@
+// Finds the old paths behind a new one.
+
+part of renaming
+
+// Returns all the old paths that end up at this one. There may be none, and the path itself is one
+// of them if the table leaves it where it is.
+pub fn Renaming.origins(self, path: [S]) -> Set<List<S>> {
+  claim @are_origins(result, path)
+
+  @origins_below(path, 0, Set.of([List<S>()]))
+}
+
+// Returns a path's origins, given those of its first `known` segments. `above` may have other paths
+// too, and may leave out any that have a rule of their own.
+fn Renaming.origins_below(self, path: [S], known: Int, above: Set<List<S>>) -> Set<List<S>> {
+  proved require 0 <= known <= path.size and has_followers(self, above, path[..known])
+  claim @are_origins(result, path)
+
+  // These are only candidates, since a longer rule may send them somewhere else.
+  var found = Set<List<S>>()
+  for origin in above {
+    invariant every start in found { @moved(start) == path }
+    invariant every start in above {
+      _rest.has(start) or is_settled(self, path, start + path[known..], found)
+    }
+
+    candidate = origin + path[known..]
+    if @apply(candidate) == path { found.put(candidate) }
+  }
+
+  for size in known..path.size + 1 {
+    invariant every start in found { @moved(start) == path }
+    invariant has_extended(self, path, known, above, found)
+    invariant has_undone_rules(self, path, known, size, found)
+
+    sources = @sources.get(path[..size]) else continue
+    for at, from in sources {
+      invariant every start in found { @moved(start) == path }
+      invariant has_extended(self, path, known, above, found)
+      invariant has_undone_rules(self, path, known, size, found)
+      invariant every i in 0..at { is_settled(self, path, sources[i] + path[size..], found) }
+
+      candidate = from + path[size..]
+      if @apply(candidate) == path { found.put(candidate) }
+    }
+  }
+
+  prove every start: AnyPath<S> { is_settled(self, path, start.segments, found) } by {
+    every_origin_is_a_candidate(self, path, known, above, start.segments, found)
+  }
+
+  found
+}
+
+// A rule inside another's branch leaves a hole where that branch lands. Holes are where candidates
+// drop out, so a search for many paths keeps the origins of each hole that it passes. Otherwise
+// every merged branch would be tried again for every path in the hole.
+type Holes<S: Key + Copy + Owned> {
+  places: PrefixMap<S, Bool>,
+  origins: Map<List<S>, Set<List<S>>>,
+}
+
+fn Renaming.holes(self) -> Holes<S> {
+  claim @knows(result)
+
+  var places = Map<List<S>, Bool>()
+  for from, _ in @targets.entries {
+    place = inherited_destination(@targets, from)
+    if place != from { places[place] = true }
+  }
+
+  var origins = Map<List<S>, Set<List<S>>>()
+  origins[[]] = @origins([])
+  Holes { places: PrefixMap.new(places), origins }
+}
+
+// Does what `origins` does, but starts from the deepest hole that the path is in.
+fn Renaming.origins_past(self, edit holes: Holes<S>, path: [S]) -> Set<List<S>> {
+  proved require @knows(holes)
+  claim @knows(holes) and @are_origins(result, path)
+
+  var known = 0
+  for size in 1..path.size + 1 {
+    invariant 0 <= known < size and holes.origins.has(path[..known]) and @knows(holes)
+
+    place = path[..size]
+    if holes.places.get(place) is none { continue }
+    if not holes.origins.has(place) {
+      found = @origins_below(place, known, holes.origins[path[..known]])
+      holes.origins[copy place] = found
+    }
+
+    known = size
+  }
+
+  @origins_below(path, known, holes.origins[path[..known]])
+}
+
+// The set has just the paths that this table sends to `end`.
+pub spec fn Renaming.are_origins(self, starts: Set<List<S>>, end: [S]) -> Bool {
+  every start: AnyPath<S> {
+    starts.has(start.segments) == (@moved(start.segments) == end)
+  }
+}
+
+// The origins that have been kept are right, and the root's are among them.
+spec fn Renaming.knows(self, holes: Holes<S>) -> Bool {
+  holes.origins.has([]) and every place, starts in holes.origins { @are_origins(starts, place) }
+}
