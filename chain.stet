@@ -30,6 +30,7 @@ fn Renaming.then_each(self, series: [Renaming<S>]) -> Renaming<S> {
   var spare: Size = @rule_count() + series.size
   if collapse_within(series, edit spare) is some(rest) { return @then(rest) }
 
+  // Going through one half and then the other is the same as going through the whole series.
   middle = series.size / 2
   proof halves_move_in_turn(series, middle)
 

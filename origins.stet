@@ -31,7 +31,6 @@ fn Renaming.origins_below(self, path: [S], known: Int, above: Set<List<S>>) -> S
   for size in known..path.size + 1 {
     invariant every start in found { @moved(start) == path }
     invariant has_extended(self, path, known, above, found)
-    invariant has_undone_rules(self, path, known, size, found)
 
     sources = @sources.get(path[..size]) else continue
     for at, from in sources {

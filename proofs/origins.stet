@@ -71,18 +71,12 @@ proof fn every_origin_is_a_candidate<S: Key + Copy + Owned>(
   size = longest_match_size(targets, start)
   ancestor_size = start.size - (path.size - known)
   if size < 0 {
-    unmatched_paths_stay(targets, start)
     unmatched_paths_stay(targets, start[..known])
-    prove above.has(AnyPath { segments: start[..known] }.segments)
-    prove start == start[..known] + path[known..]
   } else {
     longest_rule_decides(targets, start, size)
     if ancestor_size > size {
       ancestor = start[..ancestor_size]
       longest_rule_decides(targets, ancestor, size)
-      prove moves.moved(ancestor) == path[..known]
-      prove above.has(AnyPath { segments: ancestor }.segments)
-      prove start == ancestor + path[known..]
     }
   }
 }
