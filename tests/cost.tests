@@ -3,8 +3,9 @@ import renaming { Branches, Renaming, Rule }
 import tasks
 import ./model { Draft, Letter, SafeSteps, paths_up_to, rules_for, rules_of, table_of }
 
-// A test fails if it goes over these. They're far more than any of its answers needs.
-const limits = tasks.Limits { cpu: :total(5s), memory: 64 << 20 }
+// A test fails if it goes over these. It counts time in steps, so a slow machine makes no
+// difference.
+const limits = tasks.Limits { cpu: :total(1s), memory: 64 << 20 }
 
 test "forty versions of a folder, each rolled back in turn, collapse to nothing" {
   history = List.filled_by(40, n => table_of([("docs", "docs/v{n}")]))
@@ -52,8 +53,8 @@ test "places that a large merge doesn't reach are cheap to move and to trace" (d
   gaps = paths_up_to(3).map(path => under(0, path)).filter(place => not reached.has(place))
   if gaps.is_empty() { return }
 
-  // Another branch is moved into a gap, so that moving the places leaves holes inside holes.
-  fill = Renaming.of([Rule { from: [-1], to: gaps[0] }])
+  // Another branch is moved into each gap, so that moving the places leaves holes inside holes.
+  fill = Renaming.of(List.filled_by(gaps.size, n => Rule { from: [-1, n], to: gaps[n] }))
   places = List.filled_by(3000, n => gaps[n % gaps.size] + [10 + n])
   next = Renaming.of(places.map(from => Rule { from, to: [-2] + from }))
   set = Branches.of(places)
