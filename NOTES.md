@@ -8,6 +8,9 @@
 - **Does an inverse have to work in both directions?** The spec refuses only when two paths meet, so
   we invert a table such as `docs -> docs/v1`, which sends nothing to `docs`. Its inverse undoes it,
   but it doesn't undo its inverse.
+- **Should `then` and `chain` be able to refuse a table that's too large?** They set no limit, and a
+  minimal table can double with each step: 17 steps of two rules each can need 262,142 rules, and
+  30 would use up the memory. The alternative is an optional limit, and a failure when it's passed.
 
 ## Rules that must always hold
 1. A path is moved by the longest rule that matches it, and by no other.
@@ -22,6 +25,7 @@
 8. A table that's made from another's rules equals it. So does a set that's made from another's
    branches and holes.
 9. A table undoes its inverse at every place that some path reaches.
+10. Collapsing a series never takes exponential time or memory, unless its result is that large.
 
 ## Other rules that a user would notice
 - If several pairs of paths collide, or two tables disagree on several paths, which example is given

@@ -59,7 +59,7 @@ Moving a path takes at most one hash lookup for each of its prefixes. Composing 
 
 Every merge leaves two old names for what's below it, so a minimal table can be exponentially larger than its series. Ten rounds of lifting `a` and `b` into the root need 2,046 rules. The package sets no limit, so bound a series that comes from a stranger.
 
-A series whose result is small doesn't grow like that on the way. Where steps would grow on their own, as a long rollback's do, `chain` adds them a few at a time to the table so far. That rebuilds the table each time, so rolling back 1,000 nested moves beside 100,000 other rules takes about ten seconds.
+If a series has a small result, `chain` doesn't build such a table on the way. Some steps would need one on their own, as a long rollback does, so it adds those a few at a time to the table so far. That rebuilds the table each time, so rolling back 1,000 nested moves beside 100,000 other rules takes about ten seconds.
 
 ## What's proved
 **Tables**
@@ -84,6 +84,6 @@ A series whose result is small doesn't grow like that on the way. Where steps wo
 - They're about calls that return, so they don't rule out running out of memory, and they say nothing about speed. They assume the claims of Stet's standard library.
 - Saving and loading are proved for the lists themselves. Writing those to a file, and reading them back, is up to you.
 - Two things are checked at run time: that `image`'s count at a place doesn't overflow as it goes up or down by one, and that `chain`, which recurses about 50 levels deep at most, has enough stack.
-- The failures' messages are only tested, and so are the sizes under "Size and speed". The tests limit time and memory loosely, to catch work that grows much faster than the answer. The times given there are only measured.
+- The failures' messages are only tested, and so is what "Size and speed" says of growth. The tests limit time and memory loosely, to catch work that grows much faster than the answer. The times in that section are only measured.
 
 The tests also compare the operations with a slow model, on generated tables and sets, and try some on every small one.
