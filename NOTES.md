@@ -1,16 +1,10 @@
 # Notes
 
 ## Open questions about the spec
-- **What happens to a path that no rule matches?** We leave it where it is. So the single move
-  `src -> lib` can't be inverted, since `src` and a `lib` that was already there both end up at
-  `lib`. That's the spec's refusal, read over all paths. Callers who know that `lib` wasn't in use
-  can say so, and invert the table within the branches that were.
-- **Does an inverse have to work in both directions?** The spec refuses only when two paths meet, so
-  we invert a table such as `docs -> docs/v1`, which sends nothing to `docs`. Its inverse undoes it,
-  but it doesn't undo its inverse.
-- **Should `then` and `chain` be able to refuse a table that's too large?** They set no limit, and a
-  minimal table can double with each step: 17 steps of two rules each can need 262,142 rules, and
-  30 would use up the memory. The alternative is an optional limit, and a failure when it's passed.
+- **Should a later move be able to rule out the folder that something was moved into?** Only a rule's
+  prefix counts as moved by name. So after `a -> b/c` and `b/c -> d`, the move `x -> b` is accepted,
+  and says that `b` never existed, though `b/c` did. We follow the ticket's words. The alternative
+  is to protect a target's parents too.
 
 ## Rules that must always hold
 1. A path is moved by the longest rule that matches it, and by no other.
@@ -26,6 +20,20 @@
    branches and holes.
 9. A table undoes its inverse at every place that some path reaches.
 10. Collapsing a series never takes exponential time or memory, unless its result is that large.
+11. In a history, every path starts out in use, and stays so unless a move rules it out. Then neither
+    it nor anything that led to it is in use at any version.
+12. A move is refused, and changes nothing, for the first of these that applies: two rules have one
+    target, a rule's branch has no path in use, or it would rule out what a step moved by name. A
+    merge is never refused.
+13. Between any two versions, a path in use goes exactly where the steps take it. Going back is
+    refused exactly when two such paths meet, so a history without merges can always be undone.
+14. The forwarding table never moves a path that's in use now, and takes every former name in one
+    hop to where its latest holder is now.
+15. A history's table has a rule for a path only if it must send that path, and following its parent
+    wouldn't get it there.
+16. Without merges, a table between two versions has no more rules than all the steps have together,
+    and nothing takes exponential time or memory.
+17. A present path's names are exactly those that it, or anything merged into it, has had.
 
 ## Other rules that a user would notice
 - If several pairs of paths collide, or two tables disagree on several paths, which example is given
@@ -35,3 +43,8 @@
 - The root is a path like any other, and so is a branch's own prefix. Moving all of a path's
   children isn't the same as moving that path, even if the segment type has only a few values.
 - An inverse moves the paths that nothing reached by whichever of its rules match them.
+- A table's inverse need only undo it, and no call limits a table's size. The owner has settled both.
+- A move's rule passes the second check if any path in its branch is in use, even if its prefix
+  isn't, or a longer rule carries all of those paths.
+- A step with no rules is accepted, and makes a new version.
+- If both of the versions that are asked for are missing, the failure names the one to start from.
