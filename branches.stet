@@ -167,6 +167,26 @@ fn Branches.combine(self, other: Branches<S>, keeps: pure fn(Bool, Bool) -> Bool
   from_marks(marks)
 }
 
+// Does what `intersection` does, but only copies the marks that are in `area`. So a large set can
+// be changed in a small area, by working on this part and then putting it back.
+internal fn Branches.part_in(self, area: Branches<S>) -> Branches<S> {
+  var marks = @marks.entries.filter((root, _) => area.has(root))
+  for root, is_in in area.marks.entries { marks[root] = is_in and @has(root) }
+  from_marks(marks)
+}
+
+// Replaces the paths in `area`, which has no holes, by `inside`, which has no others.
+internal fn Branches.replace_in(edit self, area: Branches<S>, inside: Branches<S>) {
+  // Only the area's roots have a parent outside it, so only their marks need another look.
+  var fresh = copy inside.marks.entries
+  for root, _ in area.marks.entries {
+    is_in = inside.has(root)
+    if is_in == @has_parent_of(root) { fresh.swap_remove(root) } else { fresh[root] = is_in }
+  }
+
+  @marks.replace_where(root => area.has(root), fresh)
+}
+
 // Makes a set, without the marks that agree with their parents.
 internal fn from_marks<S: Key + Copy + Owned>(take marks: Map<List<S>, Bool>) -> Branches<S> {
   claim every path: AnyPath<S> {

@@ -23,6 +23,19 @@ pub fn PrefixMap.get(self, key: [S]) -> read V? {
   if @key_sizes.has(key.size) { @entries.get(key) } else { none }
 }
 
+// Drops the entries whose keys are stale, and then adds the fresh ones.
+pub fn PrefixMap.replace_where(
+  edit self,
+  is_stale: pure fn([S]) -> Bool,
+  take fresh: Map<List<S>, V>,
+) {
+  @entries.retain((key, _) => not is_stale(key))
+  for (key, value) in take fresh.into_list() {
+    @key_sizes.add(key.size)
+    @entries[key] = value
+  }
+}
+
 // Returns the size and the value of the longest key that the path starts with.
 pub fn PrefixMap.longest_match(self, path: [S]) -> (Int, read V)? {
   claim match result {

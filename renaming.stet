@@ -10,6 +10,7 @@ pub module
 must only panic explicitly
 
 part chain
+part history
 part invert
 part origins
 part translate
@@ -233,6 +234,12 @@ pub fn Renaming.disagreement(self, other: Renaming<S>) -> List<S>? {
 
   proof agreeing_on_rules_is_enough(@targets.entries, other.targets.entries)
   none
+}
+
+// Returns the branches that the rules move paths from or to. No path enters them or leaves them,
+// and every other path stays where it is.
+fn Renaming.area(self) -> Branches<S> {
+  Branches.of(@targets.entries.keys() + @targets.entries.values())
 }
 
 fn Renaming.rule_count(self) -> Size { @targets.entries.size }
