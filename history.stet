@@ -14,14 +14,21 @@ NoSuchVersion is Shown {
 }
 
 // A series of steps. Step 1 leads from version 0 to version 1, and so on.
-pub type History<S: Key + Copy + Owned> { steps: List<Step<S>>, present: Branches<S> }
+pub type History<S: Key + Copy + Owned> {
+  steps: List<Step<S>>,
+  present: Branches<S>,
+  // The present path of each thing that was moved by name, and the number of a step that did it.
+  named: PrefixMap<S, Int>,
+}
 
 // Of the paths that `moves` sends to one in use, those in `area` were in use just if `allowed` has
 // them. It has no path outside `area`.
 type Step<S: Key + Copy + Owned> { moves: Renaming<S>, area: Branches<S>, allowed: Branches<S> }
 
 // Returns a history at version 0, with every path in use.
-pub fn History.new() -> History<S> { History { steps: [], present: Branches.everything() } }
+pub fn History.new() -> History<S> {
+  History { steps: [], present: Branches.everything(), named: PrefixMap.new(Map<List<S>, Int>()) }
+}
 
 // Returns the latest version, which is the number of steps.
 pub fn History.version(self) -> Int { @steps.size }
@@ -29,9 +36,46 @@ pub fn History.version(self) -> Int { @steps.size }
 // Adds a step that carries paths along, whatever is already at their targets.
 pub fn History.add_merge(edit self, take moves: Renaming<S>) {
   area = moves.area()
-  allowed = @present.part_in(area)
-  @present.replace_in(area, moves.image(allowed))
-  @steps.push(Step { moves, area, allowed })
+  used = @present.part_in(area)
+  @add(Step { moves, area, allowed: used }, used)
+}
+
+// Adds a step which also says that each rule's target branch was free. That rules out any path that
+// would end up in one, unless the rule with the longest target there carries it. A ruled-out path
+// never existed, so whatever led to it goes out of use at the earlier versions too.
+//
+// A move that's refused changes nothing. It gets the first of these failures that applies.
+pub fn History.add_move(edit self, take moves: Renaming<S>)
+    fails SharedTarget<S> | UnusedBranch<S> | TargetTaken<S> {
+  back = moves.reversed_rules()
+  area = moves.area()
+  used = @present.part_in(area)
+  if moves.unused_prefix(used) is some(prefix) { fail UnusedBranch { prefix } }
+
+  lost = moves.ruled_out(back)
+  for path, step in @named.entries {
+    if lost.has(path) { fail TargetTaken { path, step } }
+  }
+
+  // The paths that are left never meet, so going back needs no record of which were in use.
+  allowed = area.difference(lost)
+  @add(Step { moves, area, allowed }, used.difference(lost))
+}
+
+// Adds a step, given the paths in its area that are in use and that it doesn't rule out.
+fn History.add(edit self, take step: Step<S>, used: Branches<S>) {
+  var named = Map<List<S>, Int>()
+  for path, number in @named.entries {
+    if step.area.has(path) { named[step.moves.apply(path)] = number }
+  }
+
+  for from, to in step.moves.targets.entries {
+    if used.has(from) { named[to] = @steps.size + 1 }
+  }
+
+  @named.replace_where(path => step.area.has(path), named)
+  @present.replace_in(step.area, step.moves.image(used))
+  @steps.push(step)
 }
 
 // Returns the paths that are in use at a version.

@@ -12,6 +12,7 @@ must only panic explicitly
 part chain
 part history
 part invert
+part moves
 part origins
 part translate
 part proofs/moving

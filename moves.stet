@@ -1,0 +1,67 @@
+// What a move rules out, and why one can be refused.
+
+part of renaming
+
+// The rules for the prefixes `first` and `second` have the same target.
+pub data SharedTarget<S: Key + Copy + Owned> { first: List<S>, second: List<S>, target: List<S> }
+
+SharedTarget<S: Shown> is Shown {
+  fn text(self) -> Text { "{@first} and {@second} can't both move to {@target}" }
+}
+
+// No path in a rule's branch is in use.
+pub data UnusedBranch<S: Key + Copy + Owned> { prefix: List<S> }
+
+UnusedBranch<S: Shown> is Shown {
+  fn text(self) -> Text { "there's nothing to move at or below {@prefix}" }
+}
+
+// The move would rule out what's now at `path`, which the step with this number moved by name.
+pub data TargetTaken<S: Key + Copy + Owned> { path: List<S>, step: Int }
+
+TargetTaken<S: Shown> is Shown {
+  fn text(self) -> Text {
+    "a target isn't free: the move would rule out {@path}, which step {@step} moved by name"
+  }
+}
+
+// Returns the rules turned around. They aren't reduced, since each one claims its target's branch.
+fn Renaming.reversed_rules(self) -> Targets<S> fails SharedTarget<S> {
+  var back = Map<List<S>, List<S>>()
+  for from, to in @targets.entries {
+    if back.put(to, from) is some(first) { fail SharedTarget { first, second: from, target: to } }
+  }
+
+  PrefixMap.new(back)
+}
+
+// Returns the prefix of a rule whose branch has none of the set's paths, if there is one.
+fn Renaming.unused_prefix(self, used: Branches<S>) -> List<S>? {
+  // A prefix that isn't in the set can still have one of the set's branches below it.
+  var above = Set<List<S>>()
+  for root in used.included() {
+    for size in 0..root.size {
+      if @targets.get(root[..size]) is not none { above.add(root[..size]) }
+    }
+  }
+
+  for from, _ in @targets.entries {
+    if not used.has(from) and not above.has(from) { return from }
+  }
+
+  none
+}
+
+// Returns the paths that this table rules out as a move. They're the ones that the reversed rules
+// don't take back, since those give each place to the rule with the longest target there.
+fn Renaming.ruled_out(self, back: Targets<S>) -> Branches<S> {
+  // A path can only differ from its parent at a rule, or by following its parent onto a target.
+  var marks = Map<List<S>, Bool>()
+  for from, to in @targets.entries {
+    marks[from] = false
+    rival = inherited_destination(back, to)
+    marks[rival] = destination(back, @apply(rival)) != rival
+  }
+
+  branches.from_marks(marks)
+}
