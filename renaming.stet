@@ -9,6 +9,7 @@ pub module
 // No index, slice or call here may be out of range, whatever a user passes.
 must only panic explicitly
 
+part between
 part chain
 part history
 part invert

@@ -124,6 +124,17 @@ pub fn probes(steps: [Step]) -> List<Set<List<Letter>>> {
   found
 }
 
+// The rules for sending each of these paths to its place. A path has one only if following its
+// parent wouldn't get it there.
+pub fn rules_sending(places: Map<List<Letter>, List<Letter>>) -> Set<Rule<Letter>> {
+  var rules = List<Rule<Letter>>()
+  for from in places.keys().sorted_by(path => path.size) {
+    if moved(rules, from) != places[from] { rules.push(Rule { from, to: places[from] }) }
+  }
+
+  Set.of(rules)
+}
+
 // Returns the history of moves that have one rule each.
 pub fn history_of(moves: [(Str, Str)]) -> History<Text> {
   var history = History<Text>.new()
