@@ -84,6 +84,19 @@ pub fn History.in_use(self, version: Int) -> Branches<S> fails NoSuchVersion {
   @used_at(version)
 }
 
+// Returns all the names that a present path has had, with its own. One that isn't in use has none.
+pub fn History.names(self, path: [S]) -> Set<List<S>> {
+  if not @present.has(path) { return Set() }
+
+  var holders = Set.of([copy path]), found = holders
+  for at in reverse 0..@steps.size {
+    holders = @steps[at].used_origins(holders)
+    found.add_all(holders)
+  }
+
+  found
+}
+
 fn History.check_version(self, version: Int) fails NoSuchVersion {
   if not (0 <= version <= @steps.size) { fail NoSuchVersion { version, latest: @steps.size } }
 }
@@ -101,4 +114,18 @@ fn Step.rewind(self, edit used: Branches<S>) -> Branches<S> {
   before = @moves.preimage(used.part_in(@area)).intersection(@allowed)
   used.replace_in(@area, before)
   before
+}
+
+// Returns the paths in use before the step that it sends to `ends`, which are in use after it.
+fn Step.used_origins(self, ends: Set<List<S>>) -> Set<List<S>> {
+  var starts = Set<List<S>>()
+  for end in ends {
+    if @area.has(end) {
+      starts.add_all(@moves.origins(end).filter(start => @allowed.has(start)))
+    } else {
+      starts.add(end)
+    }
+  }
+
+  starts
 }
