@@ -18,11 +18,7 @@ pub fn History.between(self, from: Int, to: Int) -> Renaming<S> fails NoSuchVers
 
   (earlier, later) = (min(from, to), max(from, to))
   var used = @used_at(later), onward = PrefixMap.new(Map<List<S>, List<S>>())
-  for at in reverse earlier..later {
-    step = @steps[at]
-    targets = step.targets_for(step.rewind(edit used), onward)
-    onward.replace_where(path => step.area.has(path), targets)
-  }
+  for at in reverse earlier..later { _ = @steps[at].rewind_table(edit used, edit onward) }
 
   forward = reduce(onward.entries)
   if from <= to { return forward }
@@ -30,6 +26,18 @@ pub fn History.between(self, from: Int, to: Int) -> Renaming<S> fails NoSuchVers
   forward.inverse_within(used) catch Collision(found) {
     fail @meeting(earlier, found.first, found.second)
   }
+}
+
+// A set of paths, and rules that send each of those somewhere.
+type Layer<S: Key + Copy + Owned> { paths: Branches<S>, targets: Targets<S> }
+
+// Does what `rewind` does, and puts the step in front of `onward`, which has the rules for the
+// paths in use. Returns the part of both that's in the step's area.
+fn Step.rewind_table(self, edit used: Branches<S>, edit onward: Targets<S>) -> Layer<S> {
+  paths = @rewind(edit used)
+  targets = @targets_for(paths, onward)
+  onward.replace_where(path => @area.has(path), targets)
+  Layer { paths, targets: PrefixMap.new(targets) }
 }
 
 // Returns rules that send the paths of `before` through this step, and then through `onward`. Those

@@ -11,6 +11,7 @@ must only panic explicitly
 
 part between
 part chain
+part forwarding
 part history
 part invert
 part moves

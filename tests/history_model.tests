@@ -106,14 +106,15 @@ pub fn is_used(steps: [Step], version: Int, path: [Letter]) -> Bool {
   true
 }
 
-// The paths to try at each version: the short ones, and wherever a rule's prefix or target has been
-// or will be. Any other path is just like its parent.
+// The paths to try at each version: the short ones, and wherever a rule's prefix, its target or the
+// gap that it leaves has been or will be. Any other path is just like its parent.
 pub fn probes(steps: [Step]) -> List<Set<List<Letter>>> {
   var found = List.filled(steps.size + 1, Set.of(paths_up_to(2)))
   for at, step in steps {
     found[at].extend(step.rules.flat_map(rule => [rule.from, rule.to]))
     later = found[at].map(path => moved(step.rules, path))
-    found[at + 1].extend(later + step.rules.map(rule => rule.from))
+    gaps = step.rules.map(rule => moved(step.rules.filter(other => other != rule), rule.from))
+    found[at + 1].extend(later + gaps)
   }
 
   for at, step in reverse steps {
