@@ -1,6 +1,7 @@
 // Calls whose answers are small have to be cheap. Each input here is built from a known answer.
-import renaming { Branches, Renaming, Rule }
+import renaming { Branches, History, Renaming, Rule }
 import tasks
+import ./history_model { Plan }
 import ./model { Draft, Letter, SafeSteps, paths_up_to, rules_for, rules_of, table_of }
 
 // A test fails if it goes over these. It counts time in steps, so a slow machine makes no
@@ -67,4 +68,38 @@ test "places that a large merge doesn't reach are cheap to move and to trace" (d
   // The other copies only add their own rules.
   expect once.rules() == large.rules().union(small.then(fill).then(next).rules())
   expect twice == once and behind == small.then(fill).preimage(set)
+}
+
+// Asks a history without merges for everything, and returns whether the answers fit together.
+fn is_consistent(history: History<Letter>) -> Bool {
+  latest = history.version()
+  (forward, back) = (history.between(0, latest), history.between(latest, 0))
+  (used, redirects) = (history.in_use(0), history.forwarding())
+  used.included().all(root => {
+    end = forward.apply(root)
+    back.apply(end) == root and history.names(end).has(root) and redirects.apply(end) == end
+  })
+}
+
+test "any forty moves are cheap to record and to ask about" (plan: Plan) {
+  tables = plan.map(planned => planned.moves())
+  expect tasks.isolated(limits, f: () => {
+    var history = History<Letter>.new()
+    for moves in tables.repeat(40) {
+      if history.version() < 40 {
+        history.add_move(moves) catch _ {}
+      }
+    }
+
+    is_consistent(history)
+  })
+}
+
+test "merges whose table is too large to build are still cheap to record" {
+  lift = table_of([("a", ""), ("b", "")])
+  expect tasks.isolated(limits, f: () => {
+    var history = History<Text>.new()
+    for _ in 0..100 { history.add_merge(lift) }
+    history.in_use(0) == Branches.everything() and history.between(0, 1) == lift
+  })
 }
