@@ -5,6 +5,7 @@
 
 part proofs/marking
 part proofs/describing
+part proofs/patching
 
 import ./prefix_map { AnyPath, PrefixMap, has_no_match, is_longest_match, parent }
 
@@ -170,21 +171,59 @@ fn Branches.combine(self, other: Branches<S>, keeps: pure fn(Bool, Bool) -> Bool
 // Does what `intersection` does, but only copies the marks that are in `area`. So a large set can
 // be changed in a small area, by working on this part and then putting it back.
 internal fn Branches.part_in(self, area: Branches<S>) -> Branches<S> {
+  claim every path: AnyPath<S> {
+    result.contains(path.segments) == (@contains(path.segments) and area.contains(path.segments))
+  }
+
   var marks = @marks.entries.filter((root, _) => area.has(root))
-  for root, is_in in area.marks.entries { marks[root] = is_in and @has(root) }
+  for root, is_in in area.marks.entries {
+    invariant every key, mark in marks { mark == (@contains(key) and area.contains(key)) }
+    invariant every key, _ in @marks.entries { not area.contains(key) or marks.has(key) }
+    invariant every key, _ in area.marks.entries { _rest.has(key) or marks.has(key) }
+
+    marks[root] = is_in and @has(root)
+  }
+
+  prove every path: AnyPath<S> {
+    marked(marks, path.segments) == (@contains(path.segments) and area.contains(path.segments))
+  } by {
+    part_has_path(@marks.entries, area.marks.entries, marks, path.segments)
+  }
+
   from_marks(marks)
 }
 
 // Replaces the paths in `area`, which has no holes, by `inside`, which has no others.
 internal fn Branches.replace_in(edit self, area: Branches<S>, inside: Branches<S>) {
+  proved require area.has_no_holes() and area.covers(inside)
+  claim every path: AnyPath<S> {
+    @contains(path.segments)
+      == if area.contains(path.segments) {
+        inside.contains(path.segments)
+      } else {
+        (old self).contains(path.segments)
+      }
+  }
+
   // Only the area's roots have a parent outside it, so only their marks need another look.
   var fresh = copy inside.marks.entries
   for root, _ in area.marks.entries {
+    invariant every key: List<S> {
+      fresh.get(key)
+        == if area.marks.entries.has(key) and not _rest.has(key) {
+          root_mark(@marks.entries, inside.marks.entries, key)
+        } else {
+          inside.marks.entries.get(key)
+        }
+    }
+
     is_in = inside.has(root)
     if is_in == @has_parent_of(root) { fresh.swap_remove(root) } else { fresh[root] = is_in }
   }
 
+  spec before = @marks.entries
   @marks.replace_where(root => area.has(root), fresh)
+  proof patch_is_exact(before, area, inside, @marks.entries)
 }
 
 // Makes a set, without the marks that agree with their parents.
@@ -225,6 +264,16 @@ pub spec fn Branches.has_branch_at(self, path: [S]) -> Bool {
 // The path isn't in the set, but its parent is.
 pub spec fn Branches.has_hole_at(self, path: [S]) -> Bool {
   not @contains(path) and not path.is_empty() and @contains(parent(path))
+}
+
+internal spec fn Branches.has_no_holes(self) -> Bool {
+  every path: AnyPath<S> { not @has_hole_at(path.segments) }
+}
+
+internal spec fn Branches.covers(self, other: Branches<S>) -> Bool {
+  every path: AnyPath<S> {
+    @contains(path.segments) or not other.contains(path.segments)
+  }
 }
 
 // The path is in some included branch, and in no hole that's as deep or deeper.

@@ -32,10 +32,10 @@ fn overlay<S: Key + Copy + Owned>(layers: [Layer<S>]) -> Renaming<S> {
 }
 
 // Has each layer's position, under the root of each of its branches.
-type LayerIndex<S: Key + Copy + Owned> = PrefixMap<S, List<Int>>
+type LayerIndex<S: Key + Copy + Owned> = PrefixMap<S, List<Size>>
 
 fn index_by_root<S: Key + Copy + Owned>(layers: [Layer<S>]) -> LayerIndex<S> {
-  var positions = Map<List<S>, List<Int>>()
+  var positions = Map<List<S>, List<Size>>()
   for at, layer in layers {
     for root, is_in in layer.paths.marks.entries {
       if is_in { positions.get_or_insert(root, []).push(at) }

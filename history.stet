@@ -20,13 +20,25 @@ pub type History<S: Key + Copy + Owned> {
   // The present path of each thing that was moved by name, and the number of a step that did it.
   named: PrefixMap<S, Int>,
 }
+  claim can_rewind(@steps)
+  claim has_reached(@present, @steps)
 
 // Of the paths that `moves` sends to one in use, those in `area` were in use just if `allowed` has
 // them. It has no path outside `area`.
-type Step<S: Key + Copy + Owned> { moves: Renaming<S>, area: Branches<S>, allowed: Branches<S> }
+type Step<S: Key + Copy + Owned> {
+  moves: Renaming<S>,
+  is_move: ProofOnly<Bool>,
+  area: Branches<S>,
+  allowed: Branches<S>,
+}
+  claim @moves.stays_in(@area) and @area.covers(@allowed)
+  claim if @is_move { @moves.spares_no_pair() }
 
 // Returns a history at version 0, with every path in use.
 pub fn History.new() -> History<S> {
+  claim result.version() == 0
+
+  proof all_start_reached(List<Step<S>>())
   History { steps: [], present: Branches.everything(), named: PrefixMap.new(Map<List<S>, Int>()) }
 }
 
@@ -35,9 +47,11 @@ pub fn History.version(self) -> Int { @steps.size }
 
 // Adds a step that carries paths along, whatever is already at their targets.
 pub fn History.add_merge(edit self, take moves: Renaming<S>) {
+  claim @adds(old self, old moves, is_move: false)
+
   area = moves.area()
   used = @present.part_in(area)
-  @add(Step { moves, area, allowed: used }, used)
+  @add(Step { moves, is_move: proof_only(false), area, allowed: used }, used)
 }
 
 // Adds a step which also says that each rule's target branch was free. That rules out any path that
@@ -47,6 +61,8 @@ pub fn History.add_merge(edit self, take moves: Renaming<S>) {
 // A move that's refused changes nothing. It gets the first of these failures that applies.
 pub fn History.add_move(edit self, take moves: Renaming<S>)
     fails SharedTarget<S> | UnusedBranch<S> | TargetTaken<S> {
+  claim if succeeds { @adds(old self, old moves, is_move: true) } else { identical(self, old self) }
+
   back = moves.reversed_rules()
   area = moves.area()
   used = @present.part_in(area)
@@ -59,11 +75,15 @@ pub fn History.add_move(edit self, take moves: Renaming<S>)
 
   // The paths that are left never meet, so going back needs no record of which were in use.
   allowed = area.difference(lost)
-  @add(Step { moves, area, allowed }, used.difference(lost))
+  proof spared_paths_never_meet(moves, back.entries)
+  @add(Step { moves, is_move: proof_only(true), area, allowed }, used.difference(lost))
 }
 
 // Adds a step, given the paths in its area that are in use and that it doesn't rule out.
 fn History.add(edit self, take step: Step<S>, used: Branches<S>) {
+  proved require step.fits(@present, used)
+  claim identical(@steps, old @steps + [old step])
+
   var named = Map<List<S>, Int>()
   for path, number in @named.entries {
     if step.area.has(path) { named[step.moves.apply(path)] = number }
@@ -74,12 +94,21 @@ fn History.add(edit self, take step: Step<S>, used: Branches<S>) {
   }
 
   @named.replace_where(path => step.area.has(path), named)
+  spec before = @present
   @present.replace_in(step.area, step.moves.image(used))
+  proof adding_a_step(@steps, step, before, used, @present)
   @steps.push(step)
 }
 
 // Returns the paths that are in use at a version.
 pub fn History.in_use(self, version: Int) -> Branches<S> fails NoSuchVersion {
+  claim fails == not @has_version(version)
+  claim if succeeds {
+    every path: AnyPath<S> {
+      result.contains(path.segments) == @uses(version, path.segments)
+    }
+  }
+
   @check_version(version)
   @used_at(version)
 }
@@ -103,14 +132,28 @@ fn History.check_version(self, version: Int) fails NoSuchVersion {
 
 fn History.used_at(self, version: Int) -> Branches<S> {
   proved require 0 <= version <= @steps.size
+  claim are_used(result, @steps, version)
 
   var used = @present
-  for at in reverse version..@steps.size { _ = @steps[at].rewind(edit used) }
+  for at in reverse version..@steps.size {
+    invariant are_used(used, @steps, at)
+
+    spec after = used
+    _ = @steps[at].rewind(edit used)
+    proof rewinding_a_set(@steps, at, after, used)
+  }
+
   used
 }
 
 // Turns the paths in use after the step into those before it. Returns the ones in its area.
 fn Step.rewind(self, edit used: Branches<S>) -> Branches<S> {
+  claim @leads_into(used, old used)
+  claim every path: AnyPath<S> {
+    result.contains(path.segments)
+      == (used.contains(path.segments) and @area.contains(path.segments))
+  }
+
   before = @moves.preimage(used.part_in(@area)).intersection(@allowed)
   used.replace_in(@area, before)
   before
@@ -128,4 +171,64 @@ fn Step.used_origins(self, ends: Set<List<S>>) -> Set<List<S>> {
   }
 
   starts
+}
+
+// The claims are written in terms of these definitions, which are never compiled.
+
+pub spec fn History.has_version(self, version: Int) -> Bool { 0 <= version <= @steps.size }
+
+// This history is the earlier one, with one more step.
+pub spec fn History.adds(self, earlier: History<S>, moves: Renaming<S>, is_move: Bool) -> Bool {
+  @steps.last() is some(step)
+    and identical(@steps, earlier.steps + [step])
+    and identical(step.moves, moves)
+    and step.is_move == is_move
+}
+
+// The path is in use at the version.
+pub spec fn History.uses(self, version: Int, path: [S]) -> Bool { is_used(@steps, version, path) }
+
+spec fn is_used<S: Key + Copy + Owned>(steps: [Step<S>], version: Int, path: [S]) -> Bool {
+  is_reached(steps, version, path) and survives(steps, version, path)
+}
+
+// Some path of version 0 leads here, and isn't ruled out on the way.
+spec fn is_reached<S: Key + Copy + Owned>(steps: [Step<S>], version: Int, path: [S]) -> Bool {
+  opaque
+
+  any start: AnyPath<S> {
+    followed(steps, 0, version, start.segments) == path and lasts(steps, version, start.segments)
+  }
+}
+
+// Where the steps take a path from one version to a later one.
+spec fn followed<S: Key + Copy + Owned>(steps: [Step<S>], from: Int, to: Int, path: [S]) -> [S] {
+  decreases to
+
+  if not (0 <= from < to <= steps.size) { return path }
+  steps[to - 1].moves.moved(followed(steps, from, to - 1, path))
+}
+
+// No step before the version rules out what this path of version 0 has become by then.
+spec fn lasts<S: Key + Copy + Owned>(steps: [Step<S>], version: Int, start: [S]) -> Bool {
+  decreases version
+
+  if not (0 < version <= steps.size) { return true }
+  lasts(steps, version - 1, start)
+    and not steps[version - 1].rules_out(followed(steps, 0, version - 1, start))
+}
+
+// No step after the version rules out what this path has become by then.
+spec fn survives<S: Key + Copy + Owned>(steps: [Step<S>], version: Int, path: [S]) -> Bool {
+  decreases steps.size - version
+
+  if version < 0 or version >= steps.size { return true }
+  not steps[version].rules_out(path)
+    and survives(steps, version + 1, steps[version].moves.moved(path))
+}
+
+spec fn Step.rules_out(self, path: [S]) -> Bool { @is_move and @moves.rules_out(path) }
+
+spec fn Step.takes(self, start: [S], end: [S]) -> Bool {
+  @moves.moved(start) == end and not @rules_out(start)
 }

@@ -27,8 +27,18 @@ TargetTaken<S: Shown> is Shown {
 
 // Returns the rules turned around. They aren't reduced, since each one claims its target's branch.
 fn Renaming.reversed_rules(self) -> Targets<S> fails SharedTarget<S> {
+  claim fails == @shares_a_target()
+  claim if fails SharedTarget(found) { @shows_shared(found) }
+  claim if succeeds { are_reversed(@targets.entries, result.entries) }
+
   var back = Map<List<S>, List<S>>()
   for from, to in @targets.entries {
+    invariant every end, start in back {
+      @targets.entries.get(start) == end and not _rest.has(start)
+    }
+
+    invariant every start, end in @targets.entries { _rest.has(start) or back.get(end) == start }
+
     if back.put(to, from) is some(first) { fail SharedTarget { first, second: from, target: to } }
   }
 
@@ -55,13 +65,60 @@ fn Renaming.unused_prefix(self, used: Branches<S>) -> List<S>? {
 // Returns the paths that this table rules out as a move. They're the ones that the reversed rules
 // don't take back, since those give each place to the rule with the longest target there.
 fn Renaming.ruled_out(self, back: Targets<S>) -> Branches<S> {
+  proved require are_reversed(@targets.entries, back.entries)
+  claim every path: AnyPath<S> { result.contains(path.segments) == @rules_out(path.segments) }
+
   // A path can only differ from its parent at a rule, or by following its parent onto a target.
   var marks = Map<List<S>, Bool>()
   for from, to in @targets.entries {
+    invariant every key, is_lost in marks { is_lost == (moved(back.entries, @moved(key)) != key) }
+    invariant every start, end in @targets.entries {
+      _rest.has(start) or (marks.has(start) and marks.has(inherited(back.entries, end)))
+    }
+
     marks[from] = false
     rival = inherited_destination(back, to)
     marks[rival] = destination(back, @apply(rival)) != rival
   }
 
+  prove every path: AnyPath<S> {
+    branches.marked(marks, path.segments) == @rules_out(path.segments)
+  } by {
+    marks_what_is_lost(self, back.entries, marks, path.segments)
+    lost_unless_taken_back(self, back.entries, path.segments)
+  }
+
   branches.from_marks(marks)
+}
+
+// The claims are written in terms of these definitions, which are never compiled.
+
+// The path ends up in a target's branch, and the rule with the longest target there didn't carry
+// it.
+pub spec fn Renaming.rules_out(self, path: [S]) -> Bool {
+  any from, to in @targets.entries {
+    @is_longest_target(to, @moved(path)) and not @carries(from, path)
+  }
+}
+
+spec fn Renaming.is_longest_target(self, to: [S], end: [S]) -> Bool {
+  to.is_prefix_of(end) and every _, other in @targets.entries {
+    if other.is_prefix_of(end) { other.size <= to.size }
+  }
+}
+
+spec fn Renaming.carries(self, from: [S], path: [S]) -> Bool {
+  from.is_prefix_of(path) and is_longest_match(@targets.entries, path, from.size)
+}
+
+pub spec fn Renaming.shares_a_target(self) -> Bool {
+  any first, to in @targets.entries {
+    any second, other in @targets.entries { first != second and to == other }
+  }
+}
+
+pub spec fn Renaming.shows_shared(self, found: SharedTarget<S>) -> Bool {
+  found.first != found.second
+    and @targets.entries.get(found.first) == found.target
+    and @targets.entries.get(found.second) == found.target
 }

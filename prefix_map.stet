@@ -29,6 +29,19 @@ pub fn PrefixMap.replace_where(
   is_stale: pure fn([S]) -> Bool,
   take fresh: Map<List<S>, V>,
 ) {
+  claim every key: List<S> {
+    identical(
+      @entries.get(key),
+      if (old fresh).has(key) {
+        (old fresh).get(key)
+      } else if is_stale(key) {
+        none
+      } else {
+        (old @entries).get(key)
+      },
+    )
+  }
+
   @entries.retain((key, _) => not is_stale(key))
   for (key, value) in take fresh.into_list() {
     @key_sizes.add(key.size)

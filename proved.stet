@@ -3,7 +3,7 @@
 
 import ./branches
 import ./prefix_map { AnyPath }
-import ./renaming { Branches, Renaming, Rule }
+import ./renaming { Branches, History, Renaming, Rule }
 
 // A set can be saved by `included` and `excluded`, and loaded by `Branches.of`.
 pub fn reload_set<S: Key + Copy + Owned>(set: Branches<S>) -> Branches<S> {
@@ -76,6 +76,11 @@ fn call_everything<S: Key + Copy + Owned + Ordered>(rules: [Rule<S>], roots: [Li
   _ = (moves.image(set), moves.preimage(set), moves.inverse_within(set))
   _ = (reload_table(moves), reload_sorted_table(moves), save_alike(moves, moves))
   _ = (undoes_table(moves), undoes_inverse(moves))
+
+  var history = History<S>.new()
+  history.add_merge(moves)
+  history.add_move(moves)
+  _ = history.in_use(history.version())
 }
 
 pub fn with_int_segments(rules: [Rule<Int>], roots: [List<Int>], path: [Int]) {

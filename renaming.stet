@@ -25,6 +25,8 @@ part proofs/translating
 part proofs/inverting
 part proofs/counting
 part proofs/sorting
+part proofs/ruling_out
+part proofs/recording
 
 import ./branches
 import ./prefix_map { AnyPath, PrefixMap, has_no_match, is_longest_match, parent }
@@ -242,7 +244,23 @@ pub fn Renaming.disagreement(self, other: Renaming<S>) -> List<S>? {
 // Returns the branches that the rules move paths from or to. No path enters them or leaves them,
 // and every other path stays where it is.
 fn Renaming.area(self) -> Branches<S> {
-  Branches.of(@targets.entries.keys() + @targets.entries.values())
+  claim @stays_in(result)
+
+  var marks = Map<List<S>, Bool>()
+  for from, to in @targets.entries {
+    invariant every _, is_in in marks { is_in }
+    invariant every key, end in @targets.entries {
+      _rest.has(key) or (marks.has(key) and marks.has(end))
+    }
+
+    marks[from] = true
+    marks[to] = true
+  }
+
+  spec roots = marks
+  area = branches.from_marks(marks)
+  proof area_is_closed(self, roots, area)
+  area
 }
 
 fn Renaming.rule_count(self) -> Size { @targets.entries.size }

@@ -1,0 +1,234 @@
+// Why a history's present set is right, and why going back from it gives the earlier ones.
+
+part of renaming
+
+spec fn has_reached<S: Key + Copy + Owned>(present: Branches<S>, steps: [Step<S>]) -> Bool {
+  every path: AnyPath<S> {
+    present.contains(path.segments) == is_reached(steps, steps.size, path.segments)
+  }
+}
+
+spec fn are_used<S: Key + Copy + Owned>(used: Branches<S>, steps: [Step<S>], version: Int) -> Bool {
+  every path: AnyPath<S> {
+    used.contains(path.segments) == is_used(steps, version, path.segments)
+  }
+}
+
+spec fn Step.admits(self, path: [S]) -> Bool { @allowed.contains(path) or not @area.contains(path) }
+
+// If the path's place is reached, the step's record says whether that's by way of this path.
+spec fn is_recorded<S: Key + Copy + Owned>(steps: [Step<S>], at: Int, path: [S]) -> Bool {
+  0 <= at < steps.size
+    and (not is_reached(steps, at + 1, steps[at].moves.moved(path))
+      or steps[at].admits(path) == (is_reached(steps, at, path) and not steps[at].rules_out(path)))
+}
+
+spec fn can_rewind<S: Key + Copy + Owned>(steps: [Step<S>]) -> Bool {
+  every at in 0..steps.size {
+    every path: AnyPath<S> { is_recorded(steps, at, path.segments) }
+  }
+}
+
+// `used` has the present paths in the step's area that it doesn't rule out. The step allows just
+// those, or if it's a move, all that it doesn't rule out.
+spec fn Step.fits(self, present: Branches<S>, used: Branches<S>) -> Bool {
+  every path: AnyPath<S> {
+    is_spared = @area.contains(path.segments) and not @rules_out(path.segments)
+    used.contains(path.segments) == (is_spared and present.contains(path.segments))
+      and @allowed.contains(path.segments)
+        == (is_spared and (@is_move or present.contains(path.segments)))
+  }
+}
+
+proof fn step_keeps_to_area<S: Key + Copy + Owned>(step: Step<S>, path: [S]) {
+  claim step.area.contains(step.moves.moved(path)) == step.area.contains(path)
+  claim if not step.area.contains(path) { step.takes(path, path) }
+
+  prove step.area.contains(step.moves.moved(AnyPath { segments: path }.segments))
+    == step.area.contains(path)
+
+  if not step.area.contains(path) { only_rules_out_in_area(step.moves, step.area, path) }
+}
+
+proof fn all_start_reached<S: Key + Copy + Owned>(steps: [Step<S>]) {
+  claim every path: AnyPath<S> { is_reached(steps, 0, path.segments) } by {
+    prove followed(steps, 0, 0, path.segments) == path.segments and lasts(steps, 0, path.segments)
+  }
+}
+
+proof fn reaching_a_place<S: Key + Copy + Owned>(steps: [Step<S>], at: Int, path: [S]) {
+  require 0 <= at < steps.size, is_reached(steps, at, path), not steps[at].rules_out(path)
+  claim is_reached(steps, at + 1, steps[at].moves.moved(path))
+
+  prove every start: AnyPath<S> {
+    if followed(steps, 0, at, start.segments) == path and lasts(steps, at, start.segments) {
+      followed(steps, 0, at + 1, start.segments) == steps[at].moves.moved(path)
+        and lasts(steps, at + 1, start.segments)
+    }
+  }
+}
+
+proof fn reached_from_somewhere<S: Key + Copy + Owned>(steps: [Step<S>], at: Int, end: [S]) {
+  require 0 <= at < steps.size, is_reached(steps, at + 1, end)
+  claim any path: AnyPath<S> {
+    steps[at].takes(path.segments, end) and is_reached(steps, at, path.segments)
+  }
+
+  prove every start: AnyPath<S> {
+    path = AnyPath { segments: followed(steps, 0, at, start.segments) }
+    if followed(steps, 0, at + 1, start.segments) == end and lasts(steps, at + 1, start.segments) {
+      steps[at].takes(path.segments, end) and is_reached(steps, at, path.segments)
+    }
+  }
+}
+
+// A later step doesn't change what happened before it.
+proof fn followed_as_before<S: Key + Copy + Owned>(
+  steps: [Step<S>],
+  step: Step<S>,
+  from: Int,
+  to: Int,
+  path: [S],
+) {
+  require 0 <= from <= to <= steps.size
+  claim followed(steps + [step], from, to, path) == followed(steps, from, to, path)
+  claim if from == 0 { lasts(steps + [step], to, path) == lasts(steps, to, path) }
+  decreases to
+
+  if to > from { followed_as_before(steps, step, from, to - 1, path) }
+}
+
+proof fn reached_as_before<S: Key + Copy + Owned>(steps: [Step<S>], step: Step<S>, version: Int) {
+  require 0 <= version <= steps.size
+  claim every path: AnyPath<S> {
+    is_reached(steps + [step], version, path.segments) == is_reached(steps, version, path.segments)
+  }
+
+  prove every start: AnyPath<S> {
+    followed(steps + [step], 0, version, start.segments)
+        == followed(steps, 0, version, start.segments)
+      and lasts(steps + [step], version, start.segments) == lasts(steps, version, start.segments)
+  } by {
+    followed_as_before(steps, step, 0, version, start.segments)
+  }
+}
+
+// What's reached after one more step is what that step takes there.
+proof fn reached_by_last_step<S: Key + Copy + Owned>(
+  steps: [Step<S>],
+  step: Step<S>,
+  before: Branches<S>,
+  end: [S],
+) {
+  require has_reached(before, steps)
+  claim is_reached(steps + [step], steps.size + 1, end) == any path: AnyPath<S> {
+    step.takes(path.segments, end) and before.contains(path.segments)
+  }
+
+  reached_as_before(steps, step, steps.size)
+  if is_reached(steps + [step], steps.size + 1, end) {
+    reached_from_somewhere(steps + [step], steps.size, end)
+  } else {
+    prove every path: AnyPath<S> {
+      not (step.takes(path.segments, end) and before.contains(path.segments))
+    } by {
+      if step.takes(path.segments, end) and before.contains(path.segments) {
+        reaching_a_place(steps + [step], steps.size, path.segments)
+      }
+    }
+  }
+}
+
+proof fn adding_a_step<S: Key + Copy + Owned>(
+  steps: [Step<S>],
+  step: Step<S>,
+  before: Branches<S>,
+  used: Branches<S>,
+  after: Branches<S>,
+) {
+  require can_rewind(steps), has_reached(before, steps), step.fits(before, used)
+  require every end: AnyPath<S> {
+    after.contains(end.segments)
+      == if step.area.contains(end.segments) {
+        step.moves.reaches(used, end.segments)
+      } else {
+        before.contains(end.segments)
+      }
+  }
+
+  claim can_rewind(steps + [step]) and has_reached(after, steps + [step])
+
+  longer = steps + [step]
+  reached_as_before(steps, step, steps.size)
+  prove every path: AnyPath<S> {
+    step.area.contains(step.moves.moved(path.segments)) == step.area.contains(path.segments)
+      and (step.area.contains(path.segments) or step.takes(path.segments, path.segments))
+  } by {
+    step_keeps_to_area(step, path.segments)
+  }
+
+  prove every end: AnyPath<S> {
+    after.contains(end.segments) == is_reached(longer, longer.size, end.segments)
+  } by {
+    reached_by_last_step(steps, step, before, end.segments)
+  }
+
+  prove every path: AnyPath<S> { is_recorded(longer, steps.size, path.segments) } by {
+    reached_by_last_step(steps, step, before, step.moves.moved(path.segments))
+  }
+
+  prove every at in 0..steps.size {
+    every path: AnyPath<S> { is_recorded(longer, at, path.segments) }
+  } by {
+    recorded_as_before(steps, step, at)
+  }
+}
+
+proof fn recorded_as_before<S: Key + Copy + Owned>(steps: [Step<S>], step: Step<S>, at: Int) {
+  require can_rewind(steps), 0 <= at < steps.size
+  claim every path: AnyPath<S> { is_recorded(steps + [step], at, path.segments) } by {
+    reached_as_before(steps, step, at)
+    reached_as_before(steps, step, at + 1)
+    end = AnyPath { segments: steps[at].moves.moved(path.segments) }
+    prove is_recorded(steps, at, path.segments)
+    prove is_reached(steps + [step], at + 1, end.segments)
+      == is_reached(steps, at + 1, end.segments)
+  }
+}
+
+// `before` has the paths that the step admits, and sends into `after`.
+spec fn Step.leads_into(self, before: Branches<S>, after: Branches<S>) -> Bool {
+  every path: AnyPath<S> {
+    before.contains(path.segments)
+      == (@admits(path.segments) and after.contains(@moves.moved(path.segments)))
+  }
+}
+
+proof fn rewinding_a_path<S: Key + Copy + Owned>(steps: [Step<S>], at: Int, path: [S]) {
+  require can_rewind(steps), 0 <= at < steps.size
+  claim is_used(steps, at, path)
+    == (steps[at].admits(path) and is_used(steps, at + 1, steps[at].moves.moved(path)))
+
+  prove is_recorded(steps, at, AnyPath { segments: path }.segments)
+
+  if is_used(steps, at, path) { reaching_a_place(steps, at, path) }
+}
+
+proof fn rewinding_a_set<S: Key + Copy + Owned>(
+  steps: [Step<S>],
+  at: Int,
+  after: Branches<S>,
+  before: Branches<S>,
+) {
+  require can_rewind(steps), 0 <= at < steps.size
+  require are_used(after, steps, at + 1), steps[at].leads_into(before, after)
+  claim are_used(before, steps, at)
+
+  prove every path: AnyPath<S> {
+    before.contains(path.segments) == is_used(steps, at, path.segments)
+  } by {
+    rewinding_a_path(steps, at, path.segments)
+    end = AnyPath { segments: steps[at].moves.moved(path.segments) }
+    prove after.contains(end.segments) == is_used(steps, at + 1, end.segments)
+  }
+}
