@@ -13,19 +13,64 @@ Meeting<S: Shown> is Shown {
 // Returns the table that takes each path in use at version `from` to its place at version `to`,
 // which may be earlier. Paths that aren't in use get no rule, and just follow their parents.
 pub fn History.between(self, from: Int, to: Int) -> Renaming<S> fails NoSuchVersion | Meeting<S> {
+  claim (fails NoSuchVersion) == not (@has_version(from) and @has_version(to))
+  claim if succeeds and from <= to {
+    every path: AnyPath<S> {
+      if @uses(from, path.segments) {
+        result.moved(path.segments) == @followed(from, to, path.segments)
+      }
+    }
+  }
+
+  claim if succeeds and to <= from {
+    every path: AnyPath<S> {
+      if @uses(to, path.segments) {
+        result.moved(@followed(to, from, path.segments)) == path.segments
+      }
+    }
+  }
+
+  claim if fails Meeting(found) { @shows(found, to) and found.step <= from }
+  claim if succeeds {
+    every rule: Rule<S> {
+      if result.needs(rule) { @uses(from, rule.from) }
+    }
+  }
+
+  // A history without merges can always be undone.
+  claim if @has_no_merges() { never fails Meeting }
+
   @check_version(from)
   @check_version(to)
 
   (earlier, later) = (min(from, to), max(from, to))
   var used = @used_at(later), onward = PrefixMap.new(Map<List<S>, List<S>>())
-  for at in reverse earlier..later { _ = @steps[at].rewind_table(edit used, edit onward) }
+  proof no_rules_lead_nowhere(onward.entries, @steps, later)
+  for at in reverse earlier..later {
+    invariant are_used(used, @steps, at) and leads_between(onward.entries, @steps, at, later)
+
+    spec after = Layer { paths: used, targets: onward }
+    _ = @steps[at].rewind_table(edit used, edit onward)
+    proof rewinding_a_set(@steps, at, after.paths, used)
+    proof rewinding_a_table(@steps, at, later, used, after.targets.entries, onward.entries)
+  }
 
   forward = reduce(onward.entries)
   if from <= to { return forward }
 
-  forward.inverse_within(used) catch Collision(found) {
-    fail @meeting(earlier, found.first, found.second)
+  back = forward.inverse_within(used) catch Collision(found) {
+    meeting = @meeting(earlier, later, found.first, found.second)
+    proof only_merges_meet(self, earlier, meeting)
+    fail meeting
   }
+
+  prove every path: AnyPath<S> {
+    if used.contains(path.segments) { @uses(later, forward.moved(path.segments)) }
+  } by {
+    staying_in_use(@steps, earlier, later, path.segments)
+  }
+
+  back
 }
 
 // A set of paths, and rules that send each of those somewhere.
@@ -34,39 +79,102 @@ type Layer<S: Key + Copy + Owned> { paths: Branches<S>, targets: Targets<S> }
 // Does what `rewind` does, and puts the step in front of `onward`, which has the rules for the
 // paths in use. Returns the part of both that's in the step's area.
 fn Step.rewind_table(self, edit used: Branches<S>, edit onward: Targets<S>) -> Layer<S> {
+  proved require has_rules_in(onward.entries, used)
+  claim @leads_into(used, old used) and @is_part(result.paths, used)
+  claim has_rules_in(onward.entries, used) and @sends_on(used, onward.entries, old onward.entries)
+  claim @sends_on(result.paths, result.targets.entries, old onward.entries)
+
   paths = @rewind(edit used)
   targets = @targets_for(paths, onward)
+  spec before = onward.entries
   onward.replace_where(path => @area.has(path), targets)
+  prove is_spliced(before, @area, targets, onward.entries)
+  prove every path: AnyPath<S> {
+    if used.contains(path.segments) {
+      moved(onward.entries, path.segments) == moved(before, @moves.moved(path.segments))
+    }
+  } by {
+    splice_moves_path(before, @area, paths, targets, onward.entries, path.segments)
+  }
+
   Layer { paths, targets: PrefixMap.new(targets) }
 }
 
 // Returns rules that send the paths of `before` through this step, and then through `onward`. Those
 // paths are all in the step's area, and no other path gets a rule.
 fn Step.targets_for(self, before: Branches<S>, onward: Targets<S>) -> Map<List<S>, List<S>> {
+  proved require @area.covers(before)
+  claim has_rules_in(result, before) and has_rules_at_roots(result, before)
+  claim @sends_on(before, result, onward.entries)
+
   // A path can only part from its parent at a cut, or by landing on one of onward's rules.
   var starts = @moves.cuts(before), holes = @moves.holes()
   for end, _ in onward.entries {
+    invariant @moves.knows(holes)
+    invariant every start: AnyPath<S> {
+      place = @moves.moved(start.segments)
+      if is_cut(@moves, before, start.segments)
+          or (@area.contains(place) and onward.entries.has(place) and not _rest.has(place)) {
+        starts.has(start.segments)
+      }
+    }
+
     if @area.has(end) { starts.add_all(@moves.origins_past(edit holes, end)) }
   }
 
   var targets = Map<List<S>, List<S>>()
   for start in starts {
+    invariant every from, to in targets {
+      before.contains(from) and to == moved(onward.entries, @moves.moved(from))
+    }
+
+    invariant every from in starts {
+      _rest.has(from) or not before.contains(from) or targets.has(from)
+    }
+
     if before.has(start) { targets[start] = destination(onward, @moves.apply(start)) }
+  }
+
+  prove every path: AnyPath<S> {
+    if before.contains(path.segments) {
+      moved(targets, path.segments) == moved(onward.entries, @moves.moved(path.segments))
+    }
+  } by {
+    sends_path_on(@moves, before, targets, onward.entries, path.segments)
   }
 
   targets
 }
 
-// Follows two different paths from a version to the step at which they meet, as they have to.
-fn History.meeting(self, version: Int, first: [S], second: [S]) -> Meeting<S> {
-  proved require 0 <= version
+// Follows two paths that differ at one version, and meet by a later one, to the step where they do.
+fn History.meeting(self, earlier: Int, later: Int, first: [S], second: [S]) -> Meeting<S> {
+  proved require 0 <= earlier < later <= @steps.size and first != second
+  proved require @uses(earlier, first) and @uses(earlier, second)
+  proved require @followed(earlier, later, first) == @followed(earlier, later, second)
+  claim @shows(result, earlier) and result.step <= later
 
-  var one = copy first, other = copy second
-  for at in version..@steps.size {
-    one = @steps[at].moves.apply(one)
-    other = @steps[at].moves.apply(other)
-    if one == other { return Meeting { first, second, step: at + 1 } }
+  var one = copy first, other = copy second, step = earlier
+  while one != other {
+    invariant earlier <= step <= later
+    invariant one == @followed(earlier, step, first) and other == @followed(earlier, step, second)
+    invariant step == earlier
+      or @followed(earlier, step - 1, first) != @followed(earlier, step - 1, second)
+    decreases later - step
+
+    one = @steps[step].moves.apply(one)
+    other = @steps[step].moves.apply(other)
+    step += 1
   }
 
-  panic("the paths of a collision meet")
+  Meeting { first, second, step }
+}
+
+// Both paths are in use at the version. They're apart before the meeting's step, and not after it.
+pub spec fn History.shows(self, meeting: Meeting<S>, version: Int) -> Bool {
+  (first, second, step) = (meeting.first, meeting.second, meeting.step)
+  0 <= version < step <= @steps.size
+    and @uses(version, first)
+    and @uses(version, second)
+    and @followed(version, step - 1, first) != @followed(version, step - 1, second)
+    and @followed(version, step, first) == @followed(version, step, second)
 }

@@ -115,11 +115,28 @@ pub fn History.in_use(self, version: Int) -> Branches<S> fails NoSuchVersion {
 
 // Returns all the names that a present path has had, with its own. One that isn't in use has none.
 pub fn History.names(self, path: [S]) -> Set<List<S>> {
+  claim every name: AnyPath<S> {
+    result.has(name.segments)
+      == any version in 0..=@version() { @held(path, version, name.segments) }
+  }
+
+  // So there are no names exactly when the path isn't in use.
+  claim result.has(path) == @uses(@version(), path) and (result.has(path) or result.is_empty())
+
+  proof only_used_paths_have_names(self, path)
   if not @present.has(path) { return Set() }
 
   var holders = Set.of([copy path]), found = holders
   for at in reverse 0..@steps.size {
+    invariant @are_holders(holders, path, at)
+    invariant every name: AnyPath<S> {
+      found.has(name.segments)
+        == any version in at..=@version() { @held(path, version, name.segments) }
+    }
+
+    spec ends = holders
     holders = @steps[at].used_origins(holders)
+    proof rewinding_holders(self, path, at, ends, holders)
     found.add_all(holders)
   }
 
@@ -148,11 +165,7 @@ fn History.used_at(self, version: Int) -> Branches<S> {
 
 // Turns the paths in use after the step into those before it. Returns the ones in its area.
 fn Step.rewind(self, edit used: Branches<S>) -> Branches<S> {
-  claim @leads_into(used, old used)
-  claim every path: AnyPath<S> {
-    result.contains(path.segments)
-      == (used.contains(path.segments) and @area.contains(path.segments))
-  }
+  claim @leads_into(used, old used) and @is_part(result, used)
 
   before = @moves.preimage(used.part_in(@area)).intersection(@allowed)
   used.replace_in(@area, before)
@@ -161,8 +174,16 @@ fn Step.rewind(self, edit used: Branches<S>) -> Branches<S> {
 
 // Returns the paths in use before the step that it sends to `ends`, which are in use after it.
 fn Step.used_origins(self, ends: Set<List<S>>) -> Set<List<S>> {
+  claim @are_admitted_origins(result, ends)
+
   var starts = Set<List<S>>()
   for end in ends {
+    invariant every start: AnyPath<S> {
+      place = @moves.moved(start.segments)
+      starts.has(start.segments)
+        == (@admits(start.segments) and ends.has(place) and not _rest.has(place))
+    }
+
     if @area.has(end) {
       starts.add_all(@moves.origins(end).filter(start => @allowed.has(start)))
     } else {
@@ -188,6 +209,20 @@ pub spec fn History.adds(self, earlier: History<S>, moves: Renaming<S>, is_move:
 // The path is in use at the version.
 pub spec fn History.uses(self, version: Int, path: [S]) -> Bool { is_used(@steps, version, path) }
 
+// Where the steps take a path from one version to a later one.
+pub spec fn History.followed(self, from: Int, to: Int, path: [S]) -> [S] {
+  followed(@steps, from, to, path)
+}
+
+// At the version, `name` was in use for what's now at `path`.
+pub spec fn History.held(self, path: [S], version: Int, name: [S]) -> Bool {
+  @uses(version, name) and @followed(version, @steps.size, name) == path
+}
+
+pub spec fn History.has_no_merges(self) -> Bool {
+  every step in @steps { step.is_move }
+}
+
 spec fn is_used<S: Key + Copy + Owned>(steps: [Step<S>], version: Int, path: [S]) -> Bool {
   is_reached(steps, version, path) and survives(steps, version, path)
 }
@@ -201,7 +236,6 @@ spec fn is_reached<S: Key + Copy + Owned>(steps: [Step<S>], version: Int, path: 
   }
 }
 
-// Where the steps take a path from one version to a later one.
 spec fn followed<S: Key + Copy + Owned>(steps: [Step<S>], from: Int, to: Int, path: [S]) -> [S] {
   decreases to
 

@@ -59,6 +59,13 @@ pub fn Renaming.inverse_within(self, used: Branches<S>) -> Renaming<S> fails Col
     }
   }
 
+  // No other place gets a rule.
+  claim if succeeds {
+    every rule: Rule<S> {
+      if result.needs(rule) { @reaches(used, rule.from) }
+    }
+  }
+
   // Each piece of `used` moves whole, so one rule takes it back.
   var starts = Map<List<S>, List<S>>()
   cuts = @cuts(used)

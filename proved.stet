@@ -80,7 +80,11 @@ fn call_everything<S: Key + Copy + Owned + Ordered>(rules: [Rule<S>], roots: [Li
   var history = History<S>.new()
   history.add_merge(moves)
   history.add_move(moves)
-  _ = history.in_use(history.version())
+  _ = (
+    history.in_use(history.version()),
+    history.names(path),
+    history.between(path.size, roots.size),
+  )
 }
 
 pub fn with_int_segments(rules: [Rule<Int>], roots: [List<Int>], path: [Int]) {

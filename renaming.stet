@@ -27,6 +27,7 @@ part proofs/counting
 part proofs/sorting
 part proofs/ruling_out
 part proofs/recording
+part proofs/following
 
 import ./branches
 import ./prefix_map { AnyPath, PrefixMap, has_no_match, is_longest_match, parent }
@@ -272,6 +273,8 @@ fn reduce<S: Key + Copy + Owned>(take targets: Map<List<S>, List<S>>) -> Renamin
   claim every path: AnyPath<S> {
     result.moved(path.segments) == moved(old targets, path.segments)
   }
+
+  claim every from, _ in result.targets.entries { (old targets).has(from) }
 
   given = PrefixMap.new(targets)
   var needed = Map<List<S>, List<S>>()

@@ -204,6 +204,14 @@ spec fn Step.leads_into(self, before: Branches<S>, after: Branches<S>) -> Bool {
   }
 }
 
+// `inside` has the set's paths that are in the step's area.
+spec fn Step.is_part(self, inside: Branches<S>, set: Branches<S>) -> Bool {
+  every path: AnyPath<S> {
+    inside.contains(path.segments)
+      == (set.contains(path.segments) and @area.contains(path.segments))
+  }
+}
+
 proof fn rewinding_a_path<S: Key + Copy + Owned>(steps: [Step<S>], at: Int, path: [S]) {
   require can_rewind(steps), 0 <= at < steps.size
   claim is_used(steps, at, path)
