@@ -5,27 +5,82 @@ part of renaming
 // Returns the table that sends each name that's in use at any version to where its latest holder is
 // now. Names that were never in use get no rule, and just follow their parents.
 pub fn History.forwarding(self) -> Renaming<S> {
+  claim every version in 0..=@version() {
+    every name: AnyPath<S> {
+      if @last_uses(version, name.segments) {
+        result.moved(name.segments) == @followed(version, @version(), name.segments)
+      }
+    }
+  }
+
+  claim every rule: Rule<S> {
+    if result.needs(rule) {
+      any version in 0..=@version() { @uses(version, rule.from) }
+    }
+  }
+
+  // A link to a path that's in use is never redirected, and an old link never needs a second hop.
+  claim every path: AnyPath<S> {
+    if @uses(@version(), path.segments) { result.moved(path.segments) == path.segments }
+  }
+
+  claim every version in 0..=@version() {
+    every name: AnyPath<S> {
+      if @uses(version, name.segments) { @uses(@version(), result.moved(name.segments)) }
+    }
+  }
+
   // A name's latest holder either has it now, or lost it at a step whose area has that name.
   var used = @present, onward = PrefixMap.new(Map<List<S>, List<S>>())
   var layers: List<Layer<S>> = [Layer { paths: used, targets: onward }]
-  for at in reverse 0..@steps.size { layers.push(@steps[at].rewind_table(edit used, edit onward)) }
-  overlay(layers)
+  proof no_rules_lead_nowhere(onward.entries, @steps, @steps.size)
+  for at in reverse 0..@steps.size {
+    invariant are_used(used, @steps, at) and leads_between(onward.entries, @steps, at, @steps.size)
+    invariant layers.size == @steps.size - at + 1
+    invariant every i, layer in layers { layer.is_from(@steps, @steps.size - i) }
+
+    spec after = Layer { paths: used, targets: onward }
+    layer = @steps[at].rewind_table(edit used, edit onward)
+    proof rewinding_a_set(@steps, at, after.paths, used)
+    proof rewinding_a_table(@steps, at, @steps.size, used, after.targets.entries, onward.entries)
+    proof layer_is_from_step(@steps, at, used, after.targets.entries, layer)
+    layers.push(layer)
+  }
+
+  redirects = overlay(layers)
+  proof redirects_every_name(self, layers, redirects)
+  redirects
 }
 
 // Returns the table that sends each path where the first layer that has it does.
 fn overlay<S: Key + Copy + Owned>(layers: [Layer<S>]) -> Renaming<S> {
+  claim result.overlays(layers)
+
   // A path that has no mark or rule in any layer follows its parent, in the same layer.
   var cuts = Set<List<S>>()
-  for layer in layers {
-    for root, _ in layer.paths.marks.entries { cuts.add(root) }
-    for from, _ in layer.targets.entries { cuts.add(from) }
+  for at, layer in layers {
+    invariant every i in 0..at { layers[i].is_cut_at(cuts) }
+
+    cuts.extend(layer.paths.marks.entries.keys())
+    cuts.extend(layer.targets.entries.keys())
   }
 
   index = index_by_root(layers)
   var targets = Map<List<S>, List<S>>()
   for cut in cuts {
+    invariant every from, _ in targets { cuts.has(from) and not _rest.has(from) }
+    invariant every from in cuts {
+      _rest.has(from) or targets.get(from) == overlaid(layers, from)
+    }
+
     at = first_layer_with(layers, index, cut)
     if at < layers.size { targets[cut] = destination(layers[at].targets, cut) }
+  }
+
+  prove every path: AnyPath<S> {
+    if overlaid(layers, path.segments) is some(end) { moved(targets, path.segments) == end }
+  } by {
+    overlays_on_path(layers, cuts, targets, path.segments)
   }
 
   reduce(targets)
@@ -35,9 +90,18 @@ fn overlay<S: Key + Copy + Owned>(layers: [Layer<S>]) -> Renaming<S> {
 type LayerIndex<S: Key + Copy + Owned> = PrefixMap<S, List<Size>>
 
 fn index_by_root<S: Key + Copy + Owned>(layers: [Layer<S>]) -> LayerIndex<S> {
+  claim lists_layers(result.entries, layers, layers.size)
+
   var positions = Map<List<S>, List<Size>>()
   for at, layer in layers {
+    invariant lists_layers(positions, layers, at)
+
     for root, is_in in layer.paths.marks.entries {
+      invariant lists_layers(positions, layers, at)
+      invariant every key, mark in layer.paths.marks.entries {
+        _rest.has(key) or not mark or (positions.get(key) is some(listed) and listed.has(at))
+      }
+
       if is_in { positions.get_or_insert(root, []).push(at) }
     }
   }
@@ -51,13 +115,28 @@ fn first_layer_with<S: Key + Copy + Owned>(
   index: LayerIndex<S>,
   path: [S],
 ) -> Int {
+  proved require lists_layers(index.entries, layers, layers.size)
+  claim result == first_with(layers, path)
+
+  spec wanted = first_with(layers, path)
+  spec depth = if wanted < layers.size { branch_depth(layers[wanted].paths, path) } else { 0 }
   var first = layers.size
   for size in 0..path.size + 1 {
+    invariant wanted <= first <= layers.size and (size <= depth or first == wanted)
+
     positions = index.get(path[..size]) else continue
-    for at in positions {
+    for i, at in positions {
+      invariant wanted <= first <= layers.size and (size <= depth or first == wanted)
+      invariant every j in 0..i { positions[j] != wanted or first == wanted }
+
       if at < first and layers[at].paths.has(path) { first = at }
     }
   }
 
   first
+}
+
+// The name is in use at this version, and at no later one.
+pub spec fn History.last_uses(self, version: Int, name: [S]) -> Bool {
+  @uses(version, name) and every later in version + 1..=@steps.size { not @uses(later, name) }
 }

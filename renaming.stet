@@ -28,6 +28,7 @@ part proofs/sorting
 part proofs/ruling_out
 part proofs/recording
 part proofs/following
+part proofs/redirecting
 
 import ./branches
 import ./prefix_map { AnyPath, PrefixMap, has_no_match, is_longest_match, parent }
