@@ -22,6 +22,9 @@ pub type History<S: Key + Copy + Owned> {
 }
   claim can_rewind(@steps)
   claim has_reached(@present, @steps)
+  claim every path, number in @named.entries { was_named(@steps, number, path) }
+  // What was in use when a step moved it by name is never ruled out later.
+  claim keeps_named(@steps, @named.entries)
 
 // Of the paths that `moves` sends to one in use, those in `area` were in use just if `allowed` has
 // them. It has no path outside `area`.
@@ -32,7 +35,7 @@ type Step<S: Key + Copy + Owned> {
   allowed: Branches<S>,
 }
   claim @moves.stays_in(@area) and @area.covers(@allowed)
-  claim if @is_move { @moves.spares_no_pair() }
+  claim if @is_move { @moves.spares_no_pair() and @moves.spares_prefixes() }
 
 // Returns a history at version 0, with every path in use.
 pub fn History.new() -> History<S> {
@@ -61,17 +64,34 @@ pub fn History.add_merge(edit self, take moves: Renaming<S>) {
 // A move that's refused changes nothing. It gets the first of these failures that applies.
 pub fn History.add_move(edit self, take moves: Renaming<S>)
     fails SharedTarget<S> | UnusedBranch<S> | TargetTaken<S> {
+  spec is_shared = (old moves).shares_a_target()
+  spec is_unused = (old self).lacks_a_branch(old moves)
+  spec is_taken = (old self).would_lose_named(old moves)
+
+  claim fails == (is_shared or is_unused or is_taken)
+  claim if fails SharedTarget(found) { (old moves).shows_shared(found) }
+  claim if fails UnusedBranch(found) { not is_shared and @lacks_branch(old moves, found.prefix) }
+  claim if fails TargetTaken(found) {
+    not is_shared
+      and not is_unused
+      and @moved_by_name(found.step, found.path)
+      and (old moves).rules_out(found.path)
+  }
+
   claim if succeeds { @adds(old self, old moves, is_move: true) } else { identical(self, old self) }
 
   back = moves.reversed_rules()
   area = moves.area()
   used = @present.part_in(area)
+  proof branches_lie_in_area(self, moves, area, used)
   if moves.unused_prefix(used) is some(prefix) { fail UnusedBranch { prefix } }
 
   lost = moves.ruled_out(back)
   for path, step in @named.entries {
     if lost.has(path) { fail TargetTaken { path, step } }
   }
+
+  prove every path, _ in @named.entries { not moves.rules_out(AnyPath { segments: path }.segments) }
 
   // The paths that are left never meet, so going back needs no record of which were in use.
   allowed = area.difference(lost)
@@ -82,18 +102,44 @@ pub fn History.add_move(edit self, take moves: Renaming<S>)
 // Adds a step, given the paths in its area that are in use and that it doesn't rule out.
 fn History.add(edit self, take step: Step<S>, used: Branches<S>) {
   proved require step.fits(@present, used)
+  proved require every path, _ in @named.entries { not step.rules_out(path) }
   claim identical(@steps, old @steps + [old step])
 
   var named = Map<List<S>, Int>()
   for path, number in @named.entries {
+    invariant every end, given in named {
+      step.area.contains(end) and step.carries_name(@named.entries, end, given)
+    }
+
+    invariant every start, _ in @named.entries {
+      _rest.has(start) or not step.area.contains(start) or named.has(step.moves.moved(start))
+    }
+
     if step.area.has(path) { named[step.moves.apply(path)] = number }
   }
 
   for from, to in step.moves.targets.entries {
+    invariant every end, given in named {
+      step.area.contains(end)
+        and (step.carries_name(@named.entries, end, given)
+          or (given == @steps.size + 1 and step.gives_name(@present, end)))
+    }
+
+    invariant every start, _ in @named.entries {
+      not step.area.contains(start) or named.has(step.moves.moved(start))
+    }
+
+    invariant every start, end in step.moves.targets.entries {
+      _rest.has(start) or not @present.contains(start) or named.has(end)
+    }
+
     if used.has(from) { named[to] = @steps.size + 1 }
   }
 
+  spec earlier = @named.entries
   @named.replace_where(path => step.area.has(path), named)
+  proof naming_after_a_step(@steps, step, @present, earlier, @named.entries)
+
   spec before = @present
   @present.replace_in(step.area, step.moves.image(used))
   proof adding_a_step(@steps, step, before, used, @present)
@@ -219,6 +265,30 @@ pub spec fn History.held(self, path: [S], version: Int, name: [S]) -> Bool {
   @uses(version, name) and @followed(version, @steps.size, name) == path
 }
 
+// What's now at `path` was in use just before the step with this number, and was a rule's prefix.
+pub spec fn History.moved_by_name(self, number: Int, path: [S]) -> Bool {
+  was_named(@steps, number, path)
+}
+
+// The table has a rule for the prefix, and no path in its branch is in use now.
+pub spec fn History.lacks_branch(self, moves: Renaming<S>, prefix: [S]) -> Bool {
+  moves.targets.entries.has(prefix) and every path: AnyPath<S> {
+    not (prefix.is_prefix_of(path.segments) and @uses(@steps.size, path.segments))
+  }
+}
+
+pub spec fn History.lacks_a_branch(self, moves: Renaming<S>) -> Bool {
+  any from, _ in moves.targets.entries { @lacks_branch(moves, from) }
+}
+
+pub spec fn History.would_lose_named(self, moves: Renaming<S>) -> Bool {
+  any number in 1..=@steps.size {
+    any path: AnyPath<S> {
+      @moved_by_name(number, path.segments) and moves.rules_out(path.segments)
+    }
+  }
+}
+
 pub spec fn History.has_no_merges(self) -> Bool {
   every step in @steps { step.is_move }
 }
@@ -259,6 +329,12 @@ spec fn survives<S: Key + Copy + Owned>(steps: [Step<S>], version: Int, path: [S
   if version < 0 or version >= steps.size { return true }
   not steps[version].rules_out(path)
     and survives(steps, version + 1, steps[version].moves.moved(path))
+}
+
+spec fn was_named<S: Key + Copy + Owned>(steps: [Step<S>], number: Int, path: [S]) -> Bool {
+  1 <= number <= steps.size and any from, _ in steps[number - 1].moves.targets.entries {
+    is_used(steps, number - 1, from) and followed(steps, number - 1, steps.size, from) == path
+  }
 }
 
 spec fn Step.rules_out(self, path: [S]) -> Bool { @is_move and @moves.rules_out(path) }

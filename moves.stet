@@ -47,15 +47,40 @@ fn Renaming.reversed_rules(self) -> Targets<S> fails SharedTarget<S> {
 
 // Returns the prefix of a rule whose branch has none of the set's paths, if there is one.
 fn Renaming.unused_prefix(self, used: Branches<S>) -> List<S>? {
+  claim match result {
+    some(prefix) => @targets.entries.has(prefix) and has_none_below(used, prefix)
+    none => every from, _ in @targets.entries { not has_none_below(used, from) }
+  }
+
   // A prefix that isn't in the set can still have one of the set's branches below it.
   var above = Set<List<S>>()
-  for root in used.included() {
+  roots = used.included()
+  for root in roots {
+    invariant every prefix in above { not has_none_below(used, prefix) }
+    invariant every done in roots {
+      _rest.has(done) or @lists_rules_above(above, done, done.size)
+    }
+
+    spec before = above
     for size in 0..root.size {
+      invariant every prefix in above { not has_none_below(used, prefix) }
+      invariant (every prefix in before { above.has(prefix) })
+        and @lists_rules_above(above, root, size)
+
+      prove used.contains(AnyPath { segments: root }.segments) and root[..size].is_prefix_of(root)
       if @targets.get(root[..size]) is not none { above.add(root[..size]) }
     }
   }
 
   for from, _ in @targets.entries {
+    invariant every done, _ in @targets.entries {
+      _rest.has(done) or not has_none_below(used, done)
+    }
+
+    prove used.contains(from) != has_none_below(used, from) or above.has(from) by {
+      finding_a_root(self, used, above, from)
+    }
+
     if not used.has(from) and not above.has(from) { return from }
   }
 

@@ -28,6 +28,7 @@ part proofs/sorting
 part proofs/ruling_out
 part proofs/recording
 part proofs/following
+part proofs/naming
 part proofs/redirecting
 
 import ./branches

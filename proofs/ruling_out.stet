@@ -154,12 +154,20 @@ spec fn Renaming.spares_no_pair(self) -> Bool {
   }
 }
 
+spec fn Renaming.spares_prefixes(self) -> Bool {
+  every from, _ in @targets.entries { not @rules_out(from) }
+}
+
 proof fn spared_paths_never_meet<S: Key + Copy + Owned>(
   moves: Renaming<S>,
   back: Map<List<S>, List<S>>,
 ) {
   require are_reversed(moves.targets.entries, back)
-  claim moves.spares_no_pair()
+  claim moves.spares_no_pair() and moves.spares_prefixes()
+
+  prove every from, _ in moves.targets.entries { not moves.rules_out(from) } by {
+    lost_unless_taken_back(moves, back, from)
+  }
 
   prove every path: AnyPath<S> {
     moves.rules_out(path.segments) or moved(back, moves.moved(path.segments)) == path.segments
