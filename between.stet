@@ -37,8 +37,16 @@ pub fn History.between(self, from: Int, to: Int) -> Renaming<S> fails NoSuchVers
     }
   }
 
-  // A history without merges can always be undone.
+  // No path in use is sent to a place that isn't.
+  claim if succeeds {
+    every path: AnyPath<S> {
+      if @uses(from, path.segments) { @uses(to, result.moved(path.segments)) }
+    }
+  }
+
+  // A history without merges can always be undone, and its tables stay small.
   claim if @has_no_merges() { never fails Meeting }
+  claim if @has_no_merges() and succeeds { result.rule_count() <= @rule_total() }
 
   @check_version(from)
   @check_version(to)
@@ -56,6 +64,7 @@ pub fn History.between(self, from: Int, to: Int) -> Renaming<S> fails NoSuchVers
   }
 
   forward = reduce(onward.entries)
+  proof bounding_a_forward_table(self, earlier, later, forward)
   if from <= to { return forward }
 
   back = forward.inverse_within(used) catch Collision(found) {
@@ -64,12 +73,8 @@ pub fn History.between(self, from: Int, to: Int) -> Renaming<S> fails NoSuchVers
     fail meeting
   }
 
-  prove every path: AnyPath<S> {
-    if used.contains(path.segments) { @uses(later, forward.moved(path.segments)) }
-  } by {
-    staying_in_use(@steps, earlier, later, path.segments)
-  }
-
+  proof inverse_has_rules_in_use(@steps, earlier, later, used, forward, back)
+  proof bounding_a_backward_table(self, earlier, later, back)
   back
 }
 

@@ -293,6 +293,9 @@ pub spec fn History.has_no_merges(self) -> Bool {
   every step in @steps { step.is_move }
 }
 
+// The number of rules that all the steps have together.
+pub spec fn History.rule_total(self) -> Int { @steps.sum(step => step.moves.targets.entries.size) }
+
 spec fn is_used<S: Key + Copy + Owned>(steps: [Step<S>], version: Int, path: [S]) -> Bool {
   is_reached(steps, version, path) and survives(steps, version, path)
 }

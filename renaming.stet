@@ -29,6 +29,7 @@ part proofs/ruling_out
 part proofs/recording
 part proofs/following
 part proofs/naming
+part proofs/bounding
 part proofs/redirecting
 
 import ./branches
