@@ -47,24 +47,13 @@ proof fn ruled_out_with_parent<S: Key + Copy + Owned>(moves: Renaming<S>, path: 
   require not path.is_empty(), not moves.targets.entries.has(path), moves.rules_out(parent(path))
   claim moves.rules_out(path)
 
-  (targets, end, above) = (moves.targets.entries, moves.moved(path), moves.moved(parent(path)))
-  prove end == above + [path[path.size - 1]]
+  // Either it lands on a target, whose rule can't have carried it, or it has its parent's owner.
+  (targets, end) = (moves.targets.entries, moves.moved(path))
   if any _, to in targets { to == end } {
     prove every from, to in targets {
       if to == end { not moves.carries(from, path) }
     } by {
       if moves.carries(from, path) { longest_rule_decides(targets, path, from.size) }
-    }
-
-    prove moves.is_longest_target(end, end)
-  } else {
-    prove every _, to in targets { to.is_prefix_of(end) == to.is_prefix_of(above) }
-    prove every _, to in targets {
-      if moves.is_longest_target(to, above) { moves.is_longest_target(to, end) }
-    }
-
-    prove every from, _ in targets {
-      if moves.carries(from, path) { moves.carries(from, parent(path)) }
     }
   }
 }
@@ -77,7 +66,6 @@ proof fn unnamed_through_a_step<S: Key + Copy + Owned>(steps: [Step<S>], at: Int
   claim if not path.is_empty() and steps[at].rules_out(parent(path)) { steps[at].rules_out(path) }
 
   following_from_the_front(steps, at, steps.size, path)
-  prove not steps[at].moves.targets.entries.has(path)
   if not path.is_empty() and steps[at].rules_out(parent(path)) {
     ruled_out_with_parent(steps[at].moves, path)
   }
@@ -102,9 +90,6 @@ proof fn unnamed_follows_parent<S: Key + Copy + Owned>(
   if to > from {
     unnamed_follows_parent(steps, from, to - 1, path)
     same_present_path(steps, from, to - 1, path)
-    place = followed(steps, from, to - 1, path)
-    unnamed_through_a_step(steps, to - 1, place)
-    prove path.is_empty() or parent(place) == followed(steps, from, to - 1, parent(path))
   }
 }
 
@@ -117,7 +102,6 @@ proof fn parent_survives<S: Key + Copy + Owned>(steps: [Step<S>], version: Int, 
   if version == steps.size { return }
   unnamed_through_a_step(steps, version, path)
   end = steps[version].moves.moved(path)
-  prove not end.is_empty() and parent(end) == steps[version].moves.moved(parent(path))
   parent_survives(steps, version + 1, end)
 }
 
@@ -135,12 +119,8 @@ proof fn coming_from_somewhere<S: Key + Copy + Owned>(
 
   decreases to
 
-  if to == from {
-    prove followed(steps, from, to, AnyPath { segments: end }.segments) == end
-    return
-  }
+  if to == from { return }
 
-  reached_from_somewhere(steps, to - 1, end)
   prove every path: AnyPath<S> {
     if steps[to - 1].takes(path.segments, end) and is_reached(steps, to - 1, path.segments) {
       any start: AnyPath<S> {
@@ -158,7 +138,6 @@ proof fn parent_is_used<S: Key + Copy + Owned>(steps: [Step<S>], version: Int, p
   claim is_used(steps, version, parent(path))
 
   coming_from_somewhere(steps, 0, version, path)
-  all_start_reached(steps)
   prove every start: AnyPath<S> {
     if is_used(steps, 0, start.segments) and followed(steps, 0, version, start.segments) == path {
       is_used(steps, version, parent(path))
@@ -169,7 +148,6 @@ proof fn parent_is_used<S: Key + Copy + Owned>(steps: [Step<S>], version: Int, p
     parent_survives(steps, 0, start.segments)
     above = AnyPath { segments: parent(start.segments) }
     staying_in_use(steps, 0, version, above.segments)
-    prove followed(steps, 0, version, above.segments) == parent(path)
   }
 }
 
@@ -189,10 +167,7 @@ proof fn staying_apart<S: Key + Copy + Owned>(
   steps = history.steps
   if version == steps.size { return }
   following_from_the_front(steps, version, steps.size, one)
-  following_from_the_front(steps, version, steps.size, other)
   moves = steps[version].moves
-  prove moves.moved(AnyPath { segments: one }.segments)
-    != moves.moved(AnyPath { segments: other }.segments)
   staying_apart(history, version + 1, moves.moved(one), moves.moved(other))
 }
 
@@ -241,13 +216,7 @@ proof fn bounding_a_forward_table<S: Key + Copy + Owned>(
   prove every from, _ in forward.targets.entries { not is_unnamed(steps, earlier, from) } by {
     if is_unnamed(steps, earlier, from) {
       unnamed_follows_parent(steps, earlier, later, from)
-      prove forward.moved(AnyPath { segments: from }.segments)
-        == followed(steps, earlier, later, from)
-      if not from.is_empty() {
-        parent_is_used(steps, earlier, from)
-        above = AnyPath { segments: parent(from) }
-        prove forward.moved(above.segments) == followed(steps, earlier, later, above.segments)
-      }
+      if not from.is_empty() { parent_is_used(steps, earlier, from) }
     }
   }
 
@@ -278,15 +247,7 @@ proof fn unnamed_comes_back_with_parent<S: Key + Copy + Owned>(
   if not is_unnamed(steps, later, end) { return }
   same_present_path(steps, earlier, later, start)
   unnamed_follows_parent(steps, earlier, later, start)
-  prove back.moved(followed(steps, earlier, later, AnyPath { segments: start }.segments)) == start
-  if not start.is_empty() {
-    parent_is_used(steps, earlier, start)
-    above = AnyPath { segments: parent(start) }
-    prove parent(end) == followed(steps, earlier, later, above.segments)
-    prove back.moved(parent(end)) == above.segments
-  }
-
-  prove inherited(back.targets.entries, end) == start
+  if not start.is_empty() { parent_is_used(steps, earlier, start) }
 }
 
 proof fn inverse_has_rules_in_use<S: Key + Copy + Owned>(

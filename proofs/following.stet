@@ -21,10 +21,7 @@ proof fn staying_in_use<S: Key + Copy + Owned>(steps: [Step<S>], from: Int, to: 
   claim is_used(steps, to, followed(steps, from, to, path))
   decreases to
 
-  if to > from {
-    staying_in_use(steps, from, to - 1, path)
-    reaching_a_place(steps, to - 1, followed(steps, from, to - 1, path))
-  }
+  if to > from { staying_in_use(steps, from, to - 1, path) }
 }
 
 proof fn only_used_paths_have_names<S: Key + Copy + Owned>(history: History<S>, path: [S]) {
@@ -35,8 +32,6 @@ proof fn only_used_paths_have_names<S: Key + Copy + Owned>(history: History<S>, 
     }
   }
 
-  prove history.present.contains(AnyPath { segments: path }.segments)
-    == history.uses(history.steps.size, path)
   prove every version in 0..=history.steps.size {
     every name: AnyPath<S> {
       if history.held(path, version, name.segments) { history.uses(history.steps.size, path) }
@@ -75,8 +70,6 @@ proof fn rewinding_holders<S: Key + Copy + Owned>(
   } by {
     rewinding_a_path(history.steps, at, name.segments)
     following_from_the_front(history.steps, at, history.steps.size, name.segments)
-    end = AnyPath { segments: history.steps[at].moves.moved(name.segments) }
-    prove ends.has(end.segments) == history.held(path, at + 1, end.segments)
   }
 }
 
@@ -163,8 +156,6 @@ proof fn splice_moves_path<S: Key + Copy + Owned>(
   claim if paths.contains(path) { moved(after, path) == moved(fresh, path) }
   claim if not area.contains(path) { moved(after, path) == moved(before, path) }
 
-  prove not area.has_hole_at(AnyPath { segments: path }.segments)
-
   if not path.is_empty() {
     splice_moves_path(before, area, paths, fresh, after, parent(path))
   }
@@ -191,10 +182,6 @@ proof fn no_rules_lead_nowhere<S: Key + Copy + Owned>(
 ) {
   require targets.is_empty()
   claim leads_between(targets, steps, version, version)
-
-  prove every path: AnyPath<S> { moved(targets, path.segments) == path.segments } by {
-    unmatched_paths_stay(targets, path.segments)
-  }
 }
 
 proof fn rewinding_a_table<S: Key + Copy + Owned>(
@@ -211,7 +198,6 @@ proof fn rewinding_a_table<S: Key + Copy + Owned>(
   require has_rules_in(targets, used), steps[at].sends_on(used, targets, onward)
   claim leads_between(targets, steps, at, to)
 
-  prove every key, _ in targets { is_used(steps, at, AnyPath { segments: key }.segments) }
   prove every path: AnyPath<S> {
     if is_used(steps, at, path.segments) {
       moved(targets, path.segments) == followed(steps, at, to, path.segments)
@@ -219,11 +205,6 @@ proof fn rewinding_a_table<S: Key + Copy + Owned>(
   } by {
     reaching_a_place(steps, at, path.segments)
     following_from_the_front(steps, at, to, path.segments)
-    prove is_used(
-      steps,
-      at + 1,
-      AnyPath { segments: steps[at].moves.moved(path.segments) }.segments,
-    )
   }
 }
 
@@ -238,7 +219,4 @@ proof fn only_merges_meet<S: Key + Copy + Owned>(
   (steps, at) = (history.steps, found.step - 1)
   staying_in_use(steps, version, at, found.first)
   staying_in_use(steps, version, at, found.second)
-  one = AnyPath { segments: followed(steps, version, at, found.first) }
-  other = AnyPath { segments: followed(steps, version, at, found.second) }
-  prove not steps[at].rules_out(one.segments) and not steps[at].rules_out(other.segments)
 }

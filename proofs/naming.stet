@@ -38,9 +38,7 @@ proof fn climbing_to_a_root<S: Key + Copy + Owned>(
   decreases path.size
 
   if path.size == prefix.size { return }
-  if set.has_branch_at(AnyPath { segments: path }.segments) {
-    prove path[..prefix.size] == prefix
-  } else {
+  if not set.has_branch_at(AnyPath { segments: path }.segments) {
     climbing_to_a_root(moves, set, above, prefix, parent(path))
   }
 }
@@ -54,7 +52,6 @@ proof fn finding_a_root<S: Key + Copy + Owned>(
   require moves.lists_rules_above_roots(above, set), moves.targets.entries.has(prefix)
   claim set.contains(prefix) != has_none_below(set, prefix) or above.has(prefix)
 
-  prove prefix.is_prefix_of(AnyPath { segments: prefix }.segments)
   prove every path: AnyPath<S> {
     if prefix.is_prefix_of(path.segments) and set.contains(path.segments) {
       set.contains(prefix) or above.has(prefix)
@@ -127,10 +124,7 @@ proof fn going_one_step_further<S: Key + Copy + Owned>(
 
   decreases steps.size - version
 
-  followed_as_before(steps, step, version, steps.size, path)
   reached_as_before(steps, step, version)
-  prove is_reached(longer, version, AnyPath { segments: path }.segments)
-    == is_reached(steps, version, path)
   if version < steps.size {
     following_from_the_front(steps, version, steps.size, path)
     going_one_step_further(steps, step, version + 1, steps[version].moves.moved(path))
@@ -191,7 +185,6 @@ proof fn naming_after_a_step<S: Key + Copy + Owned>(
     if present.contains(from) { was_named(longer, longer.size, to) }
   } by {
     going_one_step_further(steps, step, steps.size, from)
-    prove is_reached(steps, steps.size, AnyPath { segments: from }.segments)
   }
 
   prove every at in 0..longer.size {
@@ -202,7 +195,5 @@ proof fn naming_after_a_step<S: Key + Copy + Owned>(
     }
   } by {
     going_one_step_further(steps, step, at, from)
-    prove present.contains(AnyPath { segments: from }.segments)
-      == is_reached(steps, steps.size, from)
   }
 }

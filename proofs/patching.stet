@@ -56,8 +56,6 @@ proof fn patch_has_path<S: Key + Copy + Owned>(
     == if area.contains(path) { inside.contains(path) } else { marked(before, path) }
   claim after.get(path) != parent_marked(after, path)
 
-  prove not area.has_hole_at(AnyPath { segments: path }.segments)
-
   if not path.is_empty() { patch_has_path(before, area, inside, after, parent(path)) }
 }
 
@@ -80,8 +78,4 @@ proof fn patch_is_exact<S: Key + Copy + Owned>(
   }
 
   claim is_reduced(after)
-
-  prove every root, is_in in after { is_in != parent_marked(after, root) } by {
-    patch_has_path(before, area, inside, after, root)
-  }
 }

@@ -44,72 +44,22 @@ proof fn step_keeps_to_area<S: Key + Copy + Owned>(step: Step<S>, path: [S]) {
   claim step.area.contains(step.moves.moved(path)) == step.area.contains(path)
   claim if not step.area.contains(path) { step.takes(path, path) }
 
-  prove step.area.contains(step.moves.moved(AnyPath { segments: path }.segments))
-    == step.area.contains(path)
-
   if not step.area.contains(path) { only_rules_out_in_area(step.moves, step.area, path) }
 }
 
 proof fn all_start_reached<S: Key + Copy + Owned>(steps: [Step<S>]) {
-  claim every path: AnyPath<S> { is_reached(steps, 0, path.segments) } by {
-    prove followed(steps, 0, 0, path.segments) == path.segments and lasts(steps, 0, path.segments)
-  }
+  claim every path: AnyPath<S> { is_reached(steps, 0, path.segments) }
 }
 
 proof fn reaching_a_place<S: Key + Copy + Owned>(steps: [Step<S>], at: Int, path: [S]) {
   require 0 <= at < steps.size, is_reached(steps, at, path), not steps[at].rules_out(path)
   claim is_reached(steps, at + 1, steps[at].moves.moved(path))
-
-  prove every start: AnyPath<S> {
-    if followed(steps, 0, at, start.segments) == path and lasts(steps, at, start.segments) {
-      followed(steps, 0, at + 1, start.segments) == steps[at].moves.moved(path)
-        and lasts(steps, at + 1, start.segments)
-    }
-  }
-}
-
-proof fn reached_from_somewhere<S: Key + Copy + Owned>(steps: [Step<S>], at: Int, end: [S]) {
-  require 0 <= at < steps.size, is_reached(steps, at + 1, end)
-  claim any path: AnyPath<S> {
-    steps[at].takes(path.segments, end) and is_reached(steps, at, path.segments)
-  }
-
-  prove every start: AnyPath<S> {
-    path = AnyPath { segments: followed(steps, 0, at, start.segments) }
-    if followed(steps, 0, at + 1, start.segments) == end and lasts(steps, at + 1, start.segments) {
-      steps[at].takes(path.segments, end) and is_reached(steps, at, path.segments)
-    }
-  }
-}
-
-// A later step doesn't change what happened before it.
-proof fn followed_as_before<S: Key + Copy + Owned>(
-  steps: [Step<S>],
-  step: Step<S>,
-  from: Int,
-  to: Int,
-  path: [S],
-) {
-  require 0 <= from <= to <= steps.size
-  claim followed(steps + [step], from, to, path) == followed(steps, from, to, path)
-  claim if from == 0 { lasts(steps + [step], to, path) == lasts(steps, to, path) }
-  decreases to
-
-  if to > from { followed_as_before(steps, step, from, to - 1, path) }
 }
 
 proof fn reached_as_before<S: Key + Copy + Owned>(steps: [Step<S>], step: Step<S>, version: Int) {
   require 0 <= version <= steps.size
   claim every path: AnyPath<S> {
     is_reached(steps + [step], version, path.segments) == is_reached(steps, version, path.segments)
-  }
-
-  prove every start: AnyPath<S> {
-    followed(steps + [step], 0, version, start.segments)
-        == followed(steps, 0, version, start.segments)
-      and lasts(steps + [step], version, start.segments) == lasts(steps, version, start.segments)
-  } by {
-    followed_as_before(steps, step, 0, version, start.segments)
   }
 }
 
@@ -126,17 +76,6 @@ proof fn reached_by_last_step<S: Key + Copy + Owned>(
   }
 
   reached_as_before(steps, step, steps.size)
-  if is_reached(steps + [step], steps.size + 1, end) {
-    reached_from_somewhere(steps + [step], steps.size, end)
-  } else {
-    prove every path: AnyPath<S> {
-      not (step.takes(path.segments, end) and before.contains(path.segments))
-    } by {
-      if step.takes(path.segments, end) and before.contains(path.segments) {
-        reaching_a_place(steps + [step], steps.size, path.segments)
-      }
-    }
-  }
 }
 
 proof fn adding_a_step<S: Key + Copy + Owned>(
@@ -173,9 +112,7 @@ proof fn adding_a_step<S: Key + Copy + Owned>(
     reached_by_last_step(steps, step, before, end.segments)
   }
 
-  prove every path: AnyPath<S> { is_recorded(longer, steps.size, path.segments) } by {
-    reached_by_last_step(steps, step, before, step.moves.moved(path.segments))
-  }
+  prove every path: AnyPath<S> { is_recorded(longer, steps.size, path.segments) }
 
   prove every at in 0..steps.size {
     every path: AnyPath<S> { is_recorded(longer, at, path.segments) }
@@ -188,9 +125,7 @@ proof fn recorded_as_before<S: Key + Copy + Owned>(steps: [Step<S>], step: Step<
   require can_rewind(steps), 0 <= at < steps.size
   claim every path: AnyPath<S> { is_recorded(steps + [step], at, path.segments) } by {
     reached_as_before(steps, step, at)
-    reached_as_before(steps, step, at + 1)
     end = AnyPath { segments: steps[at].moves.moved(path.segments) }
-    prove is_recorded(steps, at, path.segments)
     prove is_reached(steps + [step], at + 1, end.segments)
       == is_reached(steps, at + 1, end.segments)
   }
@@ -217,8 +152,6 @@ proof fn rewinding_a_path<S: Key + Copy + Owned>(steps: [Step<S>], at: Int, path
   claim is_used(steps, at, path)
     == (steps[at].admits(path) and is_used(steps, at + 1, steps[at].moves.moved(path)))
 
-  prove is_recorded(steps, at, AnyPath { segments: path }.segments)
-
   if is_used(steps, at, path) { reaching_a_place(steps, at, path) }
 }
 
@@ -236,7 +169,5 @@ proof fn rewinding_a_set<S: Key + Copy + Owned>(
     before.contains(path.segments) == is_used(steps, at, path.segments)
   } by {
     rewinding_a_path(steps, at, path.segments)
-    end = AnyPath { segments: steps[at].moves.moved(path.segments) }
-    prove after.contains(end.segments) == is_used(steps, at + 1, end.segments)
   }
 }

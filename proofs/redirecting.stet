@@ -65,11 +65,6 @@ proof fn overlays_on_path<S: Key + Copy + Owned>(
 
   if cuts.has(path) or path.is_empty() { return }
   overlays_on_path(layers, cuts, targets, parent(path))
-  prove every layer in layers {
-    layer.paths.contains(path) == layer.paths.contains(parent(path))
-  }
-
-  prove first_with(layers, path) == first_with(layers, parent(path))
 }
 
 // The layer takes some of the version's names to the present. Any others are still in use at the
@@ -110,11 +105,6 @@ proof fn layer_is_from_step<S: Key + Copy + Owned>(
   } by {
     reaching_a_place(steps, at, name.segments)
     following_from_the_front(steps, at, steps.size, name.segments)
-    prove is_used(
-      steps,
-      at + 1,
-      AnyPath { segments: steps[at].moves.moved(name.segments) }.segments,
-    )
   }
 }
 
@@ -141,12 +131,8 @@ proof fn redirects_name<S: Key + Copy + Owned>(
 
   (steps, path) = (history.steps, AnyPath { segments: name })
   if history.last_uses(version, name) {
-    prove layers[steps.size - version].paths.contains(path.segments)
-    prove every i in 0..steps.size - version { not layers[i].paths.contains(path.segments) } by {
-      prove not history.uses(steps.size - i, name)
-    }
+    prove every i in 0..steps.size - version { not layers[i].paths.contains(path.segments) }
 
-    prove first_with(layers, name) == steps.size - version
     staying_in_use(steps, version, steps.size, name)
   } else {
     prove every later in version + 1..=steps.size {
@@ -180,8 +166,5 @@ proof fn redirects_every_name<S: Key + Copy + Owned>(
 
   claim every from, _ in redirects.targets.entries {
     any version in 0..=history.steps.size { history.uses(version, from) }
-  } by {
-    name = AnyPath { segments: from }
-    prove history.uses(history.steps.size - first_with(layers, from), name.segments)
   }
 }

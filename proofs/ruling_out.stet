@@ -42,13 +42,6 @@ proof fn area_is_closed<S: Key + Copy + Owned>(
 
   claim moves.stays_in(area)
 
-  prove every path: AnyPath<S> { not area.has_hole_at(path.segments) } by {
-    if not path.segments.is_empty() {
-      above = AnyPath { segments: parent(path.segments) }
-      prove area.contains(above.segments) == branches.marked(marks, above.segments)
-    }
-  }
-
   prove every path: AnyPath<S> {
     moves.moved(path.segments) == path.segments
       or (area.contains(path.segments) and area.contains(moves.moved(path.segments)))
@@ -64,8 +57,6 @@ proof fn area_has_branch<S: Key + Copy + Owned>(area: Branches<S>, root: [S], pa
   claim area.contains(path)
   decreases path.size
 
-  prove not area.has_hole_at(AnyPath { segments: path }.segments)
-
   if root.size < path.size { area_has_branch(area, root, parent(path)) }
 }
 
@@ -77,7 +68,6 @@ proof fn only_rules_out_in_area<S: Key + Copy + Owned>(
   require moves.stays_in(area), not area.contains(path)
   claim not moves.rules_out(path)
 
-  prove moves.moved(AnyPath { segments: path }.segments) == path
   prove every _, to in moves.targets.entries { not to.is_prefix_of(path) } by {
     if to.is_prefix_of(path) { area_has_branch(area, to, path) }
   }
@@ -125,22 +115,15 @@ proof fn lost_unless_taken_back<S: Key + Copy + Owned>(
   }
 
   if owned < 0 {
-    unmatched_paths_stay(back, end)
     prove every _, to in targets { not to.is_prefix_of(end) }
     return
   }
 
-  longest_rule_decides(back, end, owned)
   owner = back[end[..owned]]
+
+  // The reversed rules go by the longest target too.
   prove moves.is_longest_target(end[..owned], end)
   prove moves.rules_out(path) == not moves.carries(owner, path)
-  if moved(back, end) == path {
-    prove path[..owner.size] == owner
-    prove carried >= owner.size
-    prove moves.carries(owner, path)
-  } else {
-    prove not moves.carries(owner, path)
-  }
 }
 
 // As a move, the table rules out at least one of any two paths that meet.
@@ -167,11 +150,5 @@ proof fn spared_paths_never_meet<S: Key + Copy + Owned>(
 
   prove every from, _ in moves.targets.entries { not moves.rules_out(from) } by {
     lost_unless_taken_back(moves, back, from)
-  }
-
-  prove every path: AnyPath<S> {
-    moves.rules_out(path.segments) or moved(back, moves.moved(path.segments)) == path.segments
-  } by {
-    lost_unless_taken_back(moves, back, path.segments)
   }
 }
