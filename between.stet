@@ -55,12 +55,12 @@ pub fn History.between(self, from: Int, to: Int) -> Renaming<S> fails NoSuchVers
   var used = @used_at(later), onward = PrefixMap.new(Map<List<S>, List<S>>())
   proof no_rules_lead_nowhere(onward.entries, @steps, later)
   for at in reverse earlier..later {
+    // `used` and `onward` are the set and the table for this version.
     invariant are_used(used, @steps, at) and leads_between(onward.entries, @steps, at, later)
 
     spec after = Layer { paths: used, targets: onward }
     _ = @steps[at].rewind_table(edit used, edit onward)
     proof rewinding_a_set(@steps, at, after.paths, used)
-    proof rewinding_a_table(@steps, at, later, used, after.targets.entries, onward.entries)
   }
 
   forward = reduce(onward.entries)
@@ -93,7 +93,6 @@ fn Step.rewind_table(self, edit used: Branches<S>, edit onward: Targets<S>) -> L
   targets = @targets_for(paths, onward)
   spec before = onward.entries
   onward.replace_where(path => @area.has(path), targets)
-  prove is_spliced(before, @area, targets, onward.entries)
   prove every path: AnyPath<S> {
     if used.contains(path.segments) {
       moved(onward.entries, path.segments) == moved(before, @moves.moved(path.segments))
@@ -115,7 +114,6 @@ fn Step.targets_for(self, before: Branches<S>, onward: Targets<S>) -> Map<List<S
   // A path can only part from its parent at a cut, or by landing on one of onward's rules.
   var starts = @moves.cuts(before), holes = @moves.holes()
   for end, _ in onward.entries {
-    invariant @moves.knows(holes)
     invariant every start: AnyPath<S> {
       place = @moves.moved(start.segments)
       if is_cut(@moves, before, start.segments)
@@ -129,10 +127,6 @@ fn Step.targets_for(self, before: Branches<S>, onward: Targets<S>) -> Map<List<S
 
   var targets = Map<List<S>, List<S>>()
   for start in starts {
-    invariant every from, to in targets {
-      before.contains(from) and to == moved(onward.entries, @moves.moved(from))
-    }
-
     invariant every from in starts {
       _rest.has(from) or not before.contains(from) or targets.has(from)
     }
@@ -160,10 +154,7 @@ fn History.meeting(self, earlier: Int, later: Int, first: [S], second: [S]) -> M
 
   var one = copy first, other = copy second, step = earlier
   while one != other {
-    invariant earlier <= step <= later
     invariant one == @followed(earlier, step, first) and other == @followed(earlier, step, second)
-    invariant step == earlier
-      or @followed(earlier, step - 1, first) != @followed(earlier, step - 1, second)
     decreases later - step
 
     one = @steps[step].moves.apply(one)

@@ -176,13 +176,7 @@ internal fn Branches.part_in(self, area: Branches<S>) -> Branches<S> {
   }
 
   var marks = @marks.entries.filter((root, _) => area.has(root))
-  for root, is_in in area.marks.entries {
-    invariant every key, mark in marks { mark == (@contains(key) and area.contains(key)) }
-    invariant every key, _ in @marks.entries { not area.contains(key) or marks.has(key) }
-    invariant every key, _ in area.marks.entries { _rest.has(key) or marks.has(key) }
-
-    marks[root] = is_in and @has(root)
-  }
+  for root, is_in in area.marks.entries { marks[root] = is_in and @has(root) }
 
   prove every path: AnyPath<S> {
     marked(marks, path.segments) == (@contains(path.segments) and area.contains(path.segments))

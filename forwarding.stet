@@ -35,15 +35,13 @@ pub fn History.forwarding(self) -> Renaming<S> {
   var layers: List<Layer<S>> = [Layer { paths: used, targets: onward }]
   proof no_rules_lead_nowhere(onward.entries, @steps, @steps.size)
   for at in reverse 0..@steps.size {
+    // `used` and `onward` are the set and the table for this version.
     invariant are_used(used, @steps, at) and leads_between(onward.entries, @steps, at, @steps.size)
-    invariant layers.size == @steps.size - at + 1
     invariant every i, layer in layers { layer.is_from(@steps, @steps.size - i) }
 
     spec after = Layer { paths: used, targets: onward }
     layer = @steps[at].rewind_table(edit used, edit onward)
-    proof rewinding_a_set(@steps, at, after.paths, used)
     proof rewinding_a_table(@steps, at, @steps.size, used, after.targets.entries, onward.entries)
-    proof layer_is_from_step(@steps, at, used, after.targets.entries, layer)
     layers.push(layer)
   }
 
@@ -122,8 +120,6 @@ fn first_layer_with<S: Key + Copy + Owned>(
   spec depth = if wanted < layers.size { branch_depth(layers[wanted].paths, path) } else { 0 }
   var first = layers.size
   for size in 0..path.size + 1 {
-    invariant wanted <= first <= layers.size and (size <= depth or first == wanted)
-
     positions = index.get(path[..size]) else continue
     for i, at in positions {
       invariant wanted <= first <= layers.size and (size <= depth or first == wanted)

@@ -41,7 +41,6 @@ type Step<S: Key + Copy + Owned> {
 pub fn History.new() -> History<S> {
   claim result.version() == 0
 
-  proof all_start_reached(List<Step<S>>())
   History { steps: [], present: Branches.everything(), named: PrefixMap.new(Map<List<S>, Int>()) }
 }
 
@@ -91,8 +90,6 @@ pub fn History.add_move(edit self, take moves: Renaming<S>)
     if lost.has(path) { fail TargetTaken { path, step } }
   }
 
-  prove every path, _ in @named.entries { not moves.rules_out(AnyPath { segments: path }.segments) }
-
   // The paths that are left never meet, so going back needs no record of which were in use.
   allowed = area.difference(lost)
   proof spared_paths_never_meet(moves, back.entries)
@@ -111,26 +108,12 @@ fn History.add(edit self, take step: Step<S>, used: Branches<S>) {
       step.area.contains(end) and step.carries_name(@named.entries, end, given)
     }
 
-    invariant every start, _ in @named.entries {
-      _rest.has(start) or not step.area.contains(start) or named.has(step.moves.moved(start))
-    }
-
     if step.area.has(path) { named[step.moves.apply(path)] = number }
   }
 
   for from, to in step.moves.targets.entries {
-    invariant every end, given in named {
-      step.area.contains(end)
-        and (step.carries_name(@named.entries, end, given)
-          or (given == @steps.size + 1 and step.gives_name(@present, end)))
-    }
-
     invariant every start, _ in @named.entries {
       not step.area.contains(start) or named.has(step.moves.moved(start))
-    }
-
-    invariant every start, end in step.moves.targets.entries {
-      _rest.has(start) or not @present.contains(start) or named.has(end)
     }
 
     if used.has(from) { named[to] = @steps.size + 1 }
@@ -174,7 +157,6 @@ pub fn History.names(self, path: [S]) -> Set<List<S>> {
 
   var holders = Set.of([copy path]), found = holders
   for at in reverse 0..@steps.size {
-    invariant @are_holders(holders, path, at)
     invariant every name: AnyPath<S> {
       found.has(name.segments)
         == any version in at..=@version() { @held(path, version, name.segments) }
@@ -201,9 +183,7 @@ fn History.used_at(self, version: Int) -> Branches<S> {
   for at in reverse version..@steps.size {
     invariant are_used(used, @steps, at)
 
-    spec after = used
     _ = @steps[at].rewind(edit used)
-    proof rewinding_a_set(@steps, at, after, used)
   }
 
   used

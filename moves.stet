@@ -63,20 +63,14 @@ fn Renaming.unused_prefix(self, used: Branches<S>) -> List<S>? {
 
     spec before = above
     for size in 0..root.size {
-      invariant every prefix in above { not has_none_below(used, prefix) }
       invariant (every prefix in before { above.has(prefix) })
         and @lists_rules_above(above, root, size)
 
-      prove used.contains(AnyPath { segments: root }.segments) and root[..size].is_prefix_of(root)
       if @targets.get(root[..size]) is not none { above.add(root[..size]) }
     }
   }
 
   for from, _ in @targets.entries {
-    invariant every done, _ in @targets.entries {
-      _rest.has(done) or not has_none_below(used, done)
-    }
-
     prove used.contains(from) != has_none_below(used, from) or above.has(from) by {
       finding_a_root(self, used, above, from)
     }
@@ -96,11 +90,6 @@ fn Renaming.ruled_out(self, back: Targets<S>) -> Branches<S> {
   // A path can only differ from its parent at a rule, or by following its parent onto a target.
   var marks = Map<List<S>, Bool>()
   for from, to in @targets.entries {
-    invariant every key, is_lost in marks { is_lost == (moved(back.entries, @moved(key)) != key) }
-    invariant every start, end in @targets.entries {
-      _rest.has(start) or (marks.has(start) and marks.has(inherited(back.entries, end)))
-    }
-
     marks[from] = false
     rival = inherited_destination(back, to)
     marks[rival] = destination(back, @apply(rival)) != rival

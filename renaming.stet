@@ -252,11 +252,6 @@ fn Renaming.area(self) -> Branches<S> {
 
   var marks = Map<List<S>, Bool>()
   for from, to in @targets.entries {
-    invariant every _, is_in in marks { is_in }
-    invariant every key, end in @targets.entries {
-      _rest.has(key) or (marks.has(key) and marks.has(end))
-    }
-
     marks[from] = true
     marks[to] = true
   }

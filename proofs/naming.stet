@@ -124,7 +124,6 @@ proof fn going_one_step_further<S: Key + Copy + Owned>(
 
   decreases steps.size - version
 
-  reached_as_before(steps, step, version)
   if version < steps.size {
     following_from_the_front(steps, version, steps.size, path)
     going_one_step_further(steps, step, version + 1, steps[version].moves.moved(path))

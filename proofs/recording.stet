@@ -47,10 +47,6 @@ proof fn step_keeps_to_area<S: Key + Copy + Owned>(step: Step<S>, path: [S]) {
   if not step.area.contains(path) { only_rules_out_in_area(step.moves, step.area, path) }
 }
 
-proof fn all_start_reached<S: Key + Copy + Owned>(steps: [Step<S>]) {
-  claim every path: AnyPath<S> { is_reached(steps, 0, path.segments) }
-}
-
 proof fn reaching_a_place<S: Key + Copy + Owned>(steps: [Step<S>], at: Int, path: [S]) {
   require 0 <= at < steps.size, is_reached(steps, at, path), not steps[at].rules_out(path)
   claim is_reached(steps, at + 1, steps[at].moves.moved(path))
@@ -151,8 +147,6 @@ proof fn rewinding_a_path<S: Key + Copy + Owned>(steps: [Step<S>], at: Int, path
   require can_rewind(steps), 0 <= at < steps.size
   claim is_used(steps, at, path)
     == (steps[at].admits(path) and is_used(steps, at + 1, steps[at].moves.moved(path)))
-
-  if is_used(steps, at, path) { reaching_a_place(steps, at, path) }
 }
 
 proof fn rewinding_a_set<S: Key + Copy + Owned>(

@@ -82,32 +82,6 @@ spec fn Layer.is_from(self, steps: [Step<S>], version: Int) -> Bool {
   }
 }
 
-proof fn layer_is_from_step<S: Key + Copy + Owned>(
-  steps: [Step<S>],
-  at: Int,
-  used: Branches<S>,
-  onward: Map<List<S>, List<S>>,
-  layer: Layer<S>,
-) {
-  require 0 <= at < steps.size,
-    are_used(used, steps, at),
-    leads_between(onward, steps, at + 1, steps.size)
-  require steps[at].is_part(layer.paths, used),
-    steps[at].sends_on(layer.paths, layer.targets.entries, onward)
-  claim layer.is_from(steps, at)
-
-  prove every name: AnyPath<S> {
-    if is_used(steps, at, name.segments) {
-      end = AnyPath { segments: steps[at].moves.moved(name.segments) }
-      is_used(steps, at + 1, end.segments)
-        and moved(onward, end.segments) == followed(steps, at, steps.size, name.segments)
-    }
-  } by {
-    reaching_a_place(steps, at, name.segments)
-    following_from_the_front(steps, at, steps.size, name.segments)
-  }
-}
-
 spec fn History.has_layers(self, layers: [Layer<S>]) -> Bool {
   layers.size == @steps.size + 1
     and every i, layer in layers { layer.is_from(@steps, @steps.size - i) }
