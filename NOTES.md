@@ -20,8 +20,8 @@
    branches and holes.
 9. A table undoes its inverse at every place that some path reaches.
 10. Collapsing a series never takes exponential time or memory, unless its result is that large.
-11. In a history, every path starts out in use, and stays so unless a move rules it out. Then neither
-    it nor anything that led to it is in use at any version.
+11. The paths in use at a version are where the steps take those of version 0. That has every path,
+    apart from those that lead to one which a move rules out.
 12. A move is refused, and changes nothing, for the first of these that applies: two rules have one
     target, a rule's branch has no path in use, or it would rule out what a step moved by name. A
     merge is never refused.
@@ -43,7 +43,6 @@
 - The root is a path like any other, and so is a branch's own prefix. Moving all of a path's
   children isn't the same as moving that path, even if the segment type has only a few values.
 - An inverse moves the paths that nothing reached by whichever of its rules match them.
-- A table's inverse need only undo it, and no call limits a table's size. The owner has settled both.
 - A move's rule passes the second check if any path in its branch is in use, even if its prefix
   isn't, or a longer rule carries all of those paths.
 - A step with no rules is accepted, and makes a new version.

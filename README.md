@@ -1,5 +1,5 @@
 # renaming
-Tables that move whole branches of a path space, such as folders, module names or topics. A series of reorganizations collapses into one minimal table, which can be compared, inverted, and asked what's behind a new path.
+Tables that move whole branches of a path space, such as folders, module names or topics. A series of reorganizations collapses into one minimal table, which can be compared, inverted, and asked what's behind a new path. A history follows a tree through its moves, and knows which paths could have been in use.
 
 A path is a list of segments, of any type that can be a Map's key. A rule replaces one leading run of segments by another. The longest rule that matches decides, and a path that no rule matches stays where it is.
 
@@ -37,7 +37,7 @@ demo/main.stet is a longer example, with a site's redirects.
 | `t.inverse_within(used)` | The same, for just the paths in a set of branches. |
 | `t.image(set)`, `t.preimage(set)` | Where a set's paths end up, and which paths end up in it. |
 
-**A plain move is also a merge.** After `src -> lib`, the path `lib/x` may have been `src/x` or `lib/x`, so `inverse` refuses. If `lib` wasn't in use, say so with `t.inverse_within(Branches.of([["lib"]]).complement())`.
+**A plain move is also a merge.** After `src -> lib`, the path `lib/x` may have been `src/x` or `lib/x`, so `inverse` refuses. If `lib` wasn't in use, say so with `t.inverse_within(Branches.of([["lib"]]).complement())`. A history keeps track of that for you.
 
 To save a table, keep its `sorted_rules()`, and load them with `Renaming.of`.
 
@@ -54,12 +54,52 @@ A branch is a path and all that's below it. A table can move part of a branch, s
 | `s.included()`, `s.excluded()` | The roots of its branches, and of its holes. |
 | `s.union(other)`, `s.intersection(other)`, `s.difference(other)`, `s.complement()` | Makes another set. |
 
+## Histories
+A history starts at version 0, with every path in use. Each table that's added is a step, and step 1 makes version 1. A path is in use at the next version if one in use ends up there.
+
+```stet
+import local/renaming { History, Renaming, Rule }
+
+fn main() {
+  var history = History<Text>.new()
+  history.add_move(Renaming.of([Rule { from: ["src"], to: ["lib"] }]))
+  history.add_move(Renaming.of([Rule { from: ["lib", "tests"], to: ["tests"] }]))
+
+  Console.print(history.between(2, 0).apply(["tests", "io"]).join("/"))  // src/tests/io
+  Console.print(history.forwarding().apply(["lib", "tests", "io"]).join("/"))  // tests/io
+  Console.print("{history.in_use(0).has(["tests"])}")  // false, since step 2 found it free
+}
+```
+
+| Call | What it does |
+|-|-|
+| `History.new()`, `h.version()` | Makes an empty history, and gives the latest version. |
+| `h.add_merge(t)` | Adds a step that just carries paths along. It's never refused. |
+| `h.add_move(t)` | Adds a step which also says that each rule's target branch was free. |
+| `h.in_use(version)` | The set of paths in use at a version. |
+| `h.between(from, to)` | The table from one version to another, forward or backward. Going back fails with a `Meeting` if two paths in use meet on the way. That has their names at the earlier version, and the step at which they first meet. |
+| `h.forwarding()` | The table for redirects. It sends each name that's in use at any version to where its latest holder is now. |
+| `h.names(path)` | All the names that a present path has had, with its own. The Set is empty if the path isn't in use. |
+
+A version that doesn't exist fails with `NoSuchVersion`. The tables are ordinary ones, with no rules for paths that they don't have to send. Those follow their parents.
+
+**A move changes the past.** It rules out any path that would end up in a target's branch, except one carried by the rule with the longest target there. That path never existed, so whatever led to it goes out of use at the earlier versions too.
+
+A move is refused, and changes nothing, for the first of these that applies to its table's minimal rules:
+1. `SharedTarget`: two rules have the same target. It has both prefixes.
+2. `UnusedBranch`: a rule's branch has no path in use. It has the prefix.
+3. `TargetTaken`: it would rule out something that an earlier step moved by name, which is a path that was in use and was exactly a rule's prefix. It has the present path, and that step's number.
+
 ## Size and speed
 Moving a path takes at most one hash lookup for each of its prefixes. Composing or inverting tables of 100,000 rules takes about a quarter of a second, and collapsing 100,000 moves takes a second or two (test/large.stet). Each call of `origins` tries every branch that was merged above the path, even if none of them reaches it. To ask about many paths, use `preimage`, which shares that work.
 
 Every merge leaves two old names for what's below it, so a minimal table can be exponentially larger than its series. Ten rounds of lifting `a` and `b` into the root need 2,046 rules. The package sets no limit, so bound a series that comes from a stranger.
 
 If a series has a small result, `chain` doesn't build such a table on the way. Some steps would need one on their own, as a long rollback does, so it adds those a few at a time to the table so far. That rebuilds the table each time, so rolling back 1,000 nested moves beside 100,000 other rules takes about ten seconds.
+
+A history of 1,000 moves in a tree of 300 folders takes about a quarter of a second to record, and so does each of its longest tables. If the moves nest the folders very deep, that's a second or two (test/long_history.stet). Each step looks through all that the history knows, so ten times the moves take a hundred times as long or more. `in_use` and `between` work back from the present, and keep nothing between calls.
+
+Without merges, no call takes exponential time or memory. With them, a table, a set or a path's names can double with each step. Going back builds the forward table first, even if it's then refused.
 
 ## What's proved
 **Tables**
@@ -77,13 +117,22 @@ If a series has a small result, `chain` doesn't build such a table on the way. S
 - `included` gives exactly the paths that are in the set and have no parent in it, and `excluded` those that are out while their parent is in. `Branches.of` makes an equal set from those, and any lists that make that set have to include them all.
 - An image, a preimage, a union, an intersection, a difference and a complement have exactly the paths that they should. Sets are equal exactly when they have the same paths.
 
-**Every call** in the two lists of calls above comes to an end, and none of the package's own indexes or slices can be out of range.
+**Histories**
+- A step is added as it was given, and a refused move changes nothing. A move is refused exactly when one of the three reasons applies, for the first that does, and with a true example. Nothing that was moved by name is ever ruled out.
+- `in_use` has exactly the paths that come from a path of version 0 which no step rules out. It and `between` fail with `NoSuchVersion` exactly when a version doesn't exist.
+- Forward, `between` sends each path in use exactly where the steps take it. Backward, it takes each one back, or else it's refused with two paths in use that do first meet at that step. Either way, a path in use goes to one that's in use.
+- A history without merges can always be undone, and no table between its versions has more rules than all its steps together.
+- `forwarding` sends each name to where its latest holder is now. It never moves a path that's in use now, and takes every former name to such a path in one hop.
+- Those tables only have rules for paths that they must send, and that following a parent wouldn't get there.
+- `names` gives every name that the path has had, and no other. It's empty exactly when the path isn't in use.
+
+**Every call** in the three lists of calls above comes to an end, and none of the package's own indexes or slices can be out of range.
 
 ### Where the proofs stop
 - They're checked for segments that are Int, Text, or a record of a Text and an Int (proved.stet). Bool and variant segments are only tested. For another type, a claim on your own function that calls the package is proved for that type.
 - They're about calls that return, so they don't rule out running out of memory, and they say nothing about speed. They assume the claims of Stet's standard library.
 - Saving and loading are proved for the lists themselves. Writing those to a file, and reading them back, is up to you.
 - Two things are checked at run time: that `image`'s count at a place doesn't overflow as it goes up or down by one, and that `chain`, which recurses about 50 levels deep at most, has enough stack.
-- The failures' messages are only tested, and so is what "Size and speed" says of growth. The tests limit time and memory loosely, to catch work that grows much faster than the answer. The times in that section are only measured.
+- The failures' messages and the numbers in a `NoSuchVersion` are only tested. So is what "Size and speed" says of growth, such as that a history without merges is never exponential. The tests limit time and memory loosely, to catch work that grows much faster than the answer. The times in that section are only measured.
 
-The tests also compare the operations with a slow model, on generated tables and sets, and try some on every small one.
+The tests also compare the operations with a slow model, on generated tables, sets and histories, and try some on every small one.

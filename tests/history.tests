@@ -1,10 +1,17 @@
 import renaming { Branches, History, NoSuchVersion }
-import ./history_model { Plan, is_used, probes, record }
-import ./model { Letter, branches_of, table_of }
+import ./history_model { Plan, history_of, is_used, probes, record }
+import ./model { Letter, branches_of, path, table_of }
 
 test "a new history has every path in use" {
   history = History<Text>.new()
   expect history.version() == 0 and history.in_use(0) == Branches.everything()
+}
+
+test "the README's example gives the answers in its comments" {
+  history = history_of([("src", "lib"), ("lib/tests", "tests")])
+  expect history.between(2, 0).apply(path("tests/io")) == path("src/tests/io")
+  expect history.forwarding().apply(path("lib/tests/io")) == path("tests/io")
+  expect not history.in_use(0).has(path("tests"))
 }
 
 test "a merge empties its branch, and says nothing about the past" {
@@ -28,8 +35,8 @@ test "the paths in use are the model's, at every version" (plan: Plan) {
   (history, steps) = record(plan)
   for version, paths in probes(steps) {
     used = history.in_use(version)
-    for path in paths.keys() + used.included().keys() + used.excluded().keys() {
-      expect used.has(path) == is_used(steps, version, path)
+    for place in paths.keys() + used.included().keys() + used.excluded().keys() {
+      expect used.has(place) == is_used(steps, version, place)
     }
 
     // A set is changed in place, and still has to equal any other with the same paths.
