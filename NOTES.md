@@ -1,10 +1,12 @@
 # Notes
 
 ## Open questions about the spec
-- **Should a later move be able to rule out the folder that something was moved into?** Only a rule's
-  prefix counts as moved by name. So after `a -> b/c` and `b/c -> d`, the move `x -> b` is accepted,
-  and says that `b` never existed, though `b/c` did. We follow the ticket's words. The alternative
-  is to protect a target's parents too.
+- **Should a published name be redirected even while something else has that name now?** After
+  `docs -> archive` and `wiki -> docs`, the ticket's words have publishing 0 send `docs` to `archive`.
+  But the forwarding table must never move a path that's in use now (rule 14), and the ticket doesn't
+  lift that. So we leave `docs` alone, and a link from version 0 finds the wiki there. The alternative
+  hides the live `docs`, sends `wiki` on to `archive` by a second hop, and makes a swap redirect
+  forever. `between(0, latest)` still says where the old `docs` went.
 
 ## Rules that must always hold
 1. A path is moved by the longest rule that matches it, and by no other.
@@ -27,13 +29,15 @@
     merge is never refused.
 13. Between any two versions, a path in use goes exactly where the steps take it. Going back is
     refused exactly when two such paths meet, so a history without merges can always be undone.
-14. The forwarding table never moves a path that's in use now, and takes every former name in one
-    hop to where its latest holder is now.
+14. The forwarding table never moves a path that's in use now, whichever version is published. It
+    takes every former name in one hop to where one of its own holders is now. That's its holder at
+    the published version, if it has one, and otherwise its latest.
 15. A history's table has a rule for a path only if it must send that path, and following its parent
     wouldn't get it there.
 16. Without merges, a table between two versions has no more rules than all the steps have together,
     and nothing takes exponential time or memory.
 17. A present path's names are exactly those that it, or anything merged into it, has had.
+18. Publishing the latest version gives the same forwarding table as naming none.
 
 ## Other rules that a user would notice
 - If several pairs of paths collide, or two tables disagree on several paths, which example is given
@@ -45,5 +49,7 @@
 - An inverse moves the paths that nothing reached by whichever of its rules match them.
 - A move's rule passes the second check if any path in its branch is in use, even if its prefix
   isn't, or a longer rule carries all of those paths.
+- A move may rule out the folder that something was moved into. After `a -> b/c` and `b/c -> d`, the
+  move `x -> b` is accepted.
 - A step with no rules is accepted, and makes a new version.
 - If both of the versions that are asked for are missing, the failure names the one to start from.
