@@ -52,17 +52,7 @@ pub fn History.between(self, from: Int, to: Int) -> Renaming<S> fails NoSuchVers
   @check_version(to)
 
   (earlier, later) = (min(from, to), max(from, to))
-  var used = @used_at(later), onward = PrefixMap.new(Map<List<S>, List<S>>())
-  proof no_rules_lead_nowhere(onward.entries, @steps, later)
-  for at in reverse earlier..later {
-    // `used` and `onward` are the set and the table for this version.
-    invariant are_used(used, @steps, at) and leads_between(onward.entries, @steps, at, later)
-
-    spec after = Layer { paths: used, targets: onward }
-    _ = @steps[at].rewind_table(edit used, edit onward)
-    proof rewinding_a_set(@steps, at, after.paths, used)
-  }
-
+  Layer { paths: used, targets: onward } = @layer_between(earlier, later)
   forward = reduce(onward.entries)
   proof bounding_a_forward_table(self, earlier, later, forward)
   if from <= to { return forward }
@@ -80,6 +70,26 @@ pub fn History.between(self, from: Int, to: Int) -> Renaming<S> fails NoSuchVers
 
 // A set of paths, and rules that send each of those somewhere.
 type Layer<S: Key + Copy + Owned> { paths: Branches<S>, targets: Targets<S> }
+
+// Returns the paths in use at one version, with the rules that take them to a later one.
+fn History.layer_between(self, earlier: Int, later: Int) -> Layer<S> {
+  proved require 0 <= earlier <= later <= @steps.size
+  claim are_used(result.paths, @steps, earlier)
+  claim leads_between(result.targets.entries, @steps, earlier, later)
+
+  var used = @used_at(later), onward = PrefixMap.new(Map<List<S>, List<S>>())
+  proof no_rules_lead_nowhere(onward.entries, @steps, later)
+  for at in reverse earlier..later {
+    // `used` and `onward` are the set and the table for this version.
+    invariant are_used(used, @steps, at) and leads_between(onward.entries, @steps, at, later)
+
+    spec after = Layer { paths: used, targets: onward }
+    _ = @steps[at].rewind_table(edit used, edit onward)
+    proof rewinding_a_set(@steps, at, after.paths, used)
+  }
+
+  Layer { paths: used, targets: onward }
+}
 
 // Does what `rewind` does, and puts the step in front of `onward`, which has the rules for the
 // paths in use. Returns the part of both that's in the step's area.

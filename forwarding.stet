@@ -30,6 +30,17 @@ pub fn History.forwarding(self) -> Renaming<S> {
     }
   }
 
+  layers = @layers()
+  redirects = overlay(layers)
+  proof redirects_every_name(self, layers, redirects)
+  redirects
+}
+
+// Returns a layer for each version, from the present back, which takes its names to the present. A
+// layer may leave out those that are still in use at the next version.
+fn History.layers(self) -> List<Layer<S>> {
+  claim @has_layers(result)
+
   // A name's latest holder either has it now, or lost it at a step whose area has that name.
   var used = @present, onward = PrefixMap.new(Map<List<S>, List<S>>())
   var layers: List<Layer<S>> = [Layer { paths: used, targets: onward }]
@@ -45,9 +56,7 @@ pub fn History.forwarding(self) -> Renaming<S> {
     layers.push(layer)
   }
 
-  redirects = overlay(layers)
-  proof redirects_every_name(self, layers, redirects)
-  redirects
+  layers
 }
 
 // Returns the table that sends each path where the first layer that has it does.
