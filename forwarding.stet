@@ -36,6 +36,17 @@ pub fn History.forwarding(self) -> Renaming<S> {
   redirects
 }
 
+// Does what `forwarding` does, but sends a name that's in use at the published version to where its
+// holder at that version is now. A path that's in use now still stays where it is.
+pub fn History.forwarding_favoring(self, published: Int) -> Renaming<S> fails NoSuchVersion {
+  @check_version(published)
+
+  // The present stays in front, or a redirect could hide a path that's in use, or lead in a circle.
+  var layers = @layers()
+  layers.insert(1, @layer_between(published, @steps.size))
+  overlay(layers)
+}
+
 // Returns a layer for each version, from the present back, which takes its names to the present. A
 // layer may leave out those that are still in use at the next version.
 fn History.layers(self) -> List<Layer<S>> {

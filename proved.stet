@@ -80,7 +80,7 @@ fn call_everything<S: Key + Copy + Owned + Ordered>(rules: [Rule<S>], roots: [Li
   var history = History<S>.new()
   history.add_merge(moves)
   history.add_move(moves)
-  _ = history.forwarding()
+  _ = (history.forwarding(), history.forwarding_favoring(rules.size))
   _ = (
     history.in_use(history.version()),
     history.names(path),

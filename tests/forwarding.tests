@@ -1,5 +1,5 @@
 import renaming { History, Renaming, Rule }
-import ./history_model { Plan, followed, history_of, is_used, probes, record, rules_sending }
+import ./history_model { Plan, history_of, latest_places, probes, record, rules_sending }
 import ./model { Letter, path, rule, table_of }
 
 test "a new history forwards nothing" {
@@ -49,18 +49,7 @@ test "renaming each of 16 levels needs few rules, where a plain series needs 65,
 
 test "the forwarding table is the model's" (plan: Plan) {
   (history, steps) = record(plan)
-
-  // A name from one version may part from its parent because of any other.
-  var places = Map<List<Letter>, List<Letter>>()
-  for name in Set.of(probes(steps).flat_map(names => names.keys())) {
-    for version in reverse 0..=steps.size {
-      if not is_used(steps, version, name) { continue }
-      places[name] = followed(steps[version..], name)
-      break
-    }
-  }
-
-  expect history.forwarding().rules() == rules_sending(places)
+  expect history.forwarding().rules() == rules_sending(latest_places(steps))
 }
 
 test "a redirect never leaves a path in use, and never needs a second hop" (plan: Plan) {

@@ -125,6 +125,21 @@ pub fn probes(steps: [Step]) -> List<Set<List<Letter>>> {
   found
 }
 
+// Where the latest holder of each name is now.
+pub fn latest_places(steps: [Step]) -> Map<List<Letter>, List<Letter>> {
+  // A name from one version may part from its parent because of any other.
+  var places = Map<List<Letter>, List<Letter>>()
+  for name in Set.of(probes(steps).flat_map(names => names.keys())) {
+    for version in reverse 0..=steps.size {
+      if not is_used(steps, version, name) { continue }
+      places[name] = followed(steps[version..], name)
+      break
+    }
+  }
+
+  places
+}
+
 // The rules for sending each of these paths to its place. A path has one only if following its
 // parent wouldn't get it there.
 pub fn rules_sending(places: Map<List<Letter>, List<Letter>>) -> Set<Rule<Letter>> {
