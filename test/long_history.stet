@@ -61,7 +61,7 @@ fn sends(moves: Renaming<Text>, starts: [List<Text>], ends: [List<Text>]) -> Boo
 }
 
 // Checks each of a history's calls against where the folders really were.
-fn follow(name: Str, tree: Reorganized, limit: Duration) {
+fn follow(name: Str, tree: Reorganized, limit: Duration, reuses_names: Bool = false) {
   (first, last, latest) = (tree.versions[0], tree.versions[tree.moves.size], tree.moves.size)
   history = timed("{name}, record", limit, () => record(tree.moves))
 
@@ -73,6 +73,15 @@ fn follow(name: Str, tree: Reorganized, limit: Duration) {
 
   redirects = timed("{name}, forwarding", limit, () => some(history.forwarding()))
   check("{name}, forwarding", tree.versions.all(folders => sends(redirects, folders, last)))
+
+  for published in [0, latest / 2] {
+    title = "{name}, publishing {published}"
+    favoring = timed(title, limit, () => history.forwarding_favoring(published) catch _ { none })
+    check(title, sends(favoring, tree.versions[published], last))
+
+    // If no name has had two holders, there's none to favor.
+    if not reuses_names { check(title, favoring == redirects) }
+  }
 
   used = timed("{name}, in use", limit, () => history.in_use(0) catch _ { none })
   check("{name}, in use", first.all(folder => used.has(folder)))
@@ -104,5 +113,5 @@ fn main() {
   // These would take many minutes if they were quadratic.
   follow("wide moves", relocate([["a"], ["b"], ["c", "d"]], 100_000), 30s)
   deep = List.filled_by(100_000, n => "s{n}")
-  follow("deep paths", relocate([deep, deep + deep, ["top"]], 1), 30s)
+  follow("deep paths", relocate([deep, deep + deep, ["top"]], 1), 30s, reuses_names: true)
 }

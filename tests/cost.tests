@@ -75,9 +75,13 @@ fn is_consistent(history: History<Letter>) -> Bool {
   latest = history.version()
   (forward, back) = (history.between(0, latest), history.between(latest, 0))
   (used, redirects) = (history.in_use(0), history.forwarding())
+  (present, favoring) = (history.in_use(latest), history.forwarding_favoring(0))
   used.included().all(root => {
     end = forward.apply(root)
-    back.apply(end) == root and history.names(end).has(root) and redirects.apply(end) == end
+    back.apply(end) == root
+      and history.names(end).has(root)
+      and redirects.apply(end) == end
+      and favoring.apply(root) == if present.has(root) { copy root } else { end }
   })
 }
 
