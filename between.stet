@@ -86,6 +86,7 @@ fn History.layer_between(self, earlier: Int, later: Int) -> Layer<S> {
     spec after = Layer { paths: used, targets: onward }
     _ = @steps[at].rewind_table(edit used, edit onward)
     proof rewinding_a_set(@steps, at, after.paths, used)
+    proof rewinding_a_table(@steps, at, later, used, after.targets.entries, onward.entries)
   }
 
   Layer { paths: used, targets: onward }

@@ -39,12 +39,54 @@ pub fn History.forwarding(self) -> Renaming<S> {
 // Does what `forwarding` does, but sends a name that's in use at the published version to where its
 // holder at that version is now. A path that's in use now still stays where it is.
 pub fn History.forwarding_favoring(self, published: Int) -> Renaming<S> fails NoSuchVersion {
+  claim fails == not @has_version(published)
+  claim if succeeds {
+    every name: AnyPath<S> {
+      if @uses(published, name.segments) and not @uses(@version(), name.segments) {
+        result.moved(name.segments) == @followed(published, @version(), name.segments)
+      }
+    }
+  }
+
+  claim if succeeds {
+    every version in 0..=@version() {
+      every name: AnyPath<S> {
+        if @last_uses(version, name.segments) and not @uses(published, name.segments) {
+          result.moved(name.segments) == @followed(version, @version(), name.segments)
+        }
+      }
+    }
+  }
+
+  claim if succeeds {
+    every rule: Rule<S> {
+      if result.needs(rule) { @ever_uses(rule.from) }
+    }
+  }
+
+  // A link to a path that's in use is never redirected.
+  claim if succeeds {
+    every path: AnyPath<S> {
+      if @uses(@version(), path.segments) { result.moved(path.segments) == path.segments }
+    }
+  }
+
+  // An old link never needs a second hop, and never leads to something that didn't have its name.
+  claim if succeeds {
+    every name: AnyPath<S> {
+      if @ever_uses(name.segments) { @is_holder(result.moved(name.segments), name.segments) }
+    }
+  }
+
   @check_version(published)
 
   // The present stays in front, or a redirect could hide a path that's in use, or lead in a circle.
   var layers = @layers()
+  spec plain = layers
   layers.insert(1, @layer_between(published, @steps.size))
-  overlay(layers)
+  redirects = overlay(layers)
+  proof favors_every_name(self, published, plain, layers, redirects)
+  redirects
 }
 
 // Returns a layer for each version, from the present back, which takes its names to the present. A
@@ -155,4 +197,13 @@ fn first_layer_with<S: Key + Copy + Owned>(
 // The name is in use at this version, and at no later one.
 pub spec fn History.last_uses(self, version: Int, name: [S]) -> Bool {
   @uses(version, name) and every later in version + 1..=@steps.size { not @uses(later, name) }
+}
+
+pub spec fn History.ever_uses(self, name: [S]) -> Bool {
+  any version in 0..=@steps.size { @uses(version, name) }
+}
+
+// The path is in use now, and what's there had this name at some version.
+pub spec fn History.is_holder(self, path: [S], name: [S]) -> Bool {
+  @uses(@steps.size, path) and any version in 0..=@steps.size { @held(path, version, name) }
 }

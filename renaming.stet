@@ -31,6 +31,7 @@ part proofs/following
 part proofs/naming
 part proofs/bounding
 part proofs/redirecting
+part proofs/favoring
 
 import ./branches
 import ./prefix_map { AnyPath, PrefixMap, has_no_match, is_longest_match, parent }

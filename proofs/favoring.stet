@@ -1,0 +1,101 @@
+// Why a published version's layer decides for its former names, and for no others.
+
+part of renaming
+
+// The last version up to `end` at which the name is in use, or -1 if there's none.
+spec fn History.last_use(self, end: Int, name: [S]) -> Int {
+  claim result == -1 or (0 <= result <= end and @uses(result, name))
+  claim every later in result + 1..=end { not @uses(later, name) }
+  decreases end + 1
+
+  if end < 0 { return -1 }
+  if @uses(end, name) { end } else { @last_use(end - 1, name) }
+}
+
+// `layers` is `plain` with one more, just behind the first.
+spec fn has_extra_layer<S: Key + Copy + Owned>(layers: [Layer<S>], plain: [Layer<S>]) -> Bool {
+  plain.size > 0
+    and layers.size == plain.size + 1
+    and identical(layers[0], plain[0])
+    and every i in 1..plain.size { identical(layers[i + 1], plain[i]) }
+}
+
+proof fn overlaying_an_extra_layer<S: Key + Copy + Owned>(
+  plain: [Layer<S>],
+  layers: [Layer<S>],
+  name: [S],
+) {
+  require has_extra_layer(layers, plain)
+  claim if layers[1].paths.contains(name) and not plain[0].paths.contains(name) {
+    overlaid(layers, name) == moved(layers[1].targets.entries, name)
+  } else {
+    overlaid(layers, name) == overlaid(plain, name)
+  }
+
+  (at, was) = (first_with(layers, name), first_with(plain, name))
+  prove if at > 1 { at - 1 >= was }
+  prove if at > 1 { at <= was + 1 }
+}
+
+// The layers are the history's own, with the published version's just behind the present's.
+spec fn History.favors(self, published: Int, plain: [Layer<S>], layers: [Layer<S>]) -> Bool {
+  @has_version(published)
+    and @has_layers(plain)
+    and has_extra_layer(layers, plain)
+    and are_used(layers[1].paths, @steps, published)
+    and leads_between(layers[1].targets.entries, @steps, published, @steps.size)
+}
+
+// The version whose holder a name goes to, given the last one at which the name is in use.
+spec fn History.favored(self, published: Int, last: Int, name: [S]) -> Int {
+  if last < @steps.size and @uses(published, name) { published } else { last }
+}
+
+proof fn favors_name<S: Key + Copy + Owned>(
+  history: History<S>,
+  published: Int,
+  plain: [Layer<S>],
+  layers: [Layer<S>],
+  last: Int,
+  name: [S],
+) {
+  require history.favors(published, plain, layers)
+  require history.has_version(last), history.last_uses(last, name)
+  claim overlaid(layers, name) is some(end)
+    and end == history.followed(history.favored(published, last, name), history.steps.size, name)
+    and history.is_holder(end, name)
+
+  path = AnyPath { segments: name }
+  prove plain[0].paths.contains(path.segments) == history.uses(history.steps.size, name)
+  overlaying_an_extra_layer(plain, layers, name)
+  redirects_name(history, plain, last, name)
+  staying_in_use(history.steps, history.favored(published, last, name), history.steps.size, name)
+}
+
+proof fn favors_every_name<S: Key + Copy + Owned>(
+  history: History<S>,
+  published: Int,
+  plain: [Layer<S>],
+  layers: [Layer<S>],
+  redirects: Renaming<S>,
+) {
+  require history.favors(published, plain, layers), redirects.overlays(layers)
+  claim every version in 0..=history.steps.size {
+    every name: AnyPath<S> {
+      if history.uses(version, name.segments) {
+        end = redirects.moved(name.segments)
+        last = history.last_use(history.steps.size, name.segments)
+        chosen = history.favored(published, last, name.segments)
+        history.is_holder(end, name.segments)
+          and end == history.followed(chosen, history.steps.size, name.segments)
+      }
+    }
+  } by {
+    last = history.last_use(history.steps.size, name.segments)
+    favors_name(history, published, plain, layers, last, name.segments)
+  }
+
+  claim every from, _ in redirects.targets.entries { history.ever_uses(from) } by {
+    overlaying_an_extra_layer(plain, layers, from)
+  }
+}
