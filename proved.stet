@@ -63,6 +63,15 @@ pub fn undoes_inverse<S: Key + Copy + Owned>(moves: Renaming<S>) -> Bool {
   moves.inverse().then(moves) == Renaming.identity()
 }
 
+// Publishing the latest version gives the same table as naming none.
+pub fn publish_latest<S: Key + Copy + Owned>(history: History<S>) -> Bool {
+  claim succeeds and result
+
+  (favoring, plain) = (history.forwarding_favoring(history.version()), history.forwarding())
+  proof renaming.latest_forwarding_is_unique(history, favoring, plain)
+  favoring == plain
+}
+
 // Generic code is only proved for the types that it's called with. So this makes every call that a
 // user can, and a new one belongs here too.
 fn call_everything<S: Key + Copy + Owned + Ordered>(rules: [Rule<S>], roots: [List<S>], path: [S]) {
@@ -80,7 +89,7 @@ fn call_everything<S: Key + Copy + Owned + Ordered>(rules: [Rule<S>], roots: [Li
   var history = History<S>.new()
   history.add_merge(moves)
   history.add_move(moves)
-  _ = (history.forwarding(), history.forwarding_favoring(rules.size))
+  _ = (history.forwarding(), history.forwarding_favoring(rules.size), publish_latest(history))
   _ = (
     history.in_use(history.version()),
     history.names(path),

@@ -99,3 +99,43 @@ proof fn favors_every_name<S: Key + Copy + Owned>(
     overlaying_an_extra_layer(plain, layers, from)
   }
 }
+
+// The table sends each name to where its latest holder is now, and has no rule for any other path.
+internal spec fn History.forwards_to_latest(self, redirects: Renaming<S>) -> Bool {
+  (every from, _ in redirects.targets.entries { @ever_uses(from) })
+    and every version in 0..=@steps.size {
+      every name: AnyPath<S> {
+        if @last_uses(version, name.segments) {
+          redirects.moved(name.segments) == @followed(version, @steps.size, name.segments)
+        }
+      }
+    }
+}
+
+proof fn forwarding_a_path_alike<S: Key + Copy + Owned>(
+  history: History<S>,
+  one: Renaming<S>,
+  other: Renaming<S>,
+  path: [S],
+) {
+  require history.forwards_to_latest(one), history.forwards_to_latest(other)
+  claim one.moved(path) == other.moved(path)
+
+  name = AnyPath { segments: path }
+  if history.ever_uses(path) {
+    prove history.last_uses(history.last_use(history.steps.size, path), name.segments)
+  } else if not path.is_empty() {
+    forwarding_a_path_alike(history, one, other, parent(path))
+  }
+}
+
+internal proof fn latest_forwarding_is_unique<S: Key + Copy + Owned>(
+  history: History<S>,
+  one: Renaming<S>,
+  other: Renaming<S>,
+) {
+  require history.forwards_to_latest(one), history.forwards_to_latest(other)
+  claim every path: List<S> { one.moved(path) == other.moved(path) } by {
+    forwarding_a_path_alike(history, one, other, path)
+  }
+}
