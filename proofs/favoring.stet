@@ -20,23 +20,6 @@ spec fn has_extra_layer<S: Key + Copy + Owned>(layers: [Layer<S>], plain: [Layer
     and every i in 1..plain.size { identical(layers[i + 1], plain[i]) }
 }
 
-proof fn overlaying_an_extra_layer<S: Key + Copy + Owned>(
-  plain: [Layer<S>],
-  layers: [Layer<S>],
-  name: [S],
-) {
-  require has_extra_layer(layers, plain)
-  claim if layers[1].paths.contains(name) and not plain[0].paths.contains(name) {
-    overlaid(layers, name) == moved(layers[1].targets.entries, name)
-  } else {
-    overlaid(layers, name) == overlaid(plain, name)
-  }
-
-  (at, was) = (first_with(layers, name), first_with(plain, name))
-  prove if at > 1 { at - 1 >= was }
-  prove if at > 1 { at <= was + 1 }
-}
-
 // The layers are the history's own, with the published version's just behind the present's.
 spec fn History.favors(self, published: Int, plain: [Layer<S>], layers: [Layer<S>]) -> Bool {
   @has_version(published)
@@ -65,9 +48,6 @@ proof fn favors_name<S: Key + Copy + Owned>(
     and end == history.followed(history.favored(published, last, name), history.steps.size, name)
     and history.is_holder(end, name)
 
-  path = AnyPath { segments: name }
-  prove plain[0].paths.contains(path.segments) == history.uses(history.steps.size, name)
-  overlaying_an_extra_layer(plain, layers, name)
   redirects_name(history, plain, last, name)
   staying_in_use(history.steps, history.favored(published, last, name), history.steps.size, name)
 }
@@ -95,9 +75,7 @@ proof fn favors_every_name<S: Key + Copy + Owned>(
     favors_name(history, published, plain, layers, last, name.segments)
   }
 
-  claim every from, _ in redirects.targets.entries { history.ever_uses(from) } by {
-    overlaying_an_extra_layer(plain, layers, from)
-  }
+  claim every from, _ in redirects.targets.entries { history.ever_uses(from) }
 }
 
 // The table sends each name to where its latest holder is now, and has no rule for any other path.
