@@ -79,9 +79,12 @@ fn main() {
 | `h.in_use(version)` | The set of paths in use at a version. |
 | `h.between(from, to)` | The table from one version to another, forward or backward. Going back fails with a `Meeting` if two paths in use meet on the way. That has their names at the earlier version, and the step at which they first meet. |
 | `h.forwarding()` | The table for redirects. It sends each name that's in use at any version to where its latest holder is now. |
+| `h.forwarding_favoring(published)` | The same, but a former name that was in use at the published version goes to where its holder at that version is now. |
 | `h.names(path)` | All the names that a present path has had, with its own. The Set is empty if the path isn't in use. |
 
 A version that doesn't exist fails with `NoSuchVersion`. The tables are ordinary ones, with no rules for paths that they don't have to send. Those follow their parents.
+
+**A published version keeps its links.** After `docs -> manual`, `drafts -> docs` and `docs -> blog`, `forwarding()` sends `docs` to `blog`, since the drafts held that name last. `forwarding_favoring(0)` sends it to `manual`, and still forwards the names that came later. But neither table ever moves a path that's in use now. Before that third move, both leave `docs` alone, and only `between(0, 2)` says where the old one went.
 
 **A move changes the past.** It rules out any path that would end up in a target's branch, except one carried by the rule with the longest target there. That path never existed, so whatever led to it goes out of use at the earlier versions too.
 
@@ -97,7 +100,7 @@ Every merge leaves two old names for what's below it, so a minimal table can be 
 
 If a series has a small result, `chain` doesn't build such a table on the way. Some steps would need one on their own, as a long rollback does, so it adds those a few at a time to the table so far. That rebuilds the table each time, so rolling back 1,000 nested moves beside 100,000 other rules takes about ten seconds.
 
-A history of 1,000 moves in a tree of 300 folders takes about a quarter of a second to record, and so does each of its longest tables. If the moves nest the folders very deep, that's a second or two (test/long_history.stet). Each step looks through all that the history knows, so ten times the moves take a hundred times as long or more. `in_use` and `between` work back from the present, and keep nothing between calls.
+A history of 1,000 moves in a tree of 300 folders takes about a quarter of a second to record, and so does each of its longest tables. If the moves nest the folders very deep, that's a second or two (test/long_history.stet). Favoring a version goes through the history twice, so it takes up to about twice as long as `forwarding`. Each step looks through all that the history knows, so ten times the moves take a hundred times as long or more. `in_use` and `between` work back from the present, and keep nothing between calls.
 
 Without merges, no call takes exponential time or memory. With them, a table, a set or a path's names can double with each step. Going back builds the forward table first, even if it's then refused.
 
@@ -119,10 +122,11 @@ Without merges, no call takes exponential time or memory. With them, a table, a 
 
 **Histories**
 - A step is added as it was given, and a refused move changes nothing. A move is refused exactly when one of the three reasons applies, for the first that does, and with a true example. Nothing that was moved by name is ever ruled out.
-- `in_use` has exactly the paths that come from a path of version 0 which no step rules out. It and `between` fail with `NoSuchVersion` exactly when a version doesn't exist.
+- `in_use` has exactly the paths that come from a path of version 0 which no step rules out. It, `between` and `forwarding_favoring` fail with `NoSuchVersion` exactly when a version doesn't exist.
 - Forward, `between` sends each path in use exactly where the steps take it. Backward, it takes each one back, or else it's refused with two paths in use that do first meet at that step. Either way, a path in use goes to one that's in use.
 - A history without merges can always be undone, and no table between its versions has more rules than all its steps together.
 - `forwarding` sends each name to where its latest holder is now. It never moves a path that's in use now, and takes every former name to such a path in one hop.
+- `forwarding_favoring` is never refused for a version that exists, and never moves a path that's in use now either. It sends any other name that's in use at the published version to where its holder then is now, and the rest to where their latest holders are. So every name that was ever in use leads in one hop to one of its own holders. Publishing the latest version gives the same table as `forwarding`.
 - Those tables only have rules for paths that they must send, and that following a parent wouldn't get there.
 - `names` gives every name that the path has had, and no other. It's empty exactly when the path isn't in use.
 

@@ -55,6 +55,7 @@ test "the published version has to exist" {
 test "a published name that's in use now isn't forwarded" {
   history = history_of([("docs", "archive"), ("wiki", "docs")])
   expect history.forwarding_favoring(0).sorted_rules() == [rule("wiki", "docs")]
+  expect history.between(0, 2).apply(path("docs")) == path("archive")
 }
 
 test "a swap since the published version doesn't redirect in a circle" {
