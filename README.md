@@ -108,12 +108,12 @@ Without merges, no call takes exponential time or memory. With them, a table, a 
 **Tables**
 - A table sends each path where the longest of its given rules says, and leaves the others alone. Rules are refused exactly when a prefix has two targets. The `Conflict` then holds the earliest rule that contradicts one before it, and that one's target.
 - A composed table, or a collapsed series, sends every path exactly where its parts would in turn.
-- Tables are equal exactly when they act alike, and then they have the same rules. Any rules that act alike have to include all of those. A disagreement is found whenever there is one, and it's real.
+- Tables are equal exactly when they act alike, and then they have the same rules. None of those rules could be left out. If two tables differ, `disagreement` gives a path that they send to different places.
 - `sorted_rules` has each of the table's rules once, in order of `from`, and no other. Two tables give the same list exactly when they're equal.
 - `Renaming.of` never refuses what `rules` or `sorted_rules` gave, and makes an equal table from it.
 - `origins` gives every path that ends up there, and no other.
-- An inverse takes every path back, or every path of `used`. Otherwise it's refused, with two different such paths that do end up in the same place.
-- A table undoes its `inverse` at exactly the places that some path reaches. So `t.then(t.inverse())` is the identity, and `t.inverse().then(t)` is too exactly when every place is reached. A table undoes `inverse_within(used)` wherever a path of `used` arrives, and nothing is claimed of other places.
+- `inverse` takes every path back, and `inverse_within(used)` takes back every path of `used`. They're refused only if two of those paths end up in the same place, and the failure has two that do.
+- `t.then(t.inverse())` moves nothing. In the other order, a path comes back exactly when `t` sends some path to it. With `inverse_within(used)`, it comes back if `t` sends a path of `used` to it, and nothing is claimed of the rest.
 
 **Sets**
 - `Branches.of` makes the set of the paths that are in an included branch, and in no hole that's as deep or deeper. `nothing` has no path, and `everything` has them all. `has` and `is_empty` answer truly.
@@ -121,13 +121,16 @@ Without merges, no call takes exponential time or memory. With them, a table, a 
 - An image, a preimage, a union, an intersection, a difference and a complement have exactly the paths that they should. Sets are equal exactly when they have the same paths.
 
 **Histories**
-- A step is added as it was given, and a refused move changes nothing. A move is refused exactly when one of the three reasons applies, for the first that does, and with a true example. Nothing that was moved by name is ever ruled out.
+
+These rules are about paths "in use", which are all that *could* exist, given the steps. After `docs/v1 -> docs`, the path `docs/v1` is still in use, since there could have been a `docs/v1/v1`. So neither forwarding table redirects its old links.
+
+- A step is added as it was given, and a refused move changes nothing. A move is refused exactly when one of the three reasons applies, for the first that does, and with a true example. Nothing that was moved by name is ever ruled out. Only a step's minimal rules count for that, so `a/x -> b/x` beside `a -> b` doesn't protect `a/x`.
 - `in_use` has exactly the paths that come from a path of version 0 which no step rules out. It, `between` and `forwarding_favoring` fail with `NoSuchVersion` exactly when a version doesn't exist.
 - Forward, `between` sends each path in use exactly where the steps take it. Backward, it takes each one back, or else it's refused with two paths in use that do first meet at that step. Either way, a path in use goes to one that's in use.
 - A history without merges can always be undone, and no table between its versions has more rules than all its steps together.
 - `forwarding` sends each name to where its latest holder is now. It never moves a path that's in use now, and takes every former name to such a path in one hop.
 - `forwarding_favoring` is never refused for a version that exists, and never moves a path that's in use now either. It sends any other name that's in use at the published version to where its holder then is now, and the rest to where their latest holders are. So every name that was ever in use leads in one hop to one of its own holders. Publishing the latest version gives the same table as `forwarding`.
-- Those tables only have rules for paths that they must send, and that following a parent wouldn't get there.
+- A history's table has a rule for a path only if it must send that path, and following its parent wouldn't get it there.
 - `names` gives every name that the path has had, and no other. It's empty exactly when the path isn't in use.
 
 **Every call** in the three lists of calls above comes to an end, and none of the package's own indexes or slices can be out of range.
@@ -137,6 +140,7 @@ Without merges, no call takes exponential time or memory. With them, a table, a 
 - They're about calls that return, so they don't rule out running out of memory, and they say nothing about speed. They assume the claims of Stet's standard library.
 - Saving and loading are proved for the lists themselves. Writing those to a file, and reading them back, is up to you.
 - Two things are checked at run time: that `image`'s count at a place doesn't overflow as it goes up or down by one, and that `chain`, which recurses about 50 levels deep at most, has enough stack.
-- The failures' messages and the numbers in a `NoSuchVersion` are only tested. So is what "Size and speed" says of growth, such as that a history without merges is never exponential. The tests limit time and memory loosely, to catch work that grows much faster than the answer. The times in that section are only measured.
+- The failures' messages and the numbers in a `NoSuchVersion` are only tested. So is what "Size and speed" says of growth, such as that a history without merges is never exponential. The times in that section are only measured.
+- The tests limit time and memory only loosely, and a small answer isn't always cheap. After 30 merges, `forwarding` can need over 12 GB to find one rule. `chain` and `between` can need as much, if thousands of branches are merged and a large step is then undone (REVIEWS.md).
 
 The tests also compare the operations with a slow model, on generated tables, sets and histories, and try some on every small one.
