@@ -107,3 +107,27 @@ test "merges whose table is too large to build are still cheap to record" {
     history.in_use(0) == Branches.everything() and history.between(0, 1) == lift
   })
 }
+
+// A few letters, which are repeated to make a long path.
+type Pattern = List<Letter> where 1 <= it.size <= 4
+
+// Branches that leave one long path, one at each depth.
+fn side_branches(spine: [Int]) -> List<List<Int>> {
+  List.filled_by(spine.size, depth => spine[..depth] + [-1])
+}
+
+test "finding a long path's rule or branch takes one pass, whatever the other prefixes' lengths" (
+  pattern: Pattern,
+  other: Pattern,
+) {
+  spine = pattern.map(letter => Int(letter)).repeat(600)[..600].list()
+  beside = [-2] + other.map(letter => Int(letter)).repeat(600)[..600]
+  roots = side_branches(spine) + List.filled_by(600, depth => beside[..depth + 1].list())
+  set = Branches.of(side_branches(spine))
+  moves = Renaming.of(List.filled_by(roots.size, n => Rule { from: roots[n], to: [-3, n] }))
+  expect tasks.isolated(limits, f: () => {
+    List
+      .filled_by(1000, n => spine + [n])
+      .all(path => { not set.has(path) and moves.apply(path) == path })
+  })
+}
