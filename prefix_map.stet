@@ -1,26 +1,30 @@
 // A map whose keys are paths, for finding the keys that a path starts with.
 //
-// It knows how long its keys are, and only hashes the prefixes that have one of those lengths. So a
-// lookup doesn't slow down as keys are added, and a very long path isn't hashed once per segment.
+// It only hashes the prefixes that its index says could be keys. So a lookup doesn't slow down as
+// keys are added, and a very long path isn't hashed once per segment.
+
+import ./key_index { KeyIndex }
 
 pub type PrefixMap<S: Key + Copy + Owned, V: Owned> {
   pub readonly entries: Map<List<S>, V>,
-  key_sizes: Set<Int>,
+  // This may still list keys that have been dropped.
+  index: KeyIndex<S>,
+  // How many keys have been added to the index since it was built.
+  added: Size,
 }
-  claim every key, _ in @entries { @key_sizes.has(key.size) }
+  claim every key, _ in @entries { @index.lists(key) }
 
 pub fn PrefixMap.new(take entries: Map<List<S>, V>) -> PrefixMap<S, V> {
   claim identical(result.entries, old entries)
 
-  var key_sizes = Set<Int>()
-  for key, _ in entries { key_sizes.add(key.size) }
-  PrefixMap { entries, key_sizes }
+  index = KeyIndex.of(entries)
+  PrefixMap { entries, index, added: 0 }
 }
 
 pub fn PrefixMap.get(self, key: [S]) -> read V? {
   claim identical(result, @entries.get(key))
 
-  if @key_sizes.has(key.size) { @entries.get(key) } else { none }
+  if @index.has_size(key.size) { @entries.get(key) } else { none }
 }
 
 // Drops the entries whose keys are stale, and then adds the fresh ones.
@@ -43,10 +47,16 @@ pub fn PrefixMap.replace_where(
   }
 
   @entries.retain((key, _) => not is_stale(key))
+
+  // Building the index again costs little once most keys are new, and clears out the dropped ones.
+  is_worn = @added > @entries.size - fresh.size
+  @added = if is_worn { 0 } else { @added + fresh.size }
   for (key, value) in take fresh.into_list() {
-    @key_sizes.add(key.size)
+    if not is_worn { @index.add(key) }
     @entries[key] = value
   }
+
+  if is_worn { @index = KeyIndex.of(@entries) }
 }
 
 // Returns the size and the value of the longest key that the path starts with.
@@ -57,7 +67,7 @@ pub fn PrefixMap.longest_match(self, path: [S]) -> (Int, read V)? {
     none => has_no_match(@entries, path)
   }
 
-  for size in reverse 0..path.size + 1 {
+  for size in reverse 0..@index.bound(path) + 1 {
     if @get(path[..size]) is some(value) { return (size, value) }
   }
 
