@@ -143,48 +143,27 @@ fn Branches.combine(self, other: Branches<S>, keeps: pure fn(Bool, Bool) -> Bool
     result.contains(path.segments) == keeps(@contains(path.segments), other.contains(path.segments))
   }
 
+  // Only the marks that the result needs are copied, so a small part of a large set is cheap.
   var marks = Map<List<S>, Bool>()
   for root, is_in in @marks.entries {
-    invariant every key, mark in marks { mark == keeps(@contains(key), other.contains(key)) }
-    invariant every key, _ in @marks.entries { _rest.has(key) or marks.has(key) }
-
-    marks[root] = keeps(is_in, other.has(root))
+    (here, above) = other.has_with_parent(root)
+    if keeps(is_in, here) != keeps(not is_in, above) { marks[root] = keeps(is_in, here) }
   }
 
   for root, is_in in other.marks.entries {
-    invariant every key, mark in marks { mark == keeps(@contains(key), other.contains(key)) }
-    invariant every key, _ in @marks.entries { marks.has(key) }
-    invariant every key, _ in other.marks.entries { _rest.has(key) or marks.has(key) }
-
-    marks[root] = keeps(@has(root), is_in)
+    (here, above) = @has_with_parent(root)
+    if keeps(here, is_in) != keeps(above, not is_in) { marks[root] = keeps(here, is_in) }
   }
 
-  prove every path: AnyPath<S> {
-    marked(marks, path.segments) == keeps(@contains(path.segments), other.contains(path.segments))
-  } by {
-    combines_on_path(@marks.entries, other.marks.entries, keeps, marks, path.segments)
-  }
-
-  from_marks(marks)
+  Branches { marks: PrefixMap.new(marks) }
 }
 
-// Does what `intersection` does, but only copies the marks that are in `area`. So a large set can
-// be changed in a small area, by working on this part and then putting it back.
-internal fn Branches.part_in(self, area: Branches<S>) -> Branches<S> {
-  claim every path: AnyPath<S> {
-    result.contains(path.segments) == (@contains(path.segments) and area.contains(path.segments))
-  }
+// Returns whether the set has the path, and whether it has its parent, with one lookup.
+fn Branches.has_with_parent(self, path: [S]) -> (Bool, Bool) {
+  claim result == (@contains(path), parent_marked(@marks.entries, path))
 
-  var marks = @marks.entries.filter((root, _) => area.has(root))
-  for root, is_in in area.marks.entries { marks[root] = is_in and @has(root) }
-
-  prove every path: AnyPath<S> {
-    marked(marks, path.segments) == (@contains(path.segments) and area.contains(path.segments))
-  } by {
-    part_has_path(@marks.entries, area.marks.entries, marks, path.segments)
-  }
-
-  from_marks(marks)
+  (size, is_in) = @marks.longest_match(path) else return (false, false)
+  (is_in, if size == path.size { not is_in } else { is_in })
 }
 
 // Replaces the paths in `area`, which has no holes, by `inside`, which has no others.
@@ -226,10 +205,15 @@ internal fn from_marks<S: Key + Copy + Owned>(take marks: Map<List<S>, Bool>) ->
     result.contains(path.segments) == marked(old marks, path.segments)
   }
 
-  given = PrefixMap.new(marks)
-  needed = given.entries.filter((root, is_in) => is_in != is_parent_marked_in(given, root))
-  proof dropping_implied_marks(given.entries, needed)
-  Branches { marks: PrefixMap.new(needed) }
+  var needed = PrefixMap.new(marks), implied = Set<List<S>>()
+  for root, is_in in needed.entries {
+    if is_in == is_parent_marked_in(needed, root) { implied.add(root) }
+  }
+
+  spec given = needed.entries
+  needed.remove_all(implied)
+  proof dropping_implied_marks(given, needed.entries)
+  Branches { marks: needed }
 }
 
 fn is_marked_in<S: Key + Copy + Owned>(marks: PrefixMap<S, Bool>, path: [S]) -> Bool {

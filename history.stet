@@ -52,7 +52,7 @@ pub fn History.add_merge(edit self, take moves: Renaming<S>) {
   claim @adds(old self, old moves, is_move: false)
 
   area = moves.area()
-  used = @present.part_in(area)
+  used = @present.intersection(area)
   @add(Step { moves, is_move: proof_only(false), area, allowed: used }, used)
 }
 
@@ -81,7 +81,7 @@ pub fn History.add_move(edit self, take moves: Renaming<S>)
 
   back = moves.reversed_rules()
   area = moves.area()
-  used = @present.part_in(area)
+  used = @present.intersection(area)
   proof branches_lie_in_area(self, moves, area, used)
   if moves.unused_prefix(used) is some(prefix) { fail UnusedBranch { prefix } }
 
@@ -193,7 +193,7 @@ fn History.used_at(self, version: Int) -> Branches<S> {
 fn Step.rewind(self, edit used: Branches<S>) -> Branches<S> {
   claim @leads_into(used, old used) and @is_part(result, used)
 
-  before = @moves.preimage(used.part_in(@area)).intersection(@allowed)
+  before = @moves.preimage(used.intersection(@area)).intersection(@allowed)
   used.replace_in(@area, before)
   before
 }

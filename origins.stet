@@ -25,7 +25,7 @@ fn Renaming.origins_below(self, path: [S], known: Int, above: Set<List<S>>) -> S
     }
 
     candidate = origin + path[known..]
-    if @apply(candidate) == path { found.put(candidate) }
+    if sends(@targets, candidate, path) { found.put(candidate) }
   }
 
   for size in known..path.size + 1 {
@@ -40,7 +40,7 @@ fn Renaming.origins_below(self, path: [S], known: Int, above: Set<List<S>>) -> S
       invariant every i in 0..at { is_settled(self, path, sources[i] + path[size..], found) }
 
       candidate = from + path[size..]
-      if @apply(candidate) == path { found.put(candidate) }
+      if sends(@targets, candidate, path) { found.put(candidate) }
     }
   }
 

@@ -59,6 +59,17 @@ pub fn PrefixMap.replace_where(
   if is_worn { @index = KeyIndex.of(@entries) }
 }
 
+pub fn PrefixMap.remove_all(edit self, keys: Set<List<S>>) {
+  claim every key: AnyPath<S> {
+    identical(
+      @entries.get(key.segments),
+      if keys.has(key.segments) { none } else { (old @entries).get(key.segments) },
+    )
+  }
+
+  for key in keys { _ = @entries.swap_remove(key) }
+}
+
 // Returns the size and the value of the longest key that the path starts with.
 pub fn PrefixMap.longest_match(self, path: [S]) -> (Int, read V)? {
   claim match result {

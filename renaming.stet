@@ -286,7 +286,7 @@ fn reduce<S: Key + Copy + Owned>(take targets: Map<List<S>, List<S>>) -> Renamin
       _rest.has(key) or needed.has(key) or end == inherited(given.entries, key)
     }
 
-    if to != inherited_destination(given, from) { needed[from] = to }
+    if not is_implied(given, from, to) { needed[from] = to }
   }
 
   proof dropping_implied_rules(given.entries, needed)
@@ -323,6 +323,23 @@ fn inherited_destination<S: Key + Copy + Owned>(targets: Targets<S>, path: [S]) 
 
   last = path.last() else return []
   destination(targets, path[..path.size - 1]) + [last]
+}
+
+// Does what comparing `destination` with `end` does, without building a path.
+fn sends<S: Key + Copy + Owned>(targets: Targets<S>, path: [S], end: [S]) -> Bool {
+  claim result == (moved(targets.entries, path) == end)
+
+  (size, to) = targets.longest_match(path) else return path == end
+  proof longest_rule_decides(targets.entries, path, size)
+  end.starts_with(to) and end[to.size..] == path[size..]
+}
+
+// Returns whether the rule only sends a path along with its parent.
+fn is_implied<S: Key + Copy + Owned>(targets: Targets<S>, from: [S], to: [S]) -> Bool {
+  claim result == (to == inherited(targets.entries, from))
+
+  last = from.last() else return to.is_empty()
+  to.last() == last and sends(targets, from[..from.size - 1], to[..to.size - 1])
 }
 
 // The claims are written in terms of these definitions, which are never compiled.

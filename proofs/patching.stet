@@ -1,20 +1,6 @@
-// Why a part of a set can be taken out and put back, and the set is still reduced.
+// Why a part of a set can be replaced, and the set is still reduced.
 
 part of branches
-
-proof fn part_has_path<S: Key>(
-  whole: Map<List<S>, Bool>,
-  area: Map<List<S>, Bool>,
-  marks: Map<List<S>, Bool>,
-  path: [S],
-) {
-  require every root, is_in in marks { is_in == (marked(whole, root) and marked(area, root)) }
-  require every root, _ in whole { not marked(area, root) or marks.has(root) }
-  require every root, _ in area { marks.has(root) }
-  claim marked(marks, path) == (marked(whole, path) and marked(area, path))
-
-  if not path.is_empty() { part_has_path(whole, area, marks, parent(path)) }
-}
 
 // The mark that one of the area's roots needs, if any.
 spec fn root_mark<S: Key>(
