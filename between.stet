@@ -122,27 +122,21 @@ fn Step.targets_for(self, before: Branches<S>, onward: Targets<S>) -> Map<List<S
   claim has_rules_in(result, before) and has_rules_at_roots(result, before)
   claim @sends_on(before, result, onward.entries)
 
-  // A path can only part from its parent at a cut, or by landing on one of onward's rules.
-  var starts = @moves.cuts(before), holes = @moves.holes()
-  for end, _ in onward.entries {
-    invariant every start: AnyPath<S> {
-      place = @moves.moved(start.segments)
-      if is_cut(@moves, before, start.segments)
-          or (@area.contains(place) and onward.entries.has(place) and not _rest.has(place)) {
-        starts.has(start.segments)
-      }
+  // A path can only part from its parent by landing on one of onward's rules, or at a cut.
+  var targets = Map<List<S>, List<S>>(), holes = @moves.holes()
+  for end, to in onward.entries {
+    if not @area.has(end) { continue }
+    for start in take @moves.origins_past(edit holes, end).into_list() {
+      if before.has(start) { targets.put(start, to) }
     }
-
-    if @area.has(end) { starts.add_all(@moves.origins_past(edit holes, end)) }
   }
 
-  var targets = Map<List<S>, List<S>>()
-  for start in starts {
-    invariant every from in starts {
-      _rest.has(from) or not before.contains(from) or targets.has(from)
-    }
+  for from, to in @moves.targets.entries {
+    if before.has(from) { targets[from] = destination(onward, to) }
+  }
 
-    if before.has(start) { targets[start] = destination(onward, @moves.apply(start)) }
+  for root, is_in in before.marks.entries {
+    if is_in and not targets.has(root) { targets[root] = destination(onward, @moves.apply(root)) }
   }
 
   prove every path: AnyPath<S> {

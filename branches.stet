@@ -167,36 +167,36 @@ fn Branches.has_with_parent(self, path: [S]) -> (Bool, Bool) {
 }
 
 // Replaces the paths in `area`, which has no holes, by `inside`, which has no others.
-internal fn Branches.replace_in(edit self, area: Branches<S>, inside: Branches<S>) {
+internal fn Branches.replace_in(edit self, area: Branches<S>, take inside: Branches<S>) {
   proved require area.has_no_holes() and area.covers(inside)
   claim every path: AnyPath<S> {
     @contains(path.segments)
       == if area.contains(path.segments) {
-        inside.contains(path.segments)
+        (old inside).contains(path.segments)
       } else {
         (old self).contains(path.segments)
       }
   }
 
   // Only the area's roots have a parent outside it, so only their marks need another look.
-  var fresh = copy inside.marks.entries
+  var fresh = inside.marks.into_entries()
   for root, _ in area.marks.entries {
     invariant every key: List<S> {
       fresh.get(key)
         == if area.marks.entries.has(key) and not _rest.has(key) {
-          root_mark(@marks.entries, inside.marks.entries, key)
+          root_mark(@marks.entries, (old inside).marks.entries, key)
         } else {
-          inside.marks.entries.get(key)
+          (old inside).marks.entries.get(key)
         }
     }
 
-    is_in = inside.has(root)
+    is_in = fresh.get(root) == true
     if is_in == @has_parent_of(root) { fresh.swap_remove(root) } else { fresh[root] = is_in }
   }
 
   spec before = @marks.entries
   @marks.replace_where(root => area.has(root), fresh)
-  proof patch_is_exact(before, area, inside, @marks.entries)
+  proof patch_is_exact(before, area, old inside, @marks.entries)
 }
 
 // Makes a set, without the marks that agree with their parents.

@@ -30,12 +30,15 @@ pub type History<S: Key + Copy + Owned> {
 // them. It has no path outside `area`.
 type Step<S: Key + Copy + Owned> {
   moves: Renaming<S>,
-  is_move: ProofOnly<Bool>,
+  is_move: Bool,
   area: Branches<S>,
   allowed: Branches<S>,
 }
   claim @moves.stays_in(@area) and @area.covers(@allowed)
   claim if @is_move { @moves.spares_no_pair() and @moves.spares_prefixes() }
+  claim every path: AnyPath<S> {
+    not (@allowed.contains(path.segments) and @rules_out(path.segments))
+  }
 
 // Returns a history at version 0, with every path in use.
 pub fn History.new() -> History<S> {
@@ -53,7 +56,7 @@ pub fn History.add_merge(edit self, take moves: Renaming<S>) {
 
   area = moves.area()
   used = @present.intersection(area)
-  @add(Step { moves, is_move: proof_only(false), area, allowed: used }, used)
+  @add(Step { moves, is_move: false, area, allowed: used }, used)
 }
 
 // Adds a step which also says that each rule's target branch was free. That rules out any path that
@@ -93,7 +96,7 @@ pub fn History.add_move(edit self, take moves: Renaming<S>)
   // The paths that are left never meet, so going back needs no record of which were in use.
   allowed = area.difference(lost)
   proof spared_paths_never_meet(moves, back.entries)
-  @add(Step { moves, is_move: proof_only(true), area, allowed }, used.difference(lost))
+  @add(Step { moves, is_move: true, area, allowed }, used.difference(lost))
 }
 
 // Adds a step, given the paths in its area that are in use and that it doesn't rule out.
@@ -124,7 +127,7 @@ fn History.add(edit self, take step: Step<S>, used: Branches<S>) {
   proof naming_after_a_step(@steps, step, @present, earlier, @named.entries)
 
   spec before = @present
-  @present.replace_in(step.area, step.moves.image(used))
+  @present.replace_in(step.area, step.image(used))
   proof adding_a_step(@steps, step, before, used, @present)
   @steps.push(step)
 }
@@ -189,11 +192,21 @@ fn History.used_at(self, version: Int) -> Branches<S> {
   used
 }
 
+// Returns the places where some of the allowed paths end up.
+fn Step.image(self, set: Branches<S>) -> Branches<S> {
+  proved require @allowed.covers(set)
+  claim every end: AnyPath<S> {
+    result.contains(end.segments) == @moves.reaches(set, end.segments)
+  }
+
+  if @is_move { @moves.image_apart(set) } else { @moves.image(set) }
+}
+
 // Turns the paths in use after the step into those before it. Returns the ones in its area.
 fn Step.rewind(self, edit used: Branches<S>) -> Branches<S> {
   claim @leads_into(used, old used) and @is_part(result, used)
 
-  before = @moves.preimage(used.intersection(@area)).intersection(@allowed)
+  before = @moves.preimage_within(used, @area, @allowed)
   used.replace_in(@area, before)
   before
 }

@@ -24,6 +24,8 @@ fn Renaming.origins_below(self, path: [S], known: Int, above: Set<List<S>>) -> S
       _rest.has(start) or is_settled(self, path, start + path[known..], found)
     }
 
+    // The path itself is nearly always a candidate, and can be tried without a copy.
+    if origin == path[..known] and not sends(@targets, path, path) { continue }
     candidate = origin + path[known..]
     if sends(@targets, candidate, path) { found.put(candidate) }
   }

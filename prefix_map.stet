@@ -21,6 +21,12 @@ pub fn PrefixMap.new(take entries: Map<List<S>, V>) -> PrefixMap<S, V> {
   PrefixMap { entries, index, added: 0 }
 }
 
+pub fn PrefixMap.into_entries(take self) -> Map<List<S>, V> {
+  claim identical(result, old @entries)
+
+  take @entries
+}
+
 pub fn PrefixMap.get(self, key: [S]) -> read V? {
   claim identical(result, @entries.get(key))
 

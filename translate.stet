@@ -8,42 +8,35 @@ pub fn Renaming.preimage(self, set: Branches<S>) -> Branches<S> {
     result.contains(path.segments) == set.contains(@moved(path.segments))
   }
 
-  // A path can only differ from its parent at one of our rules, or by landing on one of the marks.
-  var marks = Map<List<S>, Bool>()
-  for from, to in @targets.entries {
-    invariant marks_what_arrives(self, set, marks)
-    invariant every key, _ in @targets.entries { _rest.has(key) or marks.has(key) }
+  everything = Branches<S>.everything()
+  @preimage_within(set, everything, everything)
+}
 
-    marks[from] = set.has(to)
+// Returns the paths of `allowed` that end up in the set. They all end up in `area`, so only the
+// set's marks there are looked at.
+fn Renaming.preimage_within(
+  self,
+  set: Branches<S>,
+  area: Branches<S>,
+  allowed: Branches<S>,
+) -> Branches<S> {
+  proved require @sends_into(allowed, area)
+  claim every path: AnyPath<S> {
+    result.contains(path.segments)
+      == (allowed.contains(path.segments) and set.contains(@moved(path.segments)))
   }
+
+  // A path can only differ from its parent at a cut, or by landing on one of the set's marks.
+  var marks = Map<List<S>, Bool>()
+  for from, to in @targets.entries { marks[from] = allowed.has(from) and set.has(to) }
+  for root, is_in in allowed.marks.entries { marks[root] = is_in and set.has(@apply(root)) }
 
   var holes = @holes()
   for root, is_in in set.marks.entries {
-    invariant @knows(holes)
-    invariant marks_what_arrives(self, set, marks)
-    invariant every key, _ in @targets.entries { marks.has(key) }
-    invariant every start: AnyPath<S> {
-      if set.marks.entries.has(@moved(start.segments)) {
-        _rest.has(@moved(start.segments)) or marks.has(start.segments)
-      }
+    if not area.has(root) { continue }
+    for origin in take @origins_past(edit holes, root).into_list() {
+      if allowed.has(origin) { marks.put(origin, is_in) }
     }
-
-    spec before = marks
-    origins = @origins_past(edit holes, root)
-    for origin in origins {
-      invariant marks_what_arrives(self, set, marks)
-      invariant every key, _ in before { marks.has(key) }
-      invariant every key in origins { _rest.has(key) or marks.has(key) }
-
-      prove @moved(AnyPath { segments: origin }.segments) == root
-      marks[origin] = is_in
-    }
-  }
-
-  prove every path: AnyPath<S> {
-    branches.marked(marks, path.segments) == set.contains(@moved(path.segments))
-  } by {
-    pulls_back_path(self, set, marks, path.segments)
   }
 
   branches.from_marks(marks)
@@ -70,6 +63,32 @@ pub fn Renaming.image(self, set: Branches<S>) -> Branches<S> {
     marks_follow_totals(changes.entries, marks, end.segments)
     total_counts_arrivals(self, set, listed, changes.entries, end.segments)
     arrivals_show_reach(self, set, listed, end.segments)
+  }
+
+  branches.from_marks(marks)
+}
+
+// Does what `image` does, for a set whose paths never meet. That needs no counting.
+fn Renaming.image_apart(self, set: Branches<S>) -> Branches<S> {
+  proved require @keeps_apart(set)
+  claim every end: AnyPath<S> { result.contains(end.segments) == @reaches(set, end.segments) }
+
+  // A piece has a hole where each cut would have gone, unless another piece starts there.
+  var marks = Map<List<S>, Bool>()
+  for from, _ in @targets.entries {
+    if set.has_parent_of(from) { marks.put(inherited_destination(@targets, from), false) }
+  }
+
+  for root, is_in in set.marks.entries {
+    if not is_in { marks.put(inherited_destination(@targets, root), false) }
+  }
+
+  for from, to in @targets.entries {
+    if set.has(from) { marks[to] = true }
+  }
+
+  for root, is_in in set.marks.entries {
+    if is_in { marks.put(@apply(root), true) }
   }
 
   branches.from_marks(marks)
@@ -126,5 +145,22 @@ fn total_along<S: Key + Copy + Owned>(changes: PrefixMap<S, Int>, path: [S]) -> 
 pub spec fn Renaming.reaches(self, set: Branches<S>, end: [S]) -> Bool {
   any start: AnyPath<S> {
     set.contains(start.segments) and @moved(start.segments) == end
+  }
+}
+
+spec fn Renaming.sends_into(self, set: Branches<S>, area: Branches<S>) -> Bool {
+  every path: AnyPath<S> {
+    if set.contains(path.segments) { area.contains(@moved(path.segments)) }
+  }
+}
+
+// No two of the set's paths end up in the same place.
+spec fn Renaming.keeps_apart(self, set: Branches<S>) -> Bool {
+  every one: AnyPath<S> {
+    every other: AnyPath<S> {
+      if set.contains(one.segments) and set.contains(other.segments) {
+        one.segments == other.segments or @moved(one.segments) != @moved(other.segments)
+      }
+    }
   }
 }
