@@ -2,7 +2,7 @@
 import renaming { Branches, History, Renaming, Rule }
 import tasks
 import ./history_model { Plan }
-import ./model { Draft, Letter, SafeSteps, paths_up_to, rules_for, rules_of, table_of }
+import ./model { Draft, Letter, SafeSteps, paths_up_to, rule, rules_for, rules_of, table_of }
 
 // A test fails if it goes over these. It counts time in steps, so a slow machine makes no
 // difference.
@@ -130,4 +130,31 @@ test "finding a long path's rule or branch takes one pass, whatever the other pr
       .filled_by(1000, n => spine + [n])
       .all(path => { not set.has(path) and moves.apply(path) == path })
   })
+}
+
+fn numbered(count: Size, rule_for: fn(Int) -> Rule<Text>) -> Renaming<Text> {
+  Renaming.of(List.filled_by(count, rule_for))
+}
+
+fn gather(count: Size) -> Renaming<Text> { numbered(count, n => rule("users/u{n}", "shared")) }
+
+fn shift(count: Size) -> Renaming<Text> {
+  numbered(count, n => rule("shared/p{n}", "shared/p{(n + 1) % count}"))
+}
+
+test "a large merge, and then a step that's undone, collapse to the merge's rules" {
+  first = each<List<Rule<Text>>>([], [rule("a", "b")])
+  (merge, turn, last) = (gather(5000), shift(5000), table_of([("wiki", "docs")]))
+  series = first.map(one => Renaming.of([one])) + [merge, turn, turn.inverse(), last]
+  expect tasks.isolated(limits, f: () => Renaming.chain(series)).rules()
+    == merge.rules().union(last.rules()).union(Set.of(first))
+}
+
+test "a history of a large merge and a move that's undone has just the merge's rules" {
+  var history = History<Text>.new()
+  history.add_merge(gather(5000))
+  history.add_move(shift(5000))
+  history.add_move(shift(5000).inverse())
+  expect tasks.isolated(limits, f: () => history.between(0, 3)) == gather(5000)
+  expect tasks.isolated(limits, f: () => history.forwarding()) == gather(5000)
 }
