@@ -158,3 +158,42 @@ test "a history of a large merge and a move that's undone has just the merge's r
   expect tasks.isolated(limits, f: () => history.between(0, 3)) == gather(5000)
   expect tasks.isolated(limits, f: () => history.forwarding()) == gather(5000)
 }
+
+// Takes the steps in each of 1,000 places inside branch 0, and then undoes them.
+fn done_and_undone(steps: SafeSteps) -> List<Renaming<Int>> {
+  done = steps.first_items(3).map(step => Renaming.of(List.filled_by(1000, n => n).flat_map(n => {
+    rules_for(step)
+      .map(rule => Rule { from: [0] + under(n, rule.from), to: [0] + under(n, rule.to) })
+  })))
+
+  done + done.reversed().map(step => step.inverse())
+}
+
+// Moves branches that no other step touches.
+fn unrelated(first: Int, count: Size) -> List<Renaming<Int>> {
+  List.filled_by(count, n => Renaming.of([Rule { from: [-1, first + n], to: [-2, first + n] }]))
+}
+
+type Few = Size where it <= 9
+
+test "any steps that are undone after a large merge are cheap, whatever comes before and after" (
+  steps: SafeSteps,
+  before: Few,
+  during: Few,
+  after: Few,
+) {
+  (detour, merge) = (done_and_undone(steps), merge_copies([], 1000))
+  (early, middle, late) = (unrelated(0, before), unrelated(10, during), unrelated(20, after))
+  half = detour.size / 2
+  series = early + [merge] + detour[..half] + middle + detour[half..] + late
+  wanted = Renaming.chain(early + [merge] + middle + late)
+  expect tasks.isolated(limits, f: () => Renaming.chain(series)) == wanted
+}
+
+test "any steps that are undone after a large merge are cheap in a history" (steps: SafeSteps) {
+  merge = merge_copies([], 1000)
+  var history = History<Int>.new()
+  for step in [merge] + done_and_undone(steps) { history.add_merge(step) }
+  expect tasks.isolated(limits, f: () => history.between(0, history.version())) == merge
+  expect tasks.isolated(limits, f: () => history.forwarding()) == merge
+}
