@@ -4,6 +4,9 @@
 // collapse each half first. But a later half doesn't know which places the earlier one has emptied,
 // and can need exponentially many rules for paths that never arrive. So halves are only collapsed
 // on their own while they stay small.
+//
+// A large merge multiplies the rules of whatever follows it, even if the next step undoes them. So
+// a table that would add many rules is held back, until the steps after it have had their turn.
 
 part of renaming
 
@@ -15,27 +18,72 @@ pub fn Renaming.chain(series: [Renaming<S>]) -> Renaming<S> {
 
   claim terminates
 
-  Renaming<S>.identity().then_each(series)
+  var held = List<Renaming<S>>()
+  hold_each(edit held, series, room: 2 * series.sum(step => step.rule_count()))
+  join_all(held)
 }
 
-// Returns the table that acts as this one followed by the series.
-fn Renaming.then_each(self, series: [Renaming<S>]) -> Renaming<S> {
+// Adds the series to the end of `held`, in as few tables as stay small. The first of those has all
+// that's been settled, and the others have about `room` rules at most.
+fn hold_each<S: Key + Copy + Owned>(
+  edit held: List<Renaming<S>>,
+  series: [Renaming<S>],
+  room: Int,
+) {
   claim every path: AnyPath<S> {
-    result.moved(path.segments) == moved_in_turn(series, @moved(path.segments))
+    moved_in_turn(held, path.segments)
+      == moved_in_turn(series, moved_in_turn(old held, path.segments))
   }
 
   claim terminates
 
-  // With this much room, a try that fails costs about as much as the work that's needed anyway.
-  var spare: Size = @rule_count() + series.size
-  if collapse_within(series, edit spare) is some(rest) { return @then(rest) }
+  // With this much to spare, a try that fails costs about as much as the work that's needed anyway.
+  var spare: Size = (held.last()?.rule_count() else 0) + series.size
+  if collapse_within(series, edit spare) is some(rest) {
+    hold(edit held, rest, room)
+    return
+  }
 
   // Going through one half and then the other is the same as going through the whole series.
   middle = series.size / 2
   proof halves_move_in_turn(series, middle)
 
   // allow(deep-input): each call halves the series, so it goes at most 48 levels deep.
-  @then_each(series[..middle]).then_each(series[middle..])
+  hold_each(edit held, series[..middle], room)
+  hold_each(edit held, series[middle..], room)
+}
+
+// Adds one table, and joins it to those before it for as long as that's cheap.
+fn hold<S: Key + Copy + Owned>(edit held: List<Renaming<S>>, take next: Renaming<S>, room: Int) {
+  claim every path: AnyPath<S> {
+    moved_in_turn(held, path.segments) == (old next).moved(moved_in_turn(old held, path.segments))
+  }
+
+  var joined = next
+  while held.last() is some(last) {
+    decreases held.size
+
+    limit = max(last.rule_count() + joined.rule_count(), room)
+    joined = last.then_within(joined, limit) else break
+    _ = held.pop()
+  }
+
+  held.push(joined)
+  if held[1..].sum(waiting => waiting.rule_count()) > room { held = [join_all(held)] }
+}
+
+// Joins the tables from the front, so that no rule is made for a path that never arrives.
+fn join_all<S: Key + Copy + Owned>(take held: List<Renaming<S>>) -> Renaming<S> {
+  claim every path: AnyPath<S> {
+    result.moved(path.segments) == moved_in_turn(old held, path.segments)
+  }
+
+  var whole = Renaming<S>.identity()
+  for at, next in take held {
+    whole = if at == 0 { next } else { whole.then(next) }
+  }
+
+  whole
 }
 
 // Collapses a series by halves. Where two tables make more rules than they had between them, the
