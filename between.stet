@@ -84,70 +84,13 @@ fn History.layer_between(self, earlier: Int, later: Int) -> Layer<S> {
     invariant are_used(used, @steps, at) and leads_between(onward.entries, @steps, at, later)
 
     spec after = Layer { paths: used, targets: onward }
-    _ = @steps[at].rewind_table(edit used, edit onward)
+    step = @steps[at]
+    step.moves.put_before(edit onward, step.area, step.rewind(edit used))
     proof rewinding_a_set(@steps, at, after.paths, used)
     proof rewinding_a_table(@steps, at, later, used, after.targets.entries, onward.entries)
   }
 
   Layer { paths: used, targets: onward }
-}
-
-// Does what `rewind` does, and puts the step in front of `onward`, which has the rules for the
-// paths in use. Returns the part of both that's in the step's area.
-fn Step.rewind_table(self, edit used: Branches<S>, edit onward: Targets<S>) -> Layer<S> {
-  proved require has_rules_in(onward.entries, used)
-  claim @leads_into(used, old used) and @is_part(result.paths, used)
-  claim has_rules_in(onward.entries, used) and @sends_on(used, onward.entries, old onward.entries)
-  claim @sends_on(result.paths, result.targets.entries, old onward.entries)
-
-  paths = @rewind(edit used)
-  targets = @targets_for(paths, onward)
-  spec before = onward.entries
-  onward.replace_where(path => @area.has(path), targets)
-  prove every path: AnyPath<S> {
-    if used.contains(path.segments) {
-      moved(onward.entries, path.segments) == moved(before, @moves.moved(path.segments))
-    }
-  } by {
-    splice_moves_path(before, @area, paths, targets, onward.entries, path.segments)
-  }
-
-  Layer { paths, targets: PrefixMap.new(targets) }
-}
-
-// Returns rules that send the paths of `before` through this step, and then through `onward`. Those
-// paths are all in the step's area, and no other path gets a rule.
-fn Step.targets_for(self, before: Branches<S>, onward: Targets<S>) -> Map<List<S>, List<S>> {
-  proved require @area.covers(before)
-  claim has_rules_in(result, before) and has_rules_at_roots(result, before)
-  claim @sends_on(before, result, onward.entries)
-
-  // A path can only part from its parent by landing on one of onward's rules, or at a cut.
-  var targets = Map<List<S>, List<S>>(), holes = @moves.holes()
-  for end, to in onward.entries {
-    if not @area.has(end) { continue }
-    for start in take @moves.origins_past(edit holes, end).into_list() {
-      if before.has(start) { targets.put(start, to) }
-    }
-  }
-
-  for from, to in @moves.targets.entries {
-    if before.has(from) { targets[from] = destination(onward, to) }
-  }
-
-  for root, is_in in before.marks.entries {
-    if is_in and not targets.has(root) { targets[root] = destination(onward, @moves.apply(root)) }
-  }
-
-  prove every path: AnyPath<S> {
-    if before.contains(path.segments) {
-      moved(targets, path.segments) == moved(onward.entries, @moves.moved(path.segments))
-    }
-  } by {
-    sends_path_on(@moves, before, targets, onward.entries, path.segments)
-  }
-
-  targets
 }
 
 // Follows two paths that differ at one version, and meet by a later one, to the step where they do.

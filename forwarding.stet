@@ -104,9 +104,15 @@ fn History.layers(self) -> List<Layer<S>> {
     invariant every i, layer in layers { layer.is_from(@steps, @steps.size - i) }
 
     spec after = Layer { paths: used, targets: onward }
-    layer = @steps[at].rewind_table(edit used, edit onward)
+    Step { moves, area, allowed, .. } = @steps[at]
+    before = moves.preimage_within(used, area, allowed)
+    vacated = before.difference(used)
+    targets = PrefixMap.new(moves.targets_for(vacated, area, onward))
+    layers.push(Layer { paths: vacated, targets })
+
+    moves.put_before(edit onward, area, before)
+    used.replace_in(area, before)
     proof rewinding_a_table(@steps, at, @steps.size, used, after.targets.entries, onward.entries)
-    layers.push(layer)
   }
 
   layers

@@ -16,6 +16,7 @@ part history
 part invert
 part moves
 part origins
+part splice
 part translate
 part proofs/moving
 part proofs/comparing

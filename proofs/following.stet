@@ -91,8 +91,8 @@ spec fn has_rules_at_roots<S: Key + Copy + Owned>(
   }
 }
 
-// The rules send each of the set's paths through the step, and then through `onward`.
-spec fn Step.sends_on(
+// The rules send each of the set's paths through this table, and then through `onward`.
+spec fn Renaming.sends_on(
   self,
   set: Branches<S>,
   targets: Map<List<S>, List<S>>,
@@ -100,7 +100,7 @@ spec fn Step.sends_on(
 ) -> Bool {
   every path: AnyPath<S> {
     if set.contains(path.segments) {
-      moved(targets, path.segments) == moved(onward, @moves.moved(path.segments))
+      moved(targets, path.segments) == moved(onward, @moved(path.segments))
     }
   }
 }
@@ -195,7 +195,7 @@ proof fn rewinding_a_table<S: Key + Copy + Owned>(
   require 0 <= at < to <= steps.size,
     are_used(used, steps, at),
     leads_between(onward, steps, at + 1, to)
-  require has_rules_in(targets, used), steps[at].sends_on(used, targets, onward)
+  require has_rules_in(targets, used), steps[at].moves.sends_on(used, targets, onward)
   claim leads_between(targets, steps, at, to)
 
   prove every path: AnyPath<S> {

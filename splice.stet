@@ -1,0 +1,84 @@
+// Puts one step in front of a table, and only rebuilds the rules in that step's area.
+
+part of renaming
+
+// Makes `onward` send each of `paths` through this table first. The rest of `area` gets no rules,
+// and the paths outside it go where they did.
+fn Renaming.put_before(self, edit onward: Targets<S>, area: Branches<S>, paths: Branches<S>) {
+  proved require area.has_no_holes() and area.covers(paths) and @sends_into(paths, area)
+  claim @is_put_before(onward.entries, old onward.entries, area, paths)
+
+  targets = @targets_for(paths, area, onward)
+  spec before = onward.entries
+  onward.replace_where(path => area.has(path), targets)
+
+  // A rule that changes nothing would still be multiplied by each merge that's put before it.
+  var implied = Set<List<S>>()
+  for from, to in onward.entries {
+    if area.has(from) and is_implied(onward, from, to) { implied.add(from) }
+  }
+
+  onward.remove_all(implied)
+}
+
+// Returns rules that send each of `paths` through this table, and then through `onward`. Those
+// paths all land in `area`, and no other path gets a rule.
+fn Renaming.targets_for(
+  self,
+  paths: Branches<S>,
+  area: Branches<S>,
+  onward: Targets<S>,
+) -> Map<List<S>, List<S>> {
+  proved require @sends_into(paths, area)
+  claim has_rules_in(result, paths) and has_rules_at_roots(result, paths)
+  claim @sends_on(paths, result, onward.entries)
+
+  // A path can only part from its parent by landing on one of onward's rules, or at a cut.
+  var targets = Map<List<S>, List<S>>(), holes = @holes()
+  for end, to in onward.entries {
+    if not area.has(end) { continue }
+    for start in take @origins_past(edit holes, end).into_list() {
+      if paths.has(start) { targets.put(start, to) }
+    }
+  }
+
+  for from, to in @targets.entries {
+    if paths.has(from) { targets[from] = destination(onward, to) }
+  }
+
+  for root, is_in in paths.marks.entries {
+    if is_in and not targets.has(root) { targets[root] = destination(onward, @apply(root)) }
+  }
+
+  prove every path: AnyPath<S> {
+    if paths.contains(path.segments) {
+      moved(targets, path.segments) == moved(onward.entries, @moved(path.segments))
+    }
+  } by {
+    sends_path_on(self, paths, targets, onward.entries, path.segments)
+  }
+
+  targets
+}
+
+// `after` sends `paths` through this table and then through `before`, and in the area it has only
+// the rules that they need. Outside it, nothing has changed.
+spec fn Renaming.is_put_before(
+  self,
+  after: Map<List<S>, List<S>>,
+  before: Map<List<S>, List<S>>,
+  area: Branches<S>,
+  paths: Branches<S>,
+) -> Bool {
+  @sends_on(paths, after, before)
+    and (every path: AnyPath<S> {
+      area.contains(path.segments) or moved(after, path.segments) == moved(before, path.segments)
+    })
+    and every from, to in after {
+      if area.contains(from) {
+        paths.contains(from) and to != inherited(after, from)
+      } else {
+        before.has(from)
+      }
+    }
+}
