@@ -6,7 +6,7 @@ import ./model { Draft, Letter, SafeSteps, paths_up_to, rule, rules_for, rules_o
 
 // A test fails if it goes over these. It counts time in steps, so a slow machine makes no
 // difference.
-const limits = tasks.Limits { cpu: :total(1s), memory: 64 << 20 }
+pub const limits = tasks.Limits { cpu: :total(1s), memory: 64 << 20 }
 
 test "forty versions of a folder, each rolled back in turn, collapse to nothing" {
   history = List.filled_by(40, n => table_of([("docs", "docs/v{n}")]))
@@ -37,7 +37,7 @@ test "any steps inside an emptied branch are cheap, wherever they come in a seri
   expect tasks.isolated(limits, f: () => Renaming.chain(series)) == empty_out
 }
 
-fn under(root: Int, path: [Letter]) -> List<Int> { [root] + path.map(letter => Int(letter)) }
+pub fn under(root: Int, path: [Letter]) -> List<Int> { [root] + path.map(letter => Int(letter)) }
 
 // Merges the branches 1, 2 and so on into branch 0. Each has the draft's rules on the way.
 fn merge_copies(draft: Draft, copies: Size) -> Renaming<Int> {
