@@ -1,9 +1,9 @@
 // Merges inside one branch double its table with each step. An answer that doesn't need that table
 // has to stay cheap.
-import renaming { History, Renaming }
+import renaming { History, Meeting, Renaming, Rule }
 import tasks
-import ./cost { limits }
-import ./history_model { history_of }
+import ./cost { limits, under }
+import ./history_model { Plan, history_of }
 import ./model { rule, table_of }
 
 fn add_albums(edit history: History<Text>, count: Int) {
@@ -27,4 +27,51 @@ test "a move after the albums doesn't take away the tables from before them" {
   expect cheap_between(history, 0, 1).sorted_rules() == [rule("wiki", "docs")]
   expect cheap_between(history, 1, 0).sorted_rules() == [rule("docs", "wiki")]
   expect cheap_between(history, 1, 1).sorted_rules() == []
+}
+
+fn one_rule(from: [Int], to: [Int]) -> Renaming<Int> { Renaming.of([Rule { from, to }]) }
+
+// Takes the plan's steps inside the branch at `root`, leaving out the moves that are refused.
+fn add_inside(edit history: History<Int>, root: [Int], plan: Plan, rounds: Int = 1) {
+  for planned in plan.repeat(rounds) {
+    moves = Renaming.of(planned.rule_list().map(one => {
+      Rule { from: root + under(0, one.from), to: root + under(0, one.to) }
+    }))
+
+    if planned.is_move {
+      history.add_move(moves) catch _ {}
+    } else {
+      history.add_merge(moves)
+    }
+  }
+}
+
+// Takes the plan's steps in among merges that double the branch's table 30 times.
+fn add_busy_steps(edit history: History<Int>, root: [Int], plan: Plan) {
+  add_inside(edit history, root, plan, rounds: 3)
+  for n in 0..30 { history.add_merge(one_rule(root + [0, 10 + n], root + [0])) }
+  add_inside(edit history, root, plan, rounds: 3)
+}
+
+test "no steps in another branch make a table costly, even if its paths go there later" (
+  asked: Plan,
+  other: Plan,
+  goes_there: Bool,
+) {
+  var alone = History<Int>.new(), history = History<Int>.new()
+  add_inside(edit alone, [1], asked)
+  add_busy_steps(edit history, [2], other)
+  start = history.version()
+  add_inside(edit history, [1], asked)
+  end = history.version()
+  if goes_there { history.add_merge(one_rule([1], [2])) }
+  add_busy_steps(edit history, [2], other)
+
+  expect cheap_between(history, start, end) == alone.between(0, end - start)
+  back = alone.between(end - start, 0) catch Meeting(_) {
+    expect cheap_between(history, end, start) fails Meeting { .. }
+    return
+  }
+
+  expect cheap_between(history, end, start) == back
 }

@@ -9,9 +9,11 @@ pub type Plan = List<Planned> where it.size <= 8
 
 pub data Step { rules: List<Rule<Letter>>, is_move: Bool }
 
-pub fn Planned.moves(self) -> Renaming<Letter> {
-  Renaming.of(model.rules_of(@rules.map(((from, to)) => (from.list(), to.list()))))
+pub fn Planned.rule_list(self) -> List<Rule<Letter>> {
+  model.rules_of(@rules.map(((from, to)) => (from.list(), to.list())))
 }
+
+pub fn Planned.moves(self) -> Renaming<Letter> { Renaming.of(@rule_list()) }
 
 // Returns the history of the plan's accepted steps, and the model's. Expects each move to be
 // refused just as the model says.
