@@ -29,6 +29,15 @@ test "a move after the albums doesn't take away the tables from before them" {
   expect cheap_between(history, 1, 1).sorted_rules() == []
 }
 
+test "going back past the albums is refused, with two paths that meet" {
+  count = each(30, 200)
+  expect cheap_between(albums(count), count + 1, 0) fails Meeting {
+    first: ["photos", "album0"],
+    second: ["photos"],
+    step: 2,
+  }
+}
+
 fn one_rule(from: [Int], to: [Int]) -> Renaming<Int> { Renaming.of([Rule { from, to }]) }
 
 // Takes the plan's steps inside the branch at `root`, leaving out the moves that are refused.
