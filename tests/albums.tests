@@ -84,3 +84,16 @@ test "no steps in another branch make a table costly, even if its paths go there
 
   expect cheap_between(history, end, start) == back
 }
+
+test "going back is cheap in any history, whether or not it's refused" (plan: Plan, to: u8) {
+  var history = History<Int>.new()
+  add_inside(edit history, [], plan, rounds: 10)
+  add_busy_steps(edit history, [1], plan)
+  for from in [history.version() / 2, history.version()] {
+    earlier = to % (from + 1)
+    _ = cheap_between(history, from, earlier) catch Meeting(found) {
+      expect found.first != found.second and earlier < found.step <= from
+      continue
+    }
+  }
+}
