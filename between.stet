@@ -1,4 +1,9 @@
 // Builds the table from one version of a history to another.
+//
+// A path only needs a rule if some step moved it by name, and no later step can rule out such a
+// path. So a table never changes once its versions exist, and is built from the paths that were in
+// use then. That leaves out whatever was ruled out later, which every merge on the way would
+// multiply.
 
 part of renaming
 
@@ -51,12 +56,15 @@ pub fn History.between(self, from: Int, to: Int) -> Renaming<S> fails NoSuchVers
   @check_version(from)
   @check_version(to)
 
-  (earlier, later) = (min(from, to), max(from, to))
+  if from <= to {
+    forward = @forward_table(from, to)
+    proof bounding_a_forward_table(self, from, to, forward)
+    return forward
+  }
+
+  (earlier, later) = (to, from)
   Layer { paths: used, targets: onward } = @layer_between(earlier, later)
   forward = reduce(onward.entries)
-  proof bounding_a_forward_table(self, earlier, later, forward)
-  if from <= to { return forward }
-
   back = forward.inverse_within(used) catch Collision(found) {
     meeting = @meeting(earlier, later, found.first, found.second)
     proof only_merges_meet(self, earlier, meeting)
@@ -66,6 +74,22 @@ pub fn History.between(self, from: Int, to: Int) -> Renaming<S> fails NoSuchVers
   proof inverse_has_rules_in_use(@steps, earlier, later, used, forward, back)
   proof bounding_a_backward_table(self, earlier, later, back)
   back
+}
+
+fn History.forward_table(self, earlier: Int, later: Int) -> Renaming<S> {
+  proved require 0 <= earlier <= later <= @steps.size
+  claim leads_between(result.targets.entries, @steps, earlier, later)
+
+  var reached = @reached_at(later), onward = PrefixMap.new(Map<List<S>, List<S>>())
+  for at in reverse earlier..later {
+    // `reached` and `onward` are the set and the table for this version.
+    invariant are_reached(reached, @steps, at) and leads_between(onward.entries, @steps, at, later)
+
+    carried = @take_back(at, edit reached)
+    @steps[at].moves.put_before(edit onward, @steps[at].area, carried)
+  }
+
+  reduce(onward.into_entries())
 }
 
 // A set of paths, and rules that send each of those somewhere.

@@ -20,24 +20,28 @@ pub type History<S: Key + Copy + Owned> {
   // The present path of each thing that was moved by name, and the number of a step that did it.
   named: PrefixMap<S, Int>,
 }
-  claim can_rewind(@steps)
+  claim can_rewind(@steps) and can_take_back(@steps)
   claim has_reached(@present, @steps)
   claim every path, number in @named.entries { was_named(@steps, number, path) }
   // What was in use when a step moved it by name is never ruled out later.
   claim keeps_named(@steps, @named.entries)
 
 // Of the paths that `moves` sends to one in use, those in `area` were in use just if `allowed` has
-// them. It has no path outside `area`.
+// them. It has no path outside `area`. `dropped` has the paths that the step found in use, and
+// ruled out.
 type Step<S: Key + Copy + Owned> {
   moves: Renaming<S>,
   is_move: Bool,
   area: Branches<S>,
   allowed: Branches<S>,
+  dropped: Branches<S>,
 }
   claim @moves.stays_in(@area) and @area.covers(@allowed)
   claim if @is_move { @moves.spares_no_pair() and @moves.spares_prefixes() }
   claim every path: AnyPath<S> {
-    not (@allowed.contains(path.segments) and @rules_out(path.segments))
+    not @is_move
+      or @allowed.contains(path.segments)
+        == (@area.contains(path.segments) and not @rules_out(path.segments))
   }
 
 // Returns a history at version 0, with every path in use.
@@ -56,7 +60,7 @@ pub fn History.add_merge(edit self, take moves: Renaming<S>) {
 
   area = moves.area()
   used = @present.intersection(area)
-  @add(Step { moves, is_move: false, area, allowed: used }, used)
+  @add(Step { moves, is_move: false, area, allowed: used, dropped: Branches.nothing() }, used)
 }
 
 // Adds a step which also says that each rule's target branch was free. That rules out any path that
@@ -96,7 +100,8 @@ pub fn History.add_move(edit self, take moves: Renaming<S>)
   // The paths that are left never meet, so going back needs no record of which were in use.
   allowed = area.difference(lost)
   proof spared_paths_never_meet(moves, back.entries)
-  @add(Step { moves, is_move: true, area, allowed }, used.difference(lost))
+  (kept, dropped) = (used.difference(lost), used.intersection(lost))
+  @add(Step { moves, is_move: true, area, allowed, dropped }, kept)
 }
 
 // Adds a step, given the paths in its area that are in use and that it doesn't rule out.
@@ -190,6 +195,36 @@ fn History.used_at(self, version: Int) -> Branches<S> {
   }
 
   used
+}
+
+// Returns the paths that were in use when the version was the latest. Later moves may have ruled
+// some of them out.
+fn History.reached_at(self, version: Int) -> Branches<S> {
+  proved require 0 <= version <= @steps.size
+  claim are_reached(result, @steps, version)
+
+  if version == 0 { return Branches.everything() }
+
+  var reached = @present
+  for at in reverse version..@steps.size {
+    invariant are_reached(reached, @steps, at)
+
+    _ = @take_back(at, edit reached)
+  }
+
+  reached
+}
+
+// Turns the paths that were reached after a step into those that were before it. Returns the ones
+// in its area that it didn't rule out. Unlike `rewind`, this never multiplies the marks at a merge.
+fn History.take_back(self, at: Int, edit reached: Branches<S>) -> Branches<S> {
+  proved require 0 <= at < @steps.size and are_reached(reached, @steps, at + 1)
+  claim are_reached(reached, @steps, at) and are_carried(result, @steps, at)
+
+  Step { moves, is_move, area, allowed, dropped } = @steps[at]
+  carried = if is_move { moves.preimage_within(reached, area, allowed) } else { copy allowed }
+  reached.replace_in(area, carried.union(dropped))
+  carried
 }
 
 // Returns the places where some of the allowed paths end up.

@@ -14,6 +14,42 @@ spec fn are_used<S: Key + Copy + Owned>(used: Branches<S>, steps: [Step<S>], ver
   }
 }
 
+spec fn are_reached<S: Key + Copy + Owned>(
+  set: Branches<S>,
+  steps: [Step<S>],
+  version: Int,
+) -> Bool {
+  every path: AnyPath<S> {
+    set.contains(path.segments) == is_reached(steps, version, path.segments)
+  }
+}
+
+// The set has the paths in the step's area that it found in use, and didn't rule out.
+spec fn are_carried<S: Key + Copy + Owned>(set: Branches<S>, steps: [Step<S>], at: Int) -> Bool {
+  0 <= at < steps.size and every path: AnyPath<S> {
+    set.contains(path.segments)
+      == (steps[at].area.contains(path.segments)
+        and is_reached(steps, at, path.segments)
+        and not steps[at].rules_out(path.segments))
+  }
+}
+
+// The step has kept what it found at this path, if going back from the next version can't tell.
+spec fn is_remembered<S: Key + Copy + Owned>(steps: [Step<S>], at: Int, path: [S]) -> Bool {
+  0 <= at < steps.size
+    and steps[at].dropped.contains(path)
+      == (is_reached(steps, at, path) and steps[at].rules_out(path))
+    and (steps[at].is_move
+      or steps[at].allowed.contains(path)
+        == (is_reached(steps, at, path) and steps[at].area.contains(path)))
+}
+
+spec fn can_take_back<S: Key + Copy + Owned>(steps: [Step<S>]) -> Bool {
+  every at in 0..steps.size {
+    every path: AnyPath<S> { is_remembered(steps, at, path.segments) }
+  }
+}
+
 spec fn Step.admits(self, path: [S]) -> Bool { @allowed.contains(path) or not @area.contains(path) }
 
 // If the path's place is reached, the step's record says whether that's by way of this path.
@@ -37,6 +73,8 @@ spec fn Step.fits(self, present: Branches<S>, used: Branches<S>) -> Bool {
     used.contains(path.segments) == (is_spared and present.contains(path.segments))
       and @allowed.contains(path.segments)
         == (is_spared and (@is_move or present.contains(path.segments)))
+      and @dropped.contains(path.segments)
+        == (present.contains(path.segments) and @rules_out(path.segments))
   }
 }
 
