@@ -62,17 +62,12 @@ pub fn History.between(self, from: Int, to: Int) -> Renaming<S> fails NoSuchVers
     return forward
   }
 
-  (earlier, later) = (to, from)
-  Layer { paths: used, targets: onward } = @layer_between(earlier, later)
-  forward = reduce(onward.entries)
-  back = forward.inverse_within(used) catch Collision(found) {
-    meeting = @meeting(earlier, later, found.first, found.second)
-    proof only_merges_meet(self, earlier, meeting)
-    fail meeting
+  back = @backward_table(to, from) catch Meeting(found) {
+    proof only_merges_meet(self, to, found)
+    fail found
   }
 
-  proof inverse_has_rules_in_use(@steps, earlier, later, used, forward, back)
-  proof bounding_a_backward_table(self, earlier, later, back)
+  proof bounding_a_backward_table(self, to, from, back)
   back
 }
 
@@ -92,49 +87,30 @@ fn History.forward_table(self, earlier: Int, later: Int) -> Renaming<S> {
   reduce(onward.into_entries())
 }
 
-// A set of paths, and rules that send each of those somewhere.
-type Layer<S: Key + Copy + Owned> { paths: Branches<S>, targets: Targets<S> }
-
-// Returns the paths in use at one version, with the rules that take them to a later one.
-fn History.layer_between(self, earlier: Int, later: Int) -> Layer<S> {
+// Undoes the steps from the oldest on, and stops at the first one that makes two paths meet.
+// Nothing has merged before then, so the table stays small.
+fn History.backward_table(self, earlier: Int, later: Int) -> Renaming<S> fails Meeting<S> {
   proved require 0 <= earlier <= later <= @steps.size
-  claim are_used(result.paths, @steps, earlier)
-  claim leads_between(result.targets.entries, @steps, earlier, later)
+  claim if succeeds { leads_back(result.targets.entries, @steps, earlier, later) }
+  claim if fails Meeting(found) { @shows(found, earlier) and found.step <= later }
 
-  var used = @used_at(later), onward = PrefixMap.new(Map<List<S>, List<S>>())
-  proof no_rules_lead_nowhere(onward.entries, @steps, later)
-  for at in reverse earlier..later {
-    // `used` and `onward` are the set and the table for this version.
-    invariant are_used(used, @steps, at) and leads_between(onward.entries, @steps, at, later)
+  var reached = @reached_at(earlier), back = PrefixMap.new(Map<List<S>, List<S>>())
+  for at in earlier..later {
+    // `reached` and `back` are the set and the table for this version.
+    invariant are_reached(reached, @steps, at) and leads_back(back.entries, @steps, earlier, at)
 
-    spec after = Layer { paths: used, targets: onward }
-    step = @steps[at]
-    step.moves.put_before(edit onward, step.area, step.rewind(edit used))
-    proof rewinding_a_set(@steps, at, after.paths, used)
-    proof rewinding_a_table(@steps, at, later, used, after.targets.entries, onward.entries)
+    Step { moves, area, allowed, .. } = @steps[at]
+    undo = moves.inverse_within(allowed) catch Collision(found) {
+      (first, second) = (destination(back, found.first), destination(back, found.second))
+      fail Meeting { first, second, step: at + 1 }
+    }
+
+    landed = moves.image_apart(reached.intersection(allowed))
+    undo.put_before(edit back, area, landed)
+    reached.replace_in(area, landed)
   }
 
-  Layer { paths: used, targets: onward }
-}
-
-// Follows two paths that differ at one version, and meet by a later one, to the step where they do.
-fn History.meeting(self, earlier: Int, later: Int, first: [S], second: [S]) -> Meeting<S> {
-  proved require 0 <= earlier < later <= @steps.size and first != second
-  proved require @uses(earlier, first) and @uses(earlier, second)
-  proved require @followed(earlier, later, first) == @followed(earlier, later, second)
-  claim @shows(result, earlier) and result.step <= later
-
-  var one = copy first, other = copy second, step = earlier
-  while one != other {
-    invariant one == @followed(earlier, step, first) and other == @followed(earlier, step, second)
-    decreases later - step
-
-    one = @steps[step].moves.apply(one)
-    other = @steps[step].moves.apply(other)
-    step += 1
-  }
-
-  Meeting { first, second, step }
+  reduce(back.into_entries())
 }
 
 // Both paths are in use at the version. They're apart before the meeting's step, and not after it.

@@ -89,6 +89,31 @@ pub fn History.forwarding_favoring(self, published: Int) -> Renaming<S> fails No
   redirects
 }
 
+// A set of paths, and rules that send each of those somewhere.
+type Layer<S: Key + Copy + Owned> { paths: Branches<S>, targets: Targets<S> }
+
+// Returns the paths in use at one version, with the rules that take them to a later one.
+fn History.layer_between(self, earlier: Int, later: Int) -> Layer<S> {
+  proved require 0 <= earlier <= later <= @steps.size
+  claim are_used(result.paths, @steps, earlier)
+  claim leads_between(result.targets.entries, @steps, earlier, later)
+
+  var used = @used_at(later), onward = PrefixMap.new(Map<List<S>, List<S>>())
+  proof no_rules_lead_nowhere(onward.entries, @steps, later)
+  for at in reverse earlier..later {
+    // `used` and `onward` are the set and the table for this version.
+    invariant are_used(used, @steps, at) and leads_between(onward.entries, @steps, at, later)
+
+    spec after = Layer { paths: used, targets: onward }
+    step = @steps[at]
+    step.moves.put_before(edit onward, step.area, step.rewind(edit used))
+    proof rewinding_a_set(@steps, at, after.paths, used)
+    proof rewinding_a_table(@steps, at, later, used, after.targets.entries, onward.entries)
+  }
+
+  Layer { paths: used, targets: onward }
+}
+
 // Returns a layer for each version, from the present back, which takes its names to the present. A
 // layer may leave out those that are still in use at the next version.
 fn History.layers(self) -> List<Layer<S>> {

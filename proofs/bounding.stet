@@ -223,13 +223,21 @@ proof fn bounding_a_forward_table<S: Key + Copy + Owned>(
   if history.has_no_merges() { few_paths_are_named(history, earlier, forward) }
 }
 
-// The table takes each path in use at the earlier version back from its place at the later one.
-spec fn Renaming.leads_back(self, steps: [Step<S>], earlier: Int, later: Int) -> Bool {
-  0 <= earlier <= later <= steps.size and every path: AnyPath<S> {
-    if is_used(steps, earlier, path.segments) {
-      @moved(followed(steps, earlier, later, path.segments)) == path.segments
+// The rules take each path in use at the earlier version back from its place at the later one, and
+// name no other.
+spec fn leads_back<S: Key + Copy + Owned>(
+  targets: Map<List<S>, List<S>>,
+  steps: [Step<S>],
+  earlier: Int,
+  later: Int,
+) -> Bool {
+  0 <= earlier <= later <= steps.size
+    and (every key, _ in targets { is_used(steps, later, key) })
+    and every path: AnyPath<S> {
+      if is_used(steps, earlier, path.segments) {
+        moved(targets, followed(steps, earlier, later, path.segments)) == path.segments
+      }
     }
-  }
 }
 
 proof fn unnamed_comes_back_with_parent<S: Key + Copy + Owned>(
@@ -239,7 +247,7 @@ proof fn unnamed_comes_back_with_parent<S: Key + Copy + Owned>(
   back: Renaming<S>,
   start: [S],
 ) {
-  require back.leads_back(steps, earlier, later), is_used(steps, earlier, start)
+  require leads_back(back.targets.entries, steps, earlier, later), is_used(steps, earlier, start)
 
   spec end = followed(steps, earlier, later, start)
   claim not (back.targets.entries.has(end) and is_unnamed(steps, later, end))
@@ -250,41 +258,13 @@ proof fn unnamed_comes_back_with_parent<S: Key + Copy + Owned>(
   if not start.is_empty() { parent_is_used(steps, earlier, start) }
 }
 
-proof fn inverse_has_rules_in_use<S: Key + Copy + Owned>(
-  steps: [Step<S>],
-  earlier: Int,
-  later: Int,
-  used: Branches<S>,
-  forward: Renaming<S>,
-  back: Renaming<S>,
-) {
-  require 0 <= earlier <= later <= steps.size, are_used(used, steps, earlier)
-  require leads_between(forward.targets.entries, steps, earlier, later)
-  require every rule: Rule<S> {
-    if back.needs(rule) { forward.reaches(used, rule.from) }
-  }
-
-  claim every from, _ in back.targets.entries { is_used(steps, later, from) }
-
-  prove every from, to in back.targets.entries { forward.reaches(used, from) } by {
-    prove back.needs(Rule { from, to })
-  }
-
-  prove every path: AnyPath<S> {
-    if used.contains(path.segments) { is_used(steps, later, forward.moved(path.segments)) }
-  } by {
-    staying_in_use(steps, earlier, later, path.segments)
-  }
-}
-
 proof fn bounding_a_backward_table<S: Key + Copy + Owned>(
   history: History<S>,
   earlier: Int,
   later: Int,
   back: Renaming<S>,
 ) {
-  require back.leads_back(history.steps, earlier, later)
-  require every from, _ in back.targets.entries { history.uses(later, from) }
+  require leads_back(back.targets.entries, history.steps, earlier, later)
   claim if history.has_no_merges() { back.rule_count() <= history.rule_total() }
   claim every end: AnyPath<S> {
     if history.uses(later, end.segments) { history.uses(earlier, back.moved(end.segments)) }

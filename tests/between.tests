@@ -43,7 +43,7 @@ test "going back past a merge is refused, with the step at which two paths meet"
   history.add_move(table_of([("c", "d")]))
   expect history.between(0, 3).sorted_rules() == [rule("a", "d"), rule("c", "d")]
   expect history.between(3, 2).sorted_rules() == [rule("d", "c")]
-  expect history.between(3, 0) fails Meeting { first: ["c"], second: ["a"], step: 2 }
+  expect history.between(3, 0) fails Meeting { first: ["a"], second: ["c"], step: 2 }
   expect "{Meeting<Int> { first: [1], second: [2], step: 3 }}" == "[1] and [2] meet at step 3"
 }
 
