@@ -38,6 +38,52 @@ test "going back past the albums is refused, with two paths that meet" {
   }
 }
 
+fn cheap_forwarding<S: Key + Copy + Owned>(
+  history: History<S>,
+  published: Int? = none,
+) -> Renaming<S> {
+  tasks.isolated(limits, f: () => {
+    if published is some(version) {
+      history.forwarding_favoring(version)
+    } else {
+      history.forwarding()
+    }
+  })
+}
+
+fn expect_just_the_wiki(history: History<Text>) {
+  for published in [none, some(0), some(2), some(history.version())] {
+    expect cheap_forwarding(history, published).sorted_rules() == [rule("wiki", "docs")]
+  }
+}
+
+test "the albums need no redirects" { expect_just_the_wiki(albums(each(30, 200))) }
+
+test "nor do two folders that are dissolved again and again" {
+  var history = history_of([("wiki", "docs")])
+  for _ in 0..50 {
+    history.add_merge(table_of([("site/drafts", "site")]))
+    history.add_merge(table_of([("site/staging", "site")]))
+  }
+
+  expect_just_the_wiki(history)
+}
+
+test "a move after the albums adds just its own redirect" {
+  var history = albums(each(30, 200))
+  (from, to) = each(("photos/cat", "photos/kitten"), ("inbox", "photos/new"))
+  history.add_move(table_of([(from, to)]))
+  expect cheap_forwarding(history).sorted_rules() == [rule(from, to), rule("wiki", "docs")]
+}
+
+test "merges still count where a former name leads into them" {
+  var history = history_of([("inbox", "photos")])
+  add_albums(edit history, 2)
+  starts = ["inbox", "inbox/album0", "inbox/album0/album1", "inbox/album1"]
+  expect history.forwarding().sorted_rules() == starts.map(from => rule(from, "photos"))
+  expect history.between(0, 3) == history.forwarding()
+}
+
 fn one_rule(from: [Int], to: [Int]) -> Renaming<Int> { Renaming.of([Rule { from, to }]) }
 
 // Takes the plan's steps inside the branch at `root`, leaving out the moves that are refused.
