@@ -143,3 +143,50 @@ test "going back is cheap in any history, whether or not it's refused" (plan: Pl
     }
   }
 }
+
+// Takes busy steps below `root`, and then lifts an untouched branch over them. So every name there
+// is in use again, though the moves have ruled some out at earlier versions.
+fn churn(edit history: History<Int>, root: Int, plan: Plan) {
+  add_busy_steps(edit history, [root, 1], plan)
+  history.add_merge(one_rule([root, 2], [root]))
+}
+
+test "no steps in a branch make forwarding costly, if no former name is in it or leads there" (
+  outside: Plan,
+  inside: Plan,
+) {
+  var alone = History<Int>.new(), history = History<Int>.new()
+  add_inside(edit alone, [1], outside, rounds: 2)
+  add_inside(edit history, [1], outside)
+  published = history.version()
+  churn(edit history, 2, inside)
+  add_inside(edit history, [1], outside)
+
+  expect cheap_forwarding(history) == alone.forwarding()
+  expect cheap_forwarding(history, published) == alone.forwarding_favoring(published)
+}
+
+test "a name's other holders don't make forwarding costly, wherever they went" (
+  inside: Plan,
+  is_merged: Bool,
+) {
+  // The name 1 is held first by what becomes 2, and then by what was 3 and becomes 4.
+  var history = History<Int>.new()
+  history.add_move(one_rule([1], [2]))
+  history.add_move(one_rule([3], [1]))
+  if is_merged {
+    history.add_merge(one_rule([1], [4]))
+  } else {
+    history.add_move(one_rule([1], [4]))
+  }
+
+  var latest = copy history
+  churn(edit latest, 2, inside)
+  expect cheap_forwarding(latest) == history.forwarding()
+
+  // With 3 in use again, only the latest holder of 1 leads to 4.
+  history.add_merge(one_rule([5, 0], [3]))
+  var first = copy history
+  churn(edit first, 4, inside)
+  expect cheap_forwarding(first, 0) == history.forwarding_favoring(0)
+}
