@@ -30,7 +30,7 @@ pub fn History.forwarding(self) -> Renaming<S> {
     }
   }
 
-  layers = @layers()
+  layers = @layers(@present.complement())
   redirects = overlay(layers)
   proof redirects_every_name(self, layers, redirects)
   redirects
@@ -80,67 +80,16 @@ pub fn History.forwarding_favoring(self, published: Int) -> Renaming<S> fails No
 
   @check_version(published)
 
+  former = @present.complement()
+  favored = @whole_layer(published, former)
+
   // The present stays in front, or a redirect could hide a path that's in use, or lead in a circle.
-  var layers = @layers()
+  var layers = @layers(former.difference(favored.paths))
   spec plain = layers
-  layers.insert(1, @layer_between(published, @steps.size))
+  layers.insert(1, favored)
   redirects = overlay(layers)
   proof favors_every_name(self, published, plain, layers, redirects)
   redirects
-}
-
-// A set of paths, and rules that send each of those somewhere.
-type Layer<S: Key + Copy + Owned> { paths: Branches<S>, targets: Targets<S> }
-
-// Returns the paths in use at one version, with the rules that take them to a later one.
-fn History.layer_between(self, earlier: Int, later: Int) -> Layer<S> {
-  proved require 0 <= earlier <= later <= @steps.size
-  claim are_used(result.paths, @steps, earlier)
-  claim leads_between(result.targets.entries, @steps, earlier, later)
-
-  var used = @used_at(later), onward = PrefixMap.new(Map<List<S>, List<S>>())
-  proof no_rules_lead_nowhere(onward.entries, @steps, later)
-  for at in reverse earlier..later {
-    // `used` and `onward` are the set and the table for this version.
-    invariant are_used(used, @steps, at) and leads_between(onward.entries, @steps, at, later)
-
-    spec after = Layer { paths: used, targets: onward }
-    step = @steps[at]
-    step.moves.put_before(edit onward, step.area, step.rewind(edit used))
-    proof rewinding_a_set(@steps, at, after.paths, used)
-    proof rewinding_a_table(@steps, at, later, used, after.targets.entries, onward.entries)
-  }
-
-  Layer { paths: used, targets: onward }
-}
-
-// Returns a layer for each version, from the present back, which takes its names to the present. A
-// layer may leave out those that are still in use at the next version.
-fn History.layers(self) -> List<Layer<S>> {
-  claim @has_layers(result)
-
-  // A name's latest holder either has it now, or lost it at a step whose area has that name.
-  var used = @present, onward = PrefixMap.new(Map<List<S>, List<S>>())
-  var layers: List<Layer<S>> = [Layer { paths: used, targets: onward }]
-  proof no_rules_lead_nowhere(onward.entries, @steps, @steps.size)
-  for at in reverse 0..@steps.size {
-    // `used` and `onward` are the set and the table for this version.
-    invariant are_used(used, @steps, at) and leads_between(onward.entries, @steps, at, @steps.size)
-    invariant every i, layer in layers { layer.is_from(@steps, @steps.size - i) }
-
-    spec after = Layer { paths: used, targets: onward }
-    Step { moves, area, allowed, .. } = @steps[at]
-    before = moves.preimage_within(used, area, allowed)
-    vacated = before.difference(used)
-    targets = PrefixMap.new(moves.targets_for(vacated, area, onward))
-    layers.push(Layer { paths: vacated, targets })
-
-    moves.put_before(edit onward, area, before)
-    used.replace_in(area, before)
-    proof rewinding_a_table(@steps, at, @steps.size, used, after.targets.entries, onward.entries)
-  }
-
-  layers
 }
 
 // Returns the table that sends each path where the first layer that has it does.

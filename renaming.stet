@@ -14,6 +14,7 @@ part chain
 part forwarding
 part history
 part invert
+part layers
 part moves
 part origins
 part splice
