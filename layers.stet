@@ -3,6 +3,9 @@
 // Going back through a merge gives each rule and each mark to all of the merge's sources, so they
 // can double at every step. So the names are first followed forward, which is cheap, and only the
 // paths that they take are followed back through a merge.
+//
+// A name may have had several holders, and only the latest one counts. Which that is can't be known
+// until the later versions are done. So versions are only taken together while that stays small.
 
 part of renaming
 
@@ -15,11 +18,47 @@ type Routes<S: Key + Copy + Owned> = Map<Int, Branches<S>>
 // Returns a layer for each version, from the present back. The present's has all its paths. Each
 // other one has those of `names` that it was the last to use, and may have more.
 fn History.layers(self, names: Branches<S>) -> List<Layer<S>> {
-  routes = @routes(names, 0, @steps.size)
-  var walk = @present_layer(), layers = [@present_layer()].list()
-  for at in reverse 0..@steps.size {
+  // A step adds a few marks and rules for each of its own, so only merges can go past this limit.
+  limit = 8 * @steps.sum(step => step.moves.rule_count())
+  [@present_layer()].list() + @layers_in(names, 0, @steps.size, limit)
+}
+
+// Returns the layers for the versions `from..to`, latest first.
+fn History.layers_in(self, names: Branches<S>, from: Int, to: Int, limit: Int) -> List<Layer<S>> {
+  proved require 0 <= from <= to <= @steps.size
+  claim terminates
+
+  if @layers_within(names, from, to, limit) is some(layers) { return layers }
+
+  // allow(deep-input): each call halves the range, so it goes at most 48 levels deep.
+  middle = (from + to) / 2
+  later = @layers_in(names, middle, to, limit)
+
+  // A layer that's really large shows that the others may be, so they get more room.
+  widest = later.map(layer => layer.size()).max() else 0
+  unsettled = names.difference(paths_of(later))
+  later + @layers_in(unsettled, from, middle, max(limit, 2 * widest))
+}
+
+// Does what `layers_in` does in one walk. If there are several versions, it gives up when a merge
+// would have to multiply more than `limit` marks and rules.
+fn History.layers_within(
+  self,
+  names: Branches<S>,
+  from: Int,
+  to: Int,
+  limit: Int,
+) -> List<Layer<S>>? {
+  proved require 0 <= from <= to <= @steps.size
+  claim if to - from <= 1 { result is not none }
+
+  routes = @routes(names, from, to)
+  var walk = @present_layer(), layers = List<Layer<S>>()
+  for at in reverse from..@steps.size {
+    if to - from > 1 and routes.has(at) and walk.size_in(@steps[at].area) > limit { return none }
+
     before = @routed_origins(at, routes, walk.paths)
-    layers.push(@steps[at].vacated(before, walk))
+    if at < to { layers.push(@steps[at].vacated(before, walk)) }
     @steps[at].rewind_layer(edit walk, before)
   }
 
@@ -87,4 +126,22 @@ fn Step.rewind_layer(self, edit layer: Layer<S>, take before: Branches<S>) {
 
   @moves.put_before(edit layer.targets, @area, before)
   layer.paths.replace_in(@area, before)
+}
+
+fn Layer.size(self) -> Int { @paths.marks.entries.size + @targets.entries.size }
+
+fn Layer.size_in(self, area: Branches<S>) -> Int {
+  @paths.marks.entries.count((root, _) => area.has(root))
+    + @targets.entries.count((from, _) => area.has(from))
+}
+
+// Returns the paths that any of the layers has.
+fn paths_of<S: Key + Copy + Owned>(layers: [Layer<S>]) -> Branches<S> {
+  claim terminates
+
+  if layers.is_empty() { return Branches.nothing() }
+  if layers.size == 1 { return layers[0].paths }
+
+  // allow(deep-input): each call halves the list, so it goes at most 48 levels deep.
+  paths_of(layers[..layers.size / 2]).union(paths_of(layers[layers.size / 2..]))
 }
