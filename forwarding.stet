@@ -97,12 +97,12 @@ fn overlay<S: Key + Copy + Owned>(layers: [Layer<S>]) -> Renaming<S> {
   claim result.overlays(layers)
 
   // A path that has no mark or rule in any layer follows its parent, in the same layer.
-  var cuts = Set<List<S>>()
+  var cuts = Set<[S]>()
   for at, layer in layers {
     invariant every i in 0..at { layers[i].is_cut_at(cuts) }
 
-    cuts.extend(layer.paths.marks.entries.keys())
-    cuts.extend(layer.targets.entries.keys())
+    for root, _ in layer.paths.marks.entries { cuts.add(root) }
+    for from, _ in layer.targets.entries { cuts.add(from) }
   }
 
   index = index_by_root(layers)
@@ -114,7 +114,7 @@ fn overlay<S: Key + Copy + Owned>(layers: [Layer<S>]) -> Renaming<S> {
     }
 
     at = first_layer_with(layers, index, cut)
-    if at < layers.size { targets[cut] = destination(layers[at].targets, cut) }
+    if at < layers.size { targets[copy cut] = destination(layers[at].targets, cut) }
   }
 
   prove every path: AnyPath<S> {

@@ -84,6 +84,9 @@ pub fn PrefixMap.longest_match(self, path: [S]) -> (Int, read V)? {
     none => has_no_match(@entries, path)
   }
 
+  // A step's area usually has two keys, and is tried on every key of a large map.
+  if @entries.size <= 2 and not @entries.any((key, _) => path.starts_with(key)) { return none }
+
   for size in reverse 0..@index.bound(path) + 1 {
     if @get(path[..size]) is some(value) { return (size, value) }
   }

@@ -47,14 +47,14 @@ spec fn lists_layers<S: Key + Copy + Owned>(
   }
 }
 
-spec fn Layer.is_cut_at(self, cuts: Set<List<S>>) -> Bool {
+spec fn Layer.is_cut_at(self, cuts: Set<[S]>) -> Bool {
   (every root, _ in @paths.marks.entries { cuts.has(root) })
     and every from, _ in @targets.entries { cuts.has(from) }
 }
 
 proof fn overlays_on_path<S: Key + Copy + Owned>(
   layers: [Layer<S>],
-  cuts: Set<List<S>>,
+  cuts: Set<[S]>,
   targets: Map<List<S>, List<S>>,
   path: [S],
 ) {
