@@ -76,12 +76,15 @@ fn History.forward_table(self, earlier: Int, later: Int) -> Renaming<S> {
   claim leads_between(result.targets.entries, @steps, earlier, later)
 
   var reached = @reached_at(later), onward = PrefixMap.new(Map<List<S>, List<S>>())
+  proof no_rules_lead_nowhere(onward.entries, @steps, later)
   for at in reverse earlier..later {
     // `reached` and `onward` are the set and the table for this version.
     invariant are_reached(reached, @steps, at) and leads_between(onward.entries, @steps, at, later)
 
     carried = @take_back(at, edit reached)
+    spec after = onward.entries
     @steps[at].moves.put_before(edit onward, @steps[at].area, carried)
+    proof rewinding_a_table(self, at, later, carried, after, onward.entries)
   }
 
   reduce(onward.into_entries())
@@ -95,6 +98,7 @@ fn History.backward_table(self, earlier: Int, later: Int) -> Renaming<S> fails M
   claim if fails Meeting(found) { @shows(found, earlier) and found.step <= later }
 
   var reached = @reached_at(earlier), back = PrefixMap.new(Map<List<S>, List<S>>())
+  proof no_rules_lead_nowhere(back.entries, @steps, earlier)
   for at in earlier..later {
     // `reached` and `back` are the set and the table for this version.
     invariant are_reached(reached, @steps, at) and leads_back(back.entries, @steps, earlier, at)
@@ -102,11 +106,18 @@ fn History.backward_table(self, earlier: Int, later: Int) -> Renaming<S> fails M
     Step { moves, area, allowed, .. } = @steps[at]
     undo = moves.inverse_within(allowed) catch Collision(found) {
       (first, second) = (destination(back, found.first), destination(back, found.second))
+      proof meeting_in_use(self, earlier, at, back.entries, found, first, second)
       fail Meeting { first, second, step: at + 1 }
     }
 
-    landed = moves.image_apart(reached.intersection(allowed))
+    carried = reached.intersection(allowed)
+    proof finding_the_carried(self, at, reached, carried)
+    landed = moves.image_apart(carried)
+    proof landing_the_carried(self, at, carried, undo, landed)
+
+    spec before = back.entries
     undo.put_before(edit back, area, landed)
+    proof undoing_a_step(self, earlier, at, carried, undo, landed, before, back.entries)
     reached.replace_in(area, landed)
   }
 

@@ -146,13 +146,47 @@ fn Branches.combine(self, other: Branches<S>, keeps: pure fn(Bool, Bool) -> Bool
   // Only the marks that the result needs are copied, so a small part of a large set is cheap.
   var marks = Map<List<S>, Bool>()
   for root, is_in in @marks.entries {
+    invariant every key, mark in marks {
+      is_change(@marks.entries, other.marks.entries, keeps, key, mark)
+    }
+
+    invariant every key, _ in @marks.entries {
+      _rest.has(key)
+        or marks.has(key)
+        or not changes_at(@marks.entries, other.marks.entries, keeps, key)
+    }
+
     (here, above) = other.has_with_parent(root)
     if keeps(is_in, here) != keeps(not is_in, above) { marks[root] = keeps(is_in, here) }
   }
 
   for root, is_in in other.marks.entries {
+    invariant every key, mark in marks {
+      is_change(@marks.entries, other.marks.entries, keeps, key, mark)
+    }
+
+    invariant every key, _ in @marks.entries {
+      marks.has(key) or not changes_at(@marks.entries, other.marks.entries, keeps, key)
+    }
+
+    invariant every key, _ in other.marks.entries {
+      _rest.has(key)
+        or marks.has(key)
+        or not changes_at(@marks.entries, other.marks.entries, keeps, key)
+    }
+
     (here, above) = @has_with_parent(root)
     if keeps(here, is_in) != keeps(above, not is_in) { marks[root] = keeps(here, is_in) }
+  }
+
+  prove every path: AnyPath<S> {
+    marked(marks, path.segments) == keeps(@contains(path.segments), other.contains(path.segments))
+  } by {
+    combines_on_path(@marks.entries, other.marks.entries, keeps, marks, path.segments)
+  }
+
+  prove every root, is_in in marks { is_in != parent_marked(marks, root) } by {
+    combines_on_path(@marks.entries, other.marks.entries, keeps, marks, root)
   }
 
   Branches { marks: PrefixMap.new(marks) }
@@ -163,6 +197,8 @@ fn Branches.has_with_parent(self, path: [S]) -> (Bool, Bool) {
   claim result == (@contains(path), parent_marked(@marks.entries, path))
 
   (size, is_in) = @marks.longest_match(path) else return (false, false)
+  proof longest_mark_decides(@marks.entries, path, size)
+  prove if size < path.size { marked(@marks.entries, parent(path)) == is_in }
   (is_in, if size == path.size { not is_in } else { is_in })
 }
 
@@ -207,6 +243,14 @@ internal fn from_marks<S: Key + Copy + Owned>(take marks: Map<List<S>, Bool>) ->
 
   var needed = PrefixMap.new(marks), implied = Set<List<S>>()
   for root, is_in in needed.entries {
+    invariant every key in implied {
+      needed.entries.get(key) == parent_marked(needed.entries, key)
+    }
+
+    invariant every key, mark in needed.entries {
+      _rest.has(key) or implied.has(key) or mark != parent_marked(needed.entries, key)
+    }
+
     if is_in == is_parent_marked_in(needed, root) { implied.add(root) }
   }
 

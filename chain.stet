@@ -19,7 +19,7 @@ pub fn Renaming.chain(series: [Renaming<S>]) -> Renaming<S> {
   claim terminates
 
   var held = List<Renaming<S>>()
-  hold_each(edit held, series, room: 2 * series.sum(step => step.rule_count()))
+  hold_each(edit held, series, room: 2 * total_of_rules(series, step => step.rule_count()))
   join_all(held)
 }
 
@@ -69,7 +69,7 @@ fn hold<S: Key + Copy + Owned>(edit held: List<Renaming<S>>, take next: Renaming
   }
 
   held.push(joined)
-  if held[1..].sum(waiting => waiting.rule_count()) > room { held = [join_all(held)] }
+  if total_of_rules(held[1..], waiting => waiting.rule_count()) > room { held = [join_all(held)] }
 }
 
 // Joins the tables from the front, so that no rule is made for a path that never arrives.

@@ -30,9 +30,10 @@ pub fn History.forwarding(self) -> Renaming<S> {
     }
   }
 
-  layers = @layers(@present.complement())
+  former = @present.complement()
+  layers = @layers(former)
   redirects = overlay(layers)
-  proof redirects_every_name(self, layers, redirects)
+  proof redirects_every_name(self, former, layers, redirects)
   redirects
 }
 
@@ -82,13 +83,14 @@ pub fn History.forwarding_favoring(self, published: Int) -> Renaming<S> fails No
 
   former = @present.complement()
   favored = @whole_layer(published, former)
+  others = former.difference(favored.paths)
 
   // The present stays in front, or a redirect could hide a path that's in use, or lead in a circle.
-  var layers = @layers(former.difference(favored.paths))
+  var layers = @layers(others)
   spec plain = layers
   layers.insert(1, favored)
   redirects = overlay(layers)
-  proof favors_every_name(self, published, plain, layers, redirects)
+  proof favors_every_name(self, published, others, plain, layers, redirects)
   redirects
 }
 
@@ -101,8 +103,21 @@ fn overlay<S: Key + Copy + Owned>(layers: [Layer<S>]) -> Renaming<S> {
   for at, layer in layers {
     invariant every i in 0..at { layers[i].is_cut_at(cuts) }
 
-    for root, _ in layer.paths.marks.entries { cuts.add(root) }
-    for from, _ in layer.targets.entries { cuts.add(from) }
+    spec earlier = cuts
+    for root, _ in layer.paths.marks.entries {
+      invariant every cut in earlier { cuts.has(cut) }
+      invariant every key, _ in layer.paths.marks.entries { _rest.has(key) or cuts.has(key) }
+
+      cuts.add(root)
+    }
+
+    spec marked = cuts
+    for from, _ in layer.targets.entries {
+      invariant every cut in marked { cuts.has(cut) }
+      invariant every key, _ in layer.targets.entries { _rest.has(key) or cuts.has(key) }
+
+      cuts.add(from)
+    }
   }
 
   index = index_by_root(layers)

@@ -134,6 +134,7 @@ fn History.add(edit self, take step: Step<S>, used: Branches<S>) {
   spec before = @present
   @present.replace_in(step.area, step.image(used))
   proof adding_a_step(@steps, step, before, used, @present)
+  proof remembering_a_step(@steps, step, before, used)
   @steps.push(step)
 }
 
@@ -203,6 +204,7 @@ fn History.reached_at(self, version: Int) -> Branches<S> {
   proved require 0 <= version <= @steps.size
   claim are_reached(result, @steps, version)
 
+  proof all_start_out_reached(@steps)
   if version == 0 { return Branches.everything() }
 
   var reached = @present
@@ -223,6 +225,7 @@ fn History.take_back(self, at: Int, edit reached: Branches<S>) -> Branches<S> {
 
   Step { moves, is_move, area, allowed, dropped } = @steps[at]
   carried = if is_move { moves.preimage_within(reached, area, allowed) } else { copy allowed }
+  proof taking_back_a_step(self, at, reached, carried)
   reached.replace_in(area, carried.union(dropped))
   carried
 }
@@ -258,10 +261,21 @@ fn Step.used_origins(self, ends: Set<List<S>>) -> Set<List<S>> {
         == (@admits(start.segments) and ends.has(place) and not _rest.has(place))
     }
 
-    if @area.has(end) {
-      starts.add_all(@moves.origins(end).filter(start => @allowed.has(start)))
-    } else {
+    if not @area.has(end) {
       starts.add(end)
+      continue
+    }
+
+    spec before = starts
+    origins = @moves.origins(end)
+    for origin in origins {
+      invariant every start: AnyPath<S> {
+        is_done = origins.has(start.segments) and not _rest.has(start.segments)
+        starts.has(start.segments)
+          == (before.has(start.segments) or (is_done and @allowed.contains(start.segments)))
+      }
+
+      if @allowed.has(origin) { starts.add(origin) }
     }
   }
 

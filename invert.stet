@@ -43,6 +43,7 @@ pub fn Renaming.inverse_within(self, used: Branches<S>) -> Renaming<S> fails Col
     @shows(found) and used.contains(found.first) and used.contains(found.second)
   }
 
+  claim if fails Collision(found) { is_cut(self, used, found.first) }
   claim if succeeds {
     every path: AnyPath<S> {
       if used.contains(path.segments) { result.moved(@moved(path.segments)) == path.segments }
@@ -71,7 +72,7 @@ pub fn Renaming.inverse_within(self, used: Branches<S>) -> Renaming<S> fails Col
   cuts = @cuts(used)
   for cut in cuts {
     invariant every end, start in starts {
-      used.contains(start) and @moved(start) == end and not _rest.has(start)
+      used.contains(start) and @moved(start) == end and not _rest.has(start) and cuts.has(start)
     }
 
     invariant every start in cuts {

@@ -3,6 +3,8 @@
 // Hashing a prefix takes a pass over it. That's cheap while the keys have only a few lengths. If
 // they have many, a tree of their segments finds the longest one in a single pass.
 
+part proofs/indexing
+
 import ./prefix_map { AnyPath, parent }
 
 // With more lengths than this, a tree saves more than it costs to build.
@@ -60,13 +62,26 @@ fn Tree.add(edit self, key: [S]) {
   }
 
   var at: Size = 0
-  for segment in key {
+  for depth, segment in key {
+    invariant is_linked(@nodes) and grew(old @nodes, @nodes)
+    invariant at < @nodes.size and node_for(@nodes, key[..depth]) == at
+
+    spec before = @nodes
     next = @nodes.size
     at = @nodes[at].children.get_or_insert(segment, next)
     if at == next { @nodes.push(Node { children: Map(), is_key: false }) }
+    proof keeping_a_node(before, @nodes, key[..depth])
+    prove parent(key[..depth + 1]) == key[..depth]
   }
 
+  spec unmarked = @nodes
   @nodes[at].is_key = true
+  proof keeping_a_node(unmarked, @nodes, key)
+  prove every other: AnyPath<S> {
+    if (old self).holds(other.segments) { @holds(other.segments) }
+  } by {
+    keeping_a_node(old @nodes, @nodes, other.segments)
+  }
 }
 
 // Returns the size of the longest key that the path starts with, or 0 if there's none.
@@ -76,6 +91,11 @@ fn Tree.longest_key(self, path: [S]) -> Size {
 
   var at: Size = 0, longest: Size = 0
   for depth, segment in path {
+    invariant at < @nodes.size and node_for(@nodes, path[..depth]) == at and longest <= depth
+    invariant every size in longest + 1..=depth { not @holds(path[..size]) }
+
+    prove parent(path[..depth + 1]) == path[..depth]
+    proof nothing_below_a_gap(@nodes, path, depth + 1, path.size)
     at = @nodes[at].children.get(segment) else return longest
     if @nodes[at].is_key { longest = depth + 1 }
   }

@@ -18,26 +18,33 @@ type Routes<S: Key + Copy + Owned> = Map<Int, Branches<S>>
 // Returns a layer for each version, from the present back. The present's has all its paths. Each
 // other one has those of `names` that it was the last to use, and may have more.
 fn History.layers(self, names: Branches<S>) -> List<Layer<S>> {
+  claim @has_layers(result, names)
+
   // A step adds a few marks and rules for each of its own, so only merges can go past this limit.
-  limit = 8 * @steps.sum(step => step.moves.rule_count())
+  limit = 8 * total_of_rules(@steps, step => step.moves.rule_count())
   [@present_layer()].list() + @layers_in(names, 0, @steps.size, limit)
 }
 
 // Returns the layers for the versions `from..to`, latest first.
 fn History.layers_in(self, names: Branches<S>, from: Int, to: Int, limit: Int) -> List<Layer<S>> {
   proved require 0 <= from <= to <= @steps.size
+  claim @are_layers(result, names, from, to)
   claim terminates
+  decreases to - from
 
   if @layers_within(names, from, to, limit) is some(layers) { return layers }
 
-  // allow(deep-input): each call halves the range, so it goes at most 48 levels deep.
   middle = (from + to) / 2
+
+  // allow(deep-input): each call halves the range, so it goes at most 48 levels deep.
   later = @layers_in(names, middle, to, limit)
 
   // A layer that's really large shows that the others may be, so they get more room.
-  widest = later.map(layer => layer.size()).max() else 0
+  widest = later.max_by(layer => layer.size())?.size() else 0
   unsettled = names.difference(paths_of(later))
-  later + @layers_in(unsettled, from, middle, max(limit, 2 * widest))
+  earlier = @layers_in(unsettled, from, middle, max(limit, 2 * widest))
+  proof joining_layers(self, names, unsettled, from, middle, to, later, earlier)
+  later + earlier
 }
 
 // Does what `layers_in` does in one walk. If there are several versions, it gives up when a merge
@@ -51,15 +58,26 @@ fn History.layers_within(
 ) -> List<Layer<S>>? {
   proved require 0 <= from <= to <= @steps.size
   claim if to - from <= 1 { result is not none }
+  claim if result is some(layers) { @are_layers(layers, names, from, to) }
 
   routes = @routes(names, from, to)
   var walk = @present_layer(), layers = List<Layer<S>>()
   for at in reverse from..@steps.size {
+    invariant @is_walk(walk, names, from, to, at) and @are_layers(layers, names, min(at, to), to)
+
     if to - from > 1 and routes.has(at) and walk.size_in(@steps[at].area) > limit { return none }
 
     before = @routed_origins(at, routes, walk.paths)
-    if at < to { layers.push(@steps[at].vacated(before, walk)) }
+    proof finding_routed_origins(self, names, from, to, routes, at, walk, before)
+    if at < to {
+      layer = @steps[at].vacated(before, walk)
+      proof vacating(self, names, from, to, at, walk, before, layer)
+      layers.push(layer)
+    }
+
+    spec (after, inside) = (walk, before)
     @steps[at].rewind_layer(edit walk, before)
+    proof walking_back(self, names, from, to, at, after, inside, walk)
   }
 
   layers
@@ -68,33 +86,49 @@ fn History.layers_within(
 // Returns a layer that has all of `names` that are in use at the version.
 fn History.whole_layer(self, version: Int, names: Branches<S>) -> Layer<S> {
   proved require 0 <= version <= @steps.size
+  claim @has_all(result, names, version)
 
   routes = @routes(names, version, version + 1)
   var walk = @present_layer()
   for at in reverse version..@steps.size {
+    invariant @is_walk(walk, names, version, version + 1, at)
+
     before = @routed_origins(at, routes, walk.paths)
+    proof finding_routed_origins(self, names, version, version + 1, routes, at, walk, before)
+    spec (after, inside) = (walk, before)
     @steps[at].rewind_layer(edit walk, before)
+    proof walking_back(self, names, version, version + 1, at, after, inside, walk)
   }
 
+  proof names_are_wanted(self, names, version, version + 1, version)
   walk
 }
 
 fn History.present_layer(self) -> Layer<S> {
-  Layer { paths: @present, targets: PrefixMap.new(Map<List<S>, List<S>>()) }
+  claim @is_right(result, @steps.size) and are_used(result.paths, @steps, @steps.size)
+
+  targets = Map<List<S>, List<S>>()
+  proof no_rules_lead_nowhere(targets, @steps, @steps.size)
+  Layer { paths: @present, targets: PrefixMap.new(targets) }
 }
 
 // Follows whatever has one of the names at a version in `from..to`, as far as the last merge.
 fn History.routes(self, names: Branches<S>, from: Int, to: Int) -> Routes<S> {
   proved require 0 <= from <= @steps.size
+  claim @are_routes(result, names, from, to)
 
   var routes = Map<Int, Branches<S>>()
   last_merge = @steps.find_last_where(step => not step.is_move) else return routes
   var places = copy names
+  proof only_names_are_wanted_at_first(self, names, from, to)
   for at in from..last_merge + 1 {
+    invariant @are_routes(routes, names, from, to) and @has_wanted(places, names, from, to, at)
+
     step = @steps[at]
     carried = places.intersection(step.allowed)
     var landed = step.image(carried)
     if at + 1 < to { landed = landed.union(names.intersection(step.area)) }
+    proof following_the_wanted(self, names, from, to, at, places, carried, landed)
     places.replace_in(step.area, landed)
     if not step.is_move { routes[at] = carried }
   }
@@ -105,7 +139,8 @@ fn History.routes(self, names: Branches<S>, from: Int, to: Int) -> Routes<S> {
 // Returns the paths in a step's area that it sends into `after`. At a merge, it leaves out those
 // that aren't on a route.
 fn History.routed_origins(self, at: Int, routes: Routes<S>, after: Branches<S>) -> Branches<S> {
-  proved require 0 <= at < @steps.size
+  proved require 0 <= at < @steps.size and @steps[at].allowed.covers(@route(routes, at))
+  claim @steps[at].are_origins(result, @route(routes, at), after)
 
   step = @steps[at]
   step.moves.preimage_within(after, step.area, routes.get(at) else step.allowed)
@@ -114,6 +149,7 @@ fn History.routed_origins(self, at: Int, routes: Routes<S>, after: Branches<S>) 
 // Returns the layer of the paths of `before` that the next version's layer doesn't have.
 fn Step.vacated(self, before: Branches<S>, after: Layer<S>) -> Layer<S> {
   proved require @area.covers(before)
+  claim @vacates(result, before, after)
 
   paths = before.difference(after.paths)
   targets = PrefixMap.new(@moves.targets_for(paths, @area, after.targets))
@@ -123,6 +159,7 @@ fn Step.vacated(self, before: Branches<S>, after: Layer<S>) -> Layer<S> {
 // Turns the next version's layer into this one's, given the paths that it's to have in the area.
 fn Step.rewind_layer(self, edit layer: Layer<S>, take before: Branches<S>) {
   proved require @area.covers(before)
+  claim @rewinds(layer, old before, old layer)
 
   @moves.put_before(edit layer.targets, @area, before)
   layer.paths.replace_in(@area, before)
@@ -137,6 +174,10 @@ fn Layer.size_in(self, area: Branches<S>) -> Int {
 
 // Returns the paths that any of the layers has.
 fn paths_of<S: Key + Copy + Owned>(layers: [Layer<S>]) -> Branches<S> {
+  claim every path: AnyPath<S> {
+    result.contains(path.segments) == any layer in layers { layer.paths.contains(path.segments) }
+  }
+
   claim terminates
 
   if layers.is_empty() { return Branches.nothing() }

@@ -58,6 +58,8 @@ pub fn PrefixMap.replace_where(
   is_worn = @added > @entries.size - fresh.size
   @added = if is_worn { 0 } else { @added + fresh.size }
   for (key, value) in take fresh.into_list() {
+    invariant is_worn or every known, _ in @entries { @index.lists(known) }
+
     if not is_worn { @index.add(key) }
     @entries[key] = value
   }
@@ -73,7 +75,20 @@ pub fn PrefixMap.remove_all(edit self, keys: Set<List<S>>) {
     )
   }
 
-  for key in keys { _ = @entries.swap_remove(key) }
+  for key in keys {
+    invariant every other: AnyPath<S> {
+      identical(
+        @entries.get(other.segments),
+        if keys.has(other.segments) and not _rest.has(other.segments) {
+          none
+        } else {
+          (old @entries).get(other.segments)
+        },
+      )
+    }
+
+    _ = @entries.swap_remove(key)
+  }
 }
 
 // Returns the size and the value of the longest key that the path starts with.

@@ -32,6 +32,8 @@ part proofs/recording
 part proofs/following
 part proofs/naming
 part proofs/bounding
+part proofs/lasting
+part proofs/routing
 part proofs/redirecting
 part proofs/favoring
 
@@ -266,6 +268,15 @@ fn Renaming.area(self) -> Branches<S> {
 }
 
 fn Renaming.rule_count(self) -> Size { @targets.entries.size }
+
+fn total_of_rules<T>(items: [T], count: pure fn(T) -> Size) -> Size {
+  var total: Size = 0
+  for item in items {
+    total = Size.of(total + count(item)) else panic("no memory holds that many rules")
+  }
+
+  total
+}
 
 // Makes a table, without the rules that only send a path along with its parent. Each rule that's
 // left marks a path that parts from its parent, where any table that acts alike needs a rule too.

@@ -9,16 +9,26 @@ fn Renaming.put_before(self, edit onward: Targets<S>, area: Branches<S>, paths: 
   claim @is_put_before(onward.entries, old onward.entries, area, paths)
 
   targets = @targets_for(paths, area, onward)
-  spec before = onward.entries
+  spec (before, fresh) = (onward.entries, targets)
   onward.replace_where(path => area.has(path), targets)
 
   // A rule that changes nothing would still be multiplied by each merge that's put before it.
   var implied = Set<List<S>>()
   for from, to in onward.entries {
+    invariant every key in implied { onward.entries.get(key) == inherited(onward.entries, key) }
+    invariant every key, end in onward.entries {
+      _rest.has(key)
+        or implied.has(key)
+        or not area.contains(key)
+        or end != inherited(onward.entries, key)
+    }
+
     if area.has(from) and is_implied(onward, from, to) { implied.add(from) }
   }
 
+  spec spliced = onward.entries
   onward.remove_all(implied)
+  proof putting_before(self, area, paths, before, fresh, spliced, onward.entries)
 }
 
 // Returns rules that send each of `paths` through this table, and then through `onward`. Those
@@ -36,18 +46,61 @@ fn Renaming.targets_for(
   // A path can only part from its parent by landing on one of onward's rules, or at a cut.
   var targets = Map<List<S>, List<S>>(), holes = @holes()
   for end, to in onward.entries {
+    invariant @knows(holes) and @leads_on(paths, targets, onward.entries)
+    invariant every start: AnyPath<S> {
+      if paths.contains(start.segments) and onward.entries.has(@moved(start.segments)) {
+        _rest.has(@moved(start.segments)) or targets.has(start.segments)
+      }
+    }
+
     if not area.has(end) { continue }
-    for start in take @origins_past(edit holes, end).into_list() {
+    spec before = targets
+    starts = @origins_past(edit holes, end).into_list()
+    spec listed = starts
+    for at, start in take starts {
+      invariant @leads_on(paths, targets, onward.entries)
+      invariant every key, _ in before { targets.has(key) }
+      invariant every i in 0..at { targets.has(listed[i]) or not paths.contains(listed[i]) }
+
+      prove @moved(AnyPath { segments: start }.segments) == end
       if paths.has(start) { targets.put(start, to) }
     }
   }
 
+  spec landing = targets
   for from, to in @targets.entries {
+    invariant @leads_on(paths, targets, onward.entries)
+    invariant every key, _ in landing { targets.has(key) }
+    invariant every key, _ in @targets.entries {
+      _rest.has(key) or targets.has(key) or not paths.contains(key)
+    }
+
     if paths.has(from) { targets[from] = destination(onward, to) }
   }
 
+  spec named = targets
   for root, is_in in paths.marks.entries {
+    invariant @leads_on(paths, targets, onward.entries)
+    invariant every key, _ in named { targets.has(key) }
+    invariant every key, mark in paths.marks.entries {
+      _rest.has(key) or targets.has(key) or not mark
+    }
+
     if is_in and not targets.has(root) { targets[root] = destination(onward, @apply(root)) }
+  }
+
+  prove every start: AnyPath<S> {
+    if paths.contains(start.segments) and is_cut(self, paths, start.segments) {
+      targets.has(start.segments)
+    }
+  }
+
+  prove every start: AnyPath<S> {
+    if paths.contains(start.segments) and onward.entries.has(@moved(start.segments)) {
+      targets.has(start.segments)
+    }
+  } by {
+    prove landing.has(start.segments)
   }
 
   prove every path: AnyPath<S> {

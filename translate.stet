@@ -28,15 +28,52 @@ fn Renaming.preimage_within(
 
   // A path can only differ from its parent at a cut, or by landing on one of the set's marks.
   var marks = Map<List<S>, Bool>()
-  for from, to in @targets.entries { marks[from] = allowed.has(from) and set.has(to) }
-  for root, is_in in allowed.marks.entries { marks[root] = is_in and set.has(@apply(root)) }
+  for from, to in @targets.entries {
+    invariant marks_what_arrives(self, set, allowed, marks)
+    invariant every key, _ in @targets.entries { _rest.has(key) or marks.has(key) }
+
+    marks[from] = allowed.has(from) and set.has(to)
+  }
+
+  for root, is_in in allowed.marks.entries {
+    invariant marks_what_arrives(self, set, allowed, marks)
+    invariant every key, _ in @targets.entries { marks.has(key) }
+    invariant every key, _ in allowed.marks.entries { _rest.has(key) or marks.has(key) }
+
+    marks[root] = is_in and set.has(@apply(root))
+  }
 
   var holes = @holes()
+  spec at_cuts = marks
   for root, is_in in set.marks.entries {
+    invariant @knows(holes)
+    invariant marks_what_arrives(self, set, allowed, marks)
+    invariant every key, _ in at_cuts { marks.has(key) }
+    invariant every start: AnyPath<S> {
+      if allowed.contains(start.segments) and set.marks.entries.has(@moved(start.segments)) {
+        _rest.has(@moved(start.segments)) or marks.has(start.segments)
+      }
+    }
+
     if not area.has(root) { continue }
-    for origin in take @origins_past(edit holes, root).into_list() {
+    spec before = marks
+    origins = @origins_past(edit holes, root).into_list()
+    spec listed = origins
+    for at, origin in take origins {
+      invariant marks_what_arrives(self, set, allowed, marks)
+      invariant every key, _ in before { marks.has(key) }
+      invariant every i in 0..at { marks.has(listed[i]) or not allowed.contains(listed[i]) }
+
+      prove @moved(AnyPath { segments: origin }.segments) == root
       if allowed.has(origin) { marks.put(origin, is_in) }
     }
+  }
+
+  prove every path: AnyPath<S> {
+    branches.marked(marks, path.segments)
+      == (allowed.contains(path.segments) and set.contains(@moved(path.segments)))
+  } by {
+    pulls_back_path(self, set, allowed, marks, path.segments)
   }
 
   branches.from_marks(marks)
@@ -76,19 +113,44 @@ fn Renaming.image_apart(self, set: Branches<S>) -> Branches<S> {
   // A piece has a hole where each cut would have gone, unless another piece starts there.
   var marks = Map<List<S>, Bool>()
   for from, _ in @targets.entries {
+    invariant marks_gaps(self, set, marks)
+    invariant every key, _ in @targets.entries { _rest.has(key) or has_gap(self, set, marks, key) }
+
     if set.has_parent_of(from) { marks.put(inherited_destination(@targets, from), false) }
   }
 
   for root, is_in in set.marks.entries {
+    invariant marks_gaps(self, set, marks)
+    invariant every key, _ in @targets.entries { has_gap(self, set, marks, key) }
+    invariant every key, _ in set.marks.entries { _rest.has(key) or has_gap(self, set, marks, key) }
+
     if not is_in { marks.put(inherited_destination(@targets, root), false) }
   }
 
+  spec gaps = marks
   for from, to in @targets.entries {
+    invariant adds_pieces(self, set, gaps, marks)
+    invariant every key, _ in @targets.entries {
+      _rest.has(key) or has_piece(self, set, marks, key)
+    }
+
     if set.has(from) { marks[to] = true }
   }
 
   for root, is_in in set.marks.entries {
+    invariant adds_pieces(self, set, gaps, marks)
+    invariant every key, _ in @targets.entries { has_piece(self, set, marks, key) }
+    invariant every key, _ in set.marks.entries {
+      _rest.has(key) or has_piece(self, set, marks, key)
+    }
+
     if is_in { marks.put(@apply(root), true) }
+  }
+
+  prove every end: AnyPath<S> {
+    branches.marked(marks, end.segments) == @reaches(set, end.segments)
+  } by {
+    carries_to_place(self, set, gaps, marks, end.segments)
   }
 
   branches.from_marks(marks)

@@ -2,16 +2,6 @@
 
 part of renaming
 
-// The last version up to `end` at which the name is in use, or -1 if there's none.
-spec fn History.last_use(self, end: Int, name: [S]) -> Int {
-  claim result == -1 or (0 <= result <= end and @uses(result, name))
-  claim every later in result + 1..=end { not @uses(later, name) }
-  decreases end + 1
-
-  if end < 0 { return -1 }
-  if @uses(end, name) { end } else { @last_use(end - 1, name) }
-}
-
 // `layers` is `plain` with one more, just behind the first.
 spec fn has_extra_layer<S: Key + Copy + Owned>(layers: [Layer<S>], plain: [Layer<S>]) -> Bool {
   plain.size > 0
@@ -21,12 +11,25 @@ spec fn has_extra_layer<S: Key + Copy + Owned>(layers: [Layer<S>], plain: [Layer
 }
 
 // The layers are the history's own, with the published version's just behind the present's.
-spec fn History.favors(self, published: Int, plain: [Layer<S>], layers: [Layer<S>]) -> Bool {
+spec fn History.favors(
+  self,
+  published: Int,
+  names: Branches<S>,
+  plain: [Layer<S>],
+  layers: [Layer<S>],
+) -> Bool {
   @has_version(published)
-    and @has_layers(plain)
+    and @has_layers(plain, names)
     and has_extra_layer(layers, plain)
-    and are_used(layers[1].paths, @steps, published)
-    and leads_between(layers[1].targets.entries, @steps, published, @steps.size)
+    and @is_right(layers[1], published)
+    and every name: AnyPath<S> {
+      @uses(@steps.size, name.segments)
+        or if @uses(published, name.segments) {
+          layers[1].paths.contains(name.segments)
+        } else {
+          names.contains(name.segments)
+        }
+    }
 }
 
 // The version whose holder a name goes to, given the last one at which the name is in use.
@@ -37,29 +40,39 @@ spec fn History.favored(self, published: Int, last: Int, name: [S]) -> Int {
 proof fn favors_name<S: Key + Copy + Owned>(
   history: History<S>,
   published: Int,
+  names: Branches<S>,
   plain: [Layer<S>],
   layers: [Layer<S>],
   last: Int,
   name: [S],
 ) {
-  require history.favors(published, plain, layers)
+  require history.favors(published, names, plain, layers)
   require history.has_version(last), history.last_uses(last, name)
   claim overlaid(layers, name) is some(end)
     and end == history.followed(history.favored(published, last, name), history.steps.size, name)
     and history.is_holder(end, name)
 
-  redirects_name(history, plain, last, name)
+  (latest, path) = (history.steps.size, AnyPath { segments: name })
+  if last < latest and history.uses(published, path.segments) {
+    prove not layers[0].paths.contains(path.segments) and layers[1].paths.contains(path.segments)
+    prove first_with(layers, name) == 1
+  } else {
+    redirects_name(history, plain, names, last, name)
+    prove first_with(layers, name) == if last == latest { 0 } else { latest - last + 1 }
+  }
+
   staying_in_use(history.steps, history.favored(published, last, name), history.steps.size, name)
 }
 
 proof fn favors_every_name<S: Key + Copy + Owned>(
   history: History<S>,
   published: Int,
+  names: Branches<S>,
   plain: [Layer<S>],
   layers: [Layer<S>],
   redirects: Renaming<S>,
 ) {
-  require history.favors(published, plain, layers), redirects.overlays(layers)
+  require history.favors(published, names, plain, layers), redirects.overlays(layers)
   claim every version in 0..=history.steps.size {
     every name: AnyPath<S> {
       if history.uses(version, name.segments) {
@@ -72,10 +85,15 @@ proof fn favors_every_name<S: Key + Copy + Owned>(
     }
   } by {
     last = history.last_use(history.steps.size, name.segments)
-    favors_name(history, published, plain, layers, last, name.segments)
+    favors_name(history, published, names, plain, layers, last, name.segments)
   }
 
-  claim every from, _ in redirects.targets.entries { history.ever_uses(from) }
+  claim every from, _ in redirects.targets.entries { history.ever_uses(from) } by {
+    (at, latest) = (first_with(layers, from), history.steps.size)
+    version = if at == 0 { latest } else if at == 1 { published } else { latest - at + 1 }
+    if at > 1 { prove history.is_layer(plain[at - 1], names, version) }
+    prove history.uses(version, AnyPath { segments: from }.segments)
+  }
 }
 
 // The table sends each name to where its latest holder is now, and has no rule for any other path.

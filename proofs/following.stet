@@ -105,6 +105,16 @@ spec fn Renaming.sends_on(
   }
 }
 
+// Each rule is for one of the set's paths, and sends it through this table and then `onward`.
+spec fn Renaming.leads_on(
+  self,
+  set: Branches<S>,
+  targets: Map<List<S>, List<S>>,
+  onward: Map<List<S>, List<S>>,
+) -> Bool {
+  every from, to in targets { set.contains(from) and to == moved(onward, @moved(from)) }
+}
+
 proof fn sends_path_on<S: Key + Copy + Owned>(
   moves: Renaming<S>,
   set: Branches<S>,
@@ -161,6 +171,60 @@ proof fn splice_moves_path<S: Key + Copy + Owned>(
   }
 }
 
+// `kept` is `given`, without some rules that only send a path along with its parent.
+spec fn drops_implied<S: Key>(given: Map<List<S>, List<S>>, kept: Map<List<S>, List<S>>) -> Bool {
+  (every from, to in kept { given.get(from) == to })
+    and every from, to in given { kept.has(from) or to == inherited(given, from) }
+}
+
+proof fn dropping_on_path<S: Key>(
+  given: Map<List<S>, List<S>>,
+  kept: Map<List<S>, List<S>>,
+  path: [S],
+) {
+  require drops_implied(given, kept)
+  claim moved(kept, path) == moved(given, path) and inherited(kept, path) == inherited(given, path)
+
+  if not path.is_empty() { dropping_on_path(given, kept, parent(path)) }
+}
+
+proof fn putting_before<S: Key + Copy + Owned>(
+  moves: Renaming<S>,
+  area: Branches<S>,
+  paths: Branches<S>,
+  before: Map<List<S>, List<S>>,
+  fresh: Map<List<S>, List<S>>,
+  spliced: Map<List<S>, List<S>>,
+  after: Map<List<S>, List<S>>,
+) {
+  require area.has_no_holes(), area.covers(paths), moves.sends_on(paths, fresh, before)
+  require has_rules_in(fresh, paths), has_rules_at_roots(fresh, paths)
+  require is_spliced(before, area, fresh, spliced), drops_implied(spliced, after)
+  require every from, to in after { not area.contains(from) or to != inherited(spliced, from) }
+  claim moves.is_put_before(after, before, area, paths)
+
+  prove every path: AnyPath<S> {
+    (not paths.contains(path.segments)
+        or moved(after, path.segments) == moved(fresh, path.segments))
+      and (area.contains(path.segments)
+        or moved(after, path.segments) == moved(before, path.segments))
+  } by {
+    splice_moves_path(before, area, paths, fresh, spliced, path.segments)
+    dropping_on_path(spliced, after, path.segments)
+  }
+
+  prove every from, to in after {
+    if area.contains(from) {
+      paths.contains(from) and to != inherited(after, from)
+    } else {
+      before.has(from)
+    }
+  } by {
+    dropping_on_path(spliced, after, from)
+    prove spliced.get(AnyPath { segments: from }.segments) == to
+  }
+}
+
 // The rules take each path in use at one version to its place at a later one, and name no other.
 spec fn leads_between<S: Key + Copy + Owned>(
   targets: Map<List<S>, List<S>>,
@@ -182,30 +246,7 @@ proof fn no_rules_lead_nowhere<S: Key + Copy + Owned>(
 ) {
   require targets.is_empty()
   claim leads_between(targets, steps, version, version)
-}
-
-proof fn rewinding_a_table<S: Key + Copy + Owned>(
-  steps: [Step<S>],
-  at: Int,
-  to: Int,
-  used: Branches<S>,
-  onward: Map<List<S>, List<S>>,
-  targets: Map<List<S>, List<S>>,
-) {
-  require 0 <= at < to <= steps.size,
-    are_used(used, steps, at),
-    leads_between(onward, steps, at + 1, to)
-  require has_rules_in(targets, used), steps[at].moves.sends_on(used, targets, onward)
-  claim leads_between(targets, steps, at, to)
-
-  prove every path: AnyPath<S> {
-    if is_used(steps, at, path.segments) {
-      moved(targets, path.segments) == followed(steps, at, to, path.segments)
-    }
-  } by {
-    reaching_a_place(steps, at, path.segments)
-    following_from_the_front(steps, at, to, path.segments)
-  }
+  claim if 0 <= version <= steps.size { leads_back(targets, steps, version, version) }
 }
 
 proof fn only_merges_meet<S: Key + Copy + Owned>(

@@ -42,6 +42,27 @@ proof fn equal_marks_agree<S: Key>(one: Map<List<S>, Bool>, other: Map<List<S>, 
   if not path.is_empty() { equal_marks_agree(one, other, parent(path)) }
 }
 
+// Combining the two sets gives the path and its parent different answers.
+spec fn changes_at<S: Key>(
+  one: Map<List<S>, Bool>,
+  other: Map<List<S>, Bool>,
+  keeps: fn(Bool, Bool) -> Bool,
+  path: [S],
+) -> Bool {
+  keeps(marked(one, path), marked(other, path))
+    != keeps(parent_marked(one, path), parent_marked(other, path))
+}
+
+spec fn is_change<S: Key>(
+  one: Map<List<S>, Bool>,
+  other: Map<List<S>, Bool>,
+  keeps: fn(Bool, Bool) -> Bool,
+  path: [S],
+  is_in: Bool,
+) -> Bool {
+  changes_at(one, other, keeps, path) and is_in == keeps(marked(one, path), marked(other, path))
+}
+
 proof fn combines_on_path<S: Key>(
   one: Map<List<S>, Bool>,
   other: Map<List<S>, Bool>,
@@ -50,10 +71,11 @@ proof fn combines_on_path<S: Key>(
   path: [S],
 ) {
   require not keeps(false, false)
-  require every root, is_in in marks { is_in == keeps(marked(one, root), marked(other, root)) }
-  require every root, _ in one { marks.has(root) }
-  require every root, _ in other { marks.has(root) }
+  require every root, is_in in marks { is_change(one, other, keeps, root, is_in) }
+  require every root, _ in one { marks.has(root) or not changes_at(one, other, keeps, root) }
+  require every root, _ in other { marks.has(root) or not changes_at(one, other, keeps, root) }
   claim marked(marks, path) == keeps(marked(one, path), marked(other, path))
+  claim parent_marked(marks, path) == keeps(parent_marked(one, path), parent_marked(other, path))
 
   if not path.is_empty() { combines_on_path(one, other, keeps, marks, parent(path)) }
 }

@@ -187,19 +187,86 @@ proof fn rewinding_a_path<S: Key + Copy + Owned>(steps: [Step<S>], at: Int, path
     == (steps[at].admits(path) and is_used(steps, at + 1, steps[at].moves.moved(path)))
 }
 
-proof fn rewinding_a_set<S: Key + Copy + Owned>(
+proof fn all_start_out_reached<S: Key + Copy + Owned>(steps: [Step<S>]) {
+  claim every path: AnyPath<S> { is_reached(steps, 0, path.segments) } by {
+    prove followed(steps, 0, 0, path.segments) == path.segments and lasts(steps, 0, path.segments)
+  }
+}
+
+proof fn remembering_a_step<S: Key + Copy + Owned>(
   steps: [Step<S>],
+  step: Step<S>,
+  before: Branches<S>,
+  used: Branches<S>,
+) {
+  require can_take_back(steps), has_reached(before, steps), step.fits(before, used)
+  claim can_take_back(steps + [step])
+
+  prove every at in 0..steps.size {
+    every path: AnyPath<S> { is_remembered(steps + [step], at, path.segments) }
+  } by {
+    reached_as_before(steps, step, at)
+    prove is_remembered(steps, at, path.segments)
+  }
+
+  reached_as_before(steps, step, steps.size)
+  prove every path: AnyPath<S> { is_remembered(steps + [step], steps.size, path.segments) }
+}
+
+// Outside its area, a step reaches what it found. Inside, it allows the paths that it carried.
+proof fn carrying_a_path<S: Key + Copy + Owned>(history: History<S>, at: Int, path: [S]) {
+  require 0 <= at < history.steps.size
+
+  spec (steps, step) = (history.steps, history.steps[at])
+  spec is_carried = is_reached(steps, at, path) and not step.rules_out(path)
+  claim is_carried == (step.admits(path) and is_reached(steps, at + 1, step.moves.moved(path)))
+  claim step.area.contains(step.moves.moved(path)) == step.area.contains(path)
+  claim step.area.contains(path) or step.takes(path, path)
+  claim is_remembered(steps, at, path)
+
+  step_keeps_to_area(step, path)
+  prove is_recorded(steps, at, AnyPath { segments: path }.segments)
+  prove is_remembered(steps, at, AnyPath { segments: path }.segments)
+  if is_carried { reaching_a_place(steps, at, path) }
+}
+
+proof fn taking_back_a_step<S: Key + Copy + Owned>(
+  history: History<S>,
   at: Int,
   after: Branches<S>,
-  before: Branches<S>,
+  carried: Branches<S>,
 ) {
-  require can_rewind(steps), 0 <= at < steps.size
-  require are_used(after, steps, at + 1), steps[at].leads_into(before, after)
-  claim are_used(before, steps, at)
+  require 0 <= at < history.steps.size, are_reached(after, history.steps, at + 1)
+
+  spec (steps, step) = (history.steps, history.steps[at])
+
+  require every path: AnyPath<S> {
+    carried.contains(path.segments)
+      == (step.allowed.contains(path.segments)
+        and (not step.is_move or after.contains(step.moves.moved(path.segments))))
+  }
+
+  claim are_carried(carried, steps, at) and step.area.covers(step.dropped)
+  claim every path: AnyPath<S> {
+    is_reached(steps, at, path.segments)
+      == if step.area.contains(path.segments) {
+        carried.contains(path.segments) or step.dropped.contains(path.segments)
+      } else {
+        after.contains(path.segments)
+      }
+  } by {
+    carrying_a_path(history, at, path.segments)
+  }
 
   prove every path: AnyPath<S> {
-    before.contains(path.segments) == is_used(steps, at, path.segments)
+    (step.area.contains(path.segments) or not step.dropped.contains(path.segments))
+      and carried.contains(path.segments)
+        == (step.area.contains(path.segments)
+          and is_reached(steps, at, path.segments)
+          and not step.rules_out(path.segments))
   } by {
-    rewinding_a_path(steps, at, path.segments)
+    carrying_a_path(history, at, path.segments)
+    end = AnyPath { segments: step.moves.moved(path.segments) }
+    prove after.contains(end.segments) == is_reached(steps, at + 1, end.segments)
   }
 }

@@ -67,64 +67,61 @@ proof fn overlays_on_path<S: Key + Copy + Owned>(
   overlays_on_path(layers, cuts, targets, parent(path))
 }
 
-// The layer takes some of the version's names to the present. Any others are still in use at the
-// next version.
-spec fn Layer.is_from(self, steps: [Step<S>], version: Int) -> Bool {
-  every name: AnyPath<S> {
-    if @paths.contains(name.segments) {
-      is_used(steps, version, name.segments)
-        and moved(@targets.entries, name.segments)
-          == followed(steps, version, steps.size, name.segments)
-    } else {
-      not is_used(steps, version, name.segments)
-        or (version < steps.size and is_used(steps, version + 1, name.segments))
-    }
-  }
+// There's a layer for each version, from the present back, and the present's has all its paths.
+spec fn History.has_layers(self, layers: [Layer<S>], names: Branches<S>) -> Bool {
+  @are_layers(layers, names, 0, @steps.size + 1) and are_used(layers[0].paths, @steps, @steps.size)
 }
 
-spec fn History.has_layers(self, layers: [Layer<S>]) -> Bool {
-  layers.size == @steps.size + 1
-    and every i, layer in layers { layer.is_from(@steps, @steps.size - i) }
+// The last version up to `end` at which the name is in use, or -1 if there's none.
+spec fn History.last_use(self, end: Int, name: [S]) -> Int {
+  claim result == -1 or (0 <= result <= end and @uses(result, name))
+  claim every later in result + 1..=end { not @uses(later, name) }
+  decreases end + 1
+
+  if end < 0 { return -1 }
+  if @uses(end, name) { end } else { @last_use(end - 1, name) }
 }
 
+// The first layer that has a name is that of the last version to use it.
 proof fn redirects_name<S: Key + Copy + Owned>(
   history: History<S>,
   layers: [Layer<S>],
-  version: Int,
+  names: Branches<S>,
+  last: Int,
   name: [S],
 ) {
-  require history.has_layers(layers),
-    0 <= version <= history.steps.size,
-    history.uses(version, name)
-  claim overlaid(layers, name) is some(end) and history.uses(history.steps.size, end)
-  claim if history.last_uses(version, name) {
-    overlaid(layers, name) == history.followed(version, history.steps.size, name)
-  }
-
-  decreases history.steps.size - version
+  require history.has_layers(layers, names),
+    history.has_version(last),
+    history.last_uses(last, name)
+  require last == history.steps.size or names.contains(name)
+  claim first_with(layers, name) == history.steps.size - last
+  claim overlaid(layers, name) == history.followed(last, history.steps.size, name)
+  claim history.is_holder(history.followed(last, history.steps.size, name), name)
 
   (steps, path) = (history.steps, AnyPath { segments: name })
-  if history.last_uses(version, name) {
-    prove every i in 0..steps.size - version { not layers[i].paths.contains(path.segments) }
+  prove every i in 0..steps.size - last { not layers[i].paths.contains(path.segments) } by {
+    prove history.is_layer(layers[i], names, steps.size - i)
+      and not history.uses(steps.size - i, name)
+  }
 
-    staying_in_use(steps, version, steps.size, name)
-  } else {
-    prove every later in version + 1..=steps.size {
-      if history.uses(later, name) {
-        overlaid(layers, name) is some(end) and history.uses(steps.size, end)
-      }
-    } by {
-      redirects_name(history, layers, later, name)
-    }
+  prove history.is_layer(layers[steps.size - last], names, last)
+  prove layers[steps.size - last].paths.contains(path.segments)
+  staying_in_use(steps, last, steps.size, name)
+}
+
+spec fn History.are_former(self, names: Branches<S>) -> Bool {
+  every name: AnyPath<S> {
+    names.contains(name.segments) != @uses(@steps.size, name.segments)
   }
 }
 
 proof fn redirects_every_name<S: Key + Copy + Owned>(
   history: History<S>,
+  former: Branches<S>,
   layers: [Layer<S>],
   redirects: Renaming<S>,
 ) {
-  require history.has_layers(layers), redirects.overlays(layers)
+  require history.are_former(former), history.has_layers(layers, former), redirects.overlays(layers)
   claim every version in 0..=history.steps.size {
     every name: AnyPath<S> {
       if history.uses(version, name.segments) {
@@ -135,10 +132,15 @@ proof fn redirects_every_name<S: Key + Copy + Owned>(
       }
     }
   } by {
-    redirects_name(history, layers, version, name.segments)
+    last = history.last_use(history.steps.size, name.segments)
+    redirects_name(history, layers, former, last, name.segments)
   }
 
   claim every from, _ in redirects.targets.entries {
     any version in 0..=history.steps.size { history.uses(version, from) }
+  } by {
+    at = first_with(layers, from)
+    prove history.is_layer(layers[at], former, history.steps.size - at)
+    prove history.uses(history.steps.size - at, AnyPath { segments: from }.segments)
   }
 }

@@ -6,29 +6,161 @@ spec fn is_cut<S: Key + Copy + Owned>(moves: Renaming<S>, set: Branches<S>, path
   moves.targets.entries.has(path) or set.marks.entries.has(path)
 }
 
-// Each mark says whether its own path ends up in the set.
+// Each mark says whether its own path is allowed, and ends up in the set.
 spec fn marks_what_arrives<S: Key + Copy + Owned>(
+  moves: Renaming<S>,
+  set: Branches<S>,
+  allowed: Branches<S>,
+  marks: Map<List<S>, Bool>,
+) -> Bool {
+  every root, is_in in marks {
+    is_in == (allowed.contains(root) and set.contains(moves.moved(root)))
+  }
+}
+
+// A path that has no mark in the preimage follows its parent, both in the table and in the sets.
+proof fn pulls_back_path<S: Key + Copy + Owned>(
+  moves: Renaming<S>,
+  set: Branches<S>,
+  allowed: Branches<S>,
+  marks: Map<List<S>, Bool>,
+  path: [S],
+) {
+  require marks_what_arrives(moves, set, allowed, marks)
+  require every from, _ in moves.targets.entries { marks.has(from) }
+  require every root, _ in allowed.marks.entries { marks.has(root) }
+  require every start: AnyPath<S> {
+    if allowed.contains(start.segments) and set.marks.entries.has(moves.moved(start.segments)) {
+      marks.has(start.segments)
+    }
+  }
+
+  claim branches.marked(marks, path) == (allowed.contains(path) and set.contains(moves.moved(path)))
+
+  prove is_cut(moves, allowed, AnyPath { segments: path }.segments) == is_cut(moves, allowed, path)
+
+  if not path.is_empty() { pulls_back_path(moves, set, allowed, marks, parent(path)) }
+}
+
+// The cut would have gone to `place`, if it had followed its parent in the set.
+spec fn leaves_gap<S: Key + Copy + Owned>(
+  moves: Renaming<S>,
+  set: Branches<S>,
+  cut: [S],
+  place: [S],
+) -> Bool {
+  is_cut(moves, set, cut) and would_arrive(moves, set, AnyPath { segments: cut }, place)
+}
+
+// Each mark is a hole, at some cut's gap.
+spec fn marks_gaps<S: Key + Copy + Owned>(
   moves: Renaming<S>,
   set: Branches<S>,
   marks: Map<List<S>, Bool>,
 ) -> Bool {
-  every root, is_in in marks { is_in == set.contains(moves.moved(root)) }
+  every place, is_in in marks {
+    not is_in and any cut: AnyPath<S> { leaves_gap(moves, set, cut.segments, place) }
+  }
 }
 
-// A path that has no mark in the preimage follows its parent, both in the table and in the set.
-proof fn pulls_back_path<S: Key + Copy + Owned>(
+spec fn has_gap<S: Key + Copy + Owned>(
   moves: Renaming<S>,
   set: Branches<S>,
   marks: Map<List<S>, Bool>,
-  path: [S],
+  cut: [S],
+) -> Bool {
+  not branches.parent_marked(set.marks.entries, cut)
+    or marks.has(inherited(moves.targets.entries, cut))
+}
+
+// The marks are the gaps, apart from the places that have been marked as reached.
+spec fn adds_pieces<S: Key + Copy + Owned>(
+  moves: Renaming<S>,
+  set: Branches<S>,
+  gaps: Map<List<S>, Bool>,
+  marks: Map<List<S>, Bool>,
+) -> Bool {
+  (every place, _ in gaps { marks.has(place) }) and every place, is_in in marks {
+    if is_in { moves.reaches(set, place) } else { gaps.has(place) }
+  }
+}
+
+spec fn has_piece<S: Key + Copy + Owned>(
+  moves: Renaming<S>,
+  set: Branches<S>,
+  marks: Map<List<S>, Bool>,
+  cut: [S],
+) -> Bool {
+  not set.contains(cut) or marks.get(moves.moved(cut)) == true
+}
+
+// If the set's paths never meet, only another piece can fill a gap.
+proof fn gap_has_no_follower<S: Key + Copy + Owned>(
+  moves: Renaming<S>,
+  set: Branches<S>,
+  cut: [S],
+  start: [S],
 ) {
-  require marks_what_arrives(moves, set, marks)
-  require every from, _ in moves.targets.entries { marks.has(from) }
-  require every start: AnyPath<S> {
-    if set.marks.entries.has(moves.moved(start.segments)) { marks.has(start.segments) }
+  require moves.keeps_apart(set), set.contains(start), not is_cut(moves, set, start)
+  claim not leaves_gap(moves, set, cut, moves.moved(start))
+
+  if not leaves_gap(moves, set, cut, moves.moved(start)) { return }
+  (one, other) = (AnyPath { segments: parent(cut) }, AnyPath { segments: parent(start) })
+  prove moves.moved(one.segments) == parent(moves.moved(start))
+  prove moves.moved(other.segments) == parent(moves.moved(start))
+  prove one.segments == other.segments
+  prove cut[cut.size - 1] == start[start.size - 1]
+  prove cut == start
+}
+
+proof fn carries_to_place<S: Key + Copy + Owned>(
+  moves: Renaming<S>,
+  set: Branches<S>,
+  gaps: Map<List<S>, Bool>,
+  marks: Map<List<S>, Bool>,
+  end: [S],
+) {
+  require moves.keeps_apart(set), marks_gaps(moves, set, gaps), adds_pieces(moves, set, gaps, marks)
+  require every cut: AnyPath<S> {
+    if is_cut(moves, set, cut.segments) {
+      has_gap(moves, set, gaps, cut.segments) and has_piece(moves, set, marks, cut.segments)
+    }
   }
 
-  claim branches.marked(marks, path) == set.contains(moves.moved(path))
+  claim branches.marked(marks, end) == moves.reaches(set, end)
 
-  if not path.is_empty() { pulls_back_path(moves, set, marks, parent(path)) }
+  if marks.get(end) == true { return }
+  if marks.has(end) {
+    prove every cut: AnyPath<S> {
+      every start: AnyPath<S> {
+        if leaves_gap(moves, set, cut.segments, end) { not arrives(moves, set, start, end) }
+      }
+    } by {
+      if arrives(moves, set, start, end) {
+        gap_has_no_follower(moves, set, cut.segments, start.segments)
+      }
+    }
+
+    return
+  }
+
+  // Any other place is reached just by the children of the paths that reach its parent.
+  prove every start: AnyPath<S> {
+    if arrives(moves, set, start, end) { not end.is_empty() and moves.reaches(set, parent(end)) }
+  } by {
+    prove not is_cut(moves, set, start.segments)
+    prove arrives(moves, set, AnyPath { segments: parent(start.segments) }, parent(end))
+  }
+
+  last = end.last() else return
+  carries_to_place(moves, set, gaps, marks, parent(end))
+  prove every start: AnyPath<S> {
+    if arrives(moves, set, start, parent(end)) { moves.reaches(set, end) }
+  } by {
+    child = AnyPath { segments: start.segments + [last] }
+    prove parent(child.segments) == start.segments
+    prove would_arrive(moves, set, child, end)
+    prove not is_cut(moves, set, child.segments)
+    prove arrives(moves, set, child, end)
+  }
 }

@@ -1,0 +1,418 @@
+// Why a table between two versions needn't know what later moves have ruled out.
+//
+// A path that's ruled out was never moved by name, so it went along with its parent at every step.
+// It needs no rule, and isn't where two pieces first meet.
+
+part of renaming
+
+// The path had been reached, but some step rules it out.
+spec fn History.loses(self, version: Int, path: [S]) -> Bool {
+  is_reached(@steps, version, path) and not survives(@steps, version, path)
+}
+
+// The step found the path in use, and didn't rule it out.
+spec fn History.carries(self, at: Int, path: [S]) -> Bool {
+  0 <= at < @steps.size and is_reached(@steps, at, path) and not @steps[at].rules_out(path)
+}
+
+proof fn reached_from_somewhere<S: Key + Copy + Owned>(history: History<S>, at: Int, end: [S]) {
+  require 0 <= at < history.steps.size, is_reached(history.steps, at + 1, end)
+  claim any path: AnyPath<S> {
+    history.carries(at, path.segments) and history.steps[at].moves.moved(path.segments) == end
+  }
+
+  steps = history.steps
+  prove every start: AnyPath<S> {
+    if followed(steps, 0, at + 1, start.segments) == end and lasts(steps, at + 1, start.segments) {
+      any path: AnyPath<S> {
+        history.carries(at, path.segments) and steps[at].moves.moved(path.segments) == end
+      }
+    }
+  } by {
+    path = AnyPath { segments: followed(steps, 0, at, start.segments) }
+    prove history.carries(at, path.segments) and steps[at].moves.moved(path.segments) == end
+  }
+}
+
+proof fn lost_with_its_parent<S: Key + Copy + Owned>(history: History<S>, at: Int, path: [S]) {
+  require history.carries(at, path), history.loses(at, path)
+  claim not history.steps[at].moves.targets.entries.has(path)
+  claim path.is_empty() or history.carries(at, parent(path))
+  decreases at
+
+  steps = history.steps
+  prove not steps[at].moves.targets.entries.has(path)
+  if path.is_empty() { return }
+  if steps[at].rules_out(parent(path)) { ruled_out_with_parent(steps[at].moves, path) }
+  if at == 0 {
+    all_start_out_reached(steps)
+    prove is_reached(steps, 0, AnyPath { segments: parent(path) }.segments)
+    return
+  }
+
+  reached_from_somewhere(history, at - 1, path)
+  prove every start: AnyPath<S> {
+    if history.carries(at - 1, start.segments)
+        and steps[at - 1].moves.moved(start.segments) == path {
+      is_reached(steps, at, parent(path))
+    }
+  } by {
+    lost_with_its_parent(history, at - 1, start.segments)
+    reaching_a_place(steps, at - 1, parent(start.segments))
+  }
+}
+
+// The new rules send any path that the step carried through it, and then through `onward`.
+proof fn going_through_a_step<S: Key + Copy + Owned>(
+  history: History<S>,
+  at: Int,
+  carried: Branches<S>,
+  onward: Map<List<S>, List<S>>,
+  targets: Map<List<S>, List<S>>,
+  path: [S],
+) {
+  require history.carries(at, path), are_carried(carried, history.steps, at)
+
+  spec step = history.steps[at]
+
+  require step.moves.is_put_before(targets, onward, step.area, carried)
+
+  claim moved(targets, path) == moved(onward, step.moves.moved(path))
+
+  step_keeps_to_area(step, path)
+  prove carried.contains(AnyPath { segments: path }.segments) == step.area.contains(path)
+}
+
+proof fn rewinding_a_table<S: Key + Copy + Owned>(
+  history: History<S>,
+  at: Int,
+  to: Int,
+  carried: Branches<S>,
+  onward: Map<List<S>, List<S>>,
+  targets: Map<List<S>, List<S>>,
+) {
+  require 0 <= at < to <= history.steps.size
+
+  spec (steps, step) = (history.steps, history.steps[at])
+
+  require are_carried(carried, steps, at), leads_between(onward, steps, at + 1, to)
+  require step.moves.is_put_before(targets, onward, step.area, carried)
+
+  claim leads_between(targets, steps, at, to)
+
+  prove every path: AnyPath<S> {
+    if is_used(steps, at, path.segments) {
+      moved(targets, path.segments) == followed(steps, at, to, path.segments)
+    }
+  } by {
+    going_through_a_step(history, at, carried, onward, targets, path.segments)
+    following_from_the_front(steps, at, to, path.segments)
+    reaching_a_place(steps, at, path.segments)
+    prove is_used(steps, at + 1, AnyPath { segments: step.moves.moved(path.segments) }.segments)
+  }
+
+  prove every from, _ in targets { is_used(steps, at, from) } by {
+    rule_is_in_use(history, at, carried, onward, targets, from)
+  }
+}
+
+proof fn rule_is_in_use<S: Key + Copy + Owned>(
+  history: History<S>,
+  at: Int,
+  carried: Branches<S>,
+  onward: Map<List<S>, List<S>>,
+  targets: Map<List<S>, List<S>>,
+  from: [S],
+) {
+  require 0 <= at < history.steps.size
+
+  spec (steps, step) = (history.steps, history.steps[at])
+
+  require are_carried(carried, steps, at), every key, _ in onward { is_used(steps, at + 1, key) }
+  require step.moves.is_put_before(targets, onward, step.area, carried), targets.has(from)
+
+  claim is_used(steps, at, from)
+
+  carrying_a_path(history, at, from)
+  if not step.area.contains(from) { return }
+
+  prove carried.contains(AnyPath { segments: from }.segments)
+  if not history.loses(at, from) { return }
+  prove not onward.has(step.moves.moved(from))
+  lost_with_its_parent(history, at, from)
+  going_through_a_step(history, at, carried, onward, targets, from)
+  if not from.is_empty() {
+    going_through_a_step(history, at, carried, onward, targets, parent(from))
+  }
+
+  prove moved(targets, from) == inherited(targets, from)
+}
+
+proof fn finding_the_carried<S: Key + Copy + Owned>(
+  history: History<S>,
+  at: Int,
+  reached: Branches<S>,
+  carried: Branches<S>,
+) {
+  require 0 <= at < history.steps.size, are_reached(reached, history.steps, at)
+  require every path: AnyPath<S> {
+    carried.contains(path.segments)
+      == (reached.contains(path.segments) and history.steps[at].allowed.contains(path.segments))
+  }
+
+  claim are_carried(carried, history.steps, at)
+
+  prove every path: AnyPath<S> {
+    carried.contains(path.segments)
+      == (history.steps[at].area.contains(path.segments) and history.carries(at, path.segments))
+  } by {
+    carrying_a_path(history, at, path.segments)
+  }
+}
+
+// `landed` has the places that the carried paths go to, and `undo` takes them back.
+spec fn Step.is_undone(self, carried: Branches<S>, undo: Renaming<S>, landed: Branches<S>) -> Bool {
+  (every end: AnyPath<S> {
+    landed.contains(end.segments) == @moves.reaches(carried, end.segments)
+  })
+    and every path: AnyPath<S> {
+      if carried.contains(path.segments) {
+        undo.moved(@moves.moved(path.segments)) == path.segments
+      }
+    }
+}
+
+proof fn landing_the_carried<S: Key + Copy + Owned>(
+  history: History<S>,
+  at: Int,
+  carried: Branches<S>,
+  undo: Renaming<S>,
+  landed: Branches<S>,
+) {
+  require 0 <= at < history.steps.size
+
+  spec (steps, step) = (history.steps, history.steps[at])
+
+  require are_carried(carried, steps, at), step.is_undone(carried, undo, landed)
+
+  claim step.area.covers(landed) and undo.sends_into(landed, step.area)
+  claim every end: AnyPath<S> {
+    is_reached(steps, at + 1, end.segments)
+      == if step.area.contains(end.segments) {
+        landed.contains(end.segments)
+      } else {
+        is_reached(steps, at, end.segments)
+      }
+  } by {
+    landing_on_a_place(history, at, carried, end.segments)
+  }
+
+  prove every end: AnyPath<S> {
+    if landed.contains(end.segments) {
+      step.area.contains(end.segments) and step.area.contains(undo.moved(end.segments))
+    }
+  }
+}
+
+proof fn landing_on_a_place<S: Key + Copy + Owned>(
+  history: History<S>,
+  at: Int,
+  carried: Branches<S>,
+  end: [S],
+) {
+  require are_carried(carried, history.steps, at)
+
+  spec (steps, step) = (history.steps, history.steps[at])
+  claim is_reached(steps, at + 1, end)
+    == if step.area.contains(end) {
+      step.moves.reaches(carried, end)
+    } else {
+      is_reached(steps, at, end)
+    }
+
+  carrying_a_path(history, at, end)
+  if is_reached(steps, at + 1, end) { reached_from_somewhere(history, at, end) }
+  prove every path: AnyPath<S> {
+    if step.area.contains(end) and step.moves.moved(path.segments) == end {
+      carried.contains(path.segments) == history.carries(at, path.segments)
+        and (not carried.contains(path.segments) or is_reached(steps, at + 1, end))
+    }
+  } by {
+    carrying_a_path(history, at, path.segments)
+  }
+}
+
+// The new rules send the place of any path that the step carried where `back` sent that path.
+spec fn History.comes_back(
+  self,
+  at: Int,
+  back: Map<List<S>, List<S>>,
+  targets: Map<List<S>, List<S>>,
+) -> Bool {
+  every path: AnyPath<S> {
+    if @carries(at, path.segments) {
+      moved(targets, @steps[at].moves.moved(path.segments)) == moved(back, path.segments)
+    }
+  }
+}
+
+proof fn undoing_a_step<S: Key + Copy + Owned>(
+  history: History<S>,
+  earlier: Int,
+  at: Int,
+  carried: Branches<S>,
+  undo: Renaming<S>,
+  landed: Branches<S>,
+  back: Map<List<S>, List<S>>,
+  targets: Map<List<S>, List<S>>,
+) {
+  require 0 <= earlier <= at < history.steps.size
+
+  spec (steps, step) = (history.steps, history.steps[at])
+
+  require are_carried(carried, steps, at), step.is_undone(carried, undo, landed)
+  require leads_back(back, steps, earlier, at), undo.is_put_before(targets, back, step.area, landed)
+
+  claim leads_back(targets, steps, earlier, at + 1)
+
+  prove every path: AnyPath<S> {
+    if history.carries(at, path.segments) {
+      moved(targets, step.moves.moved(path.segments)) == moved(back, path.segments)
+    }
+  } by {
+    step_keeps_to_area(step, path.segments)
+    end = AnyPath { segments: step.moves.moved(path.segments) }
+    prove not step.area.contains(path.segments) or landed.contains(end.segments)
+  }
+
+  prove every path: AnyPath<S> {
+    if is_used(steps, earlier, path.segments) {
+      moved(targets, followed(steps, earlier, at + 1, path.segments)) == path.segments
+    }
+  } by {
+    staying_in_use(steps, earlier, at, path.segments)
+    prove history.carries(
+      at,
+      AnyPath { segments: followed(steps, earlier, at, path.segments) }.segments,
+    )
+  }
+
+  prove every end, _ in targets { is_used(steps, at + 1, end) } by {
+    if step.area.contains(end) {
+      prove landed.contains(AnyPath { segments: end }.segments)
+      prove every path: AnyPath<S> {
+        if carried.contains(path.segments) and step.moves.moved(path.segments) == end {
+          is_used(steps, at + 1, end)
+        }
+      } by {
+        rule_back_is_in_use(history, at, back, targets, path.segments)
+      }
+    } else {
+      carrying_a_path(history, at, end)
+    }
+  }
+}
+
+proof fn rule_back_is_in_use<S: Key + Copy + Owned>(
+  history: History<S>,
+  at: Int,
+  back: Map<List<S>, List<S>>,
+  targets: Map<List<S>, List<S>>,
+  path: [S],
+) {
+  require history.carries(at, path), history.comes_back(at, back, targets)
+  require every key, _ in back { is_used(history.steps, at, key) }
+
+  spec end = history.steps[at].moves.moved(path)
+
+  require moved(targets, end) != inherited(targets, end)
+
+  claim is_used(history.steps, at + 1, end)
+
+  reaching_a_place(history.steps, at, path)
+  if not history.loses(at, path) { return }
+  lost_with_its_parent(history, at, path)
+  prove moved(targets, end) == moved(back, AnyPath { segments: path }.segments)
+  prove not back.has(path)
+  if not path.is_empty() {
+    above = AnyPath { segments: parent(path) }
+    prove history.steps[at].moves.moved(above.segments) == parent(end)
+    prove moved(targets, parent(end)) == moved(back, above.segments)
+  }
+}
+
+// Two paths that collide at the start of a piece are both in use.
+proof fn colliding_in_use<S: Key + Copy + Owned>(
+  history: History<S>,
+  at: Int,
+  found: Collision<S>,
+) {
+  require 0 <= at < history.steps.size
+
+  spec (steps, step) = (history.steps, history.steps[at])
+
+  require step.collides(found)
+
+  claim is_used(steps, at, found.first) and is_used(steps, at, found.second)
+
+  (first, second) = (AnyPath { segments: found.first }, AnyPath { segments: found.second })
+  prove not step.is_move by {
+    prove not step.rules_out(first.segments) and not step.rules_out(second.segments)
+  }
+
+  carrying_a_path(history, at, first.segments)
+  carrying_a_path(history, at, second.segments)
+  if not history.loses(at, first.segments) { return }
+
+  // Otherwise their parents would meet too, and the first one's is outside the step's area.
+  lost_with_its_parent(history, at, first.segments)
+  lost_with_its_parent(history, at, second.segments)
+  prove not first.segments.is_empty() and not second.segments.is_empty()
+  carrying_a_path(history, at, parent(first.segments))
+  carrying_a_path(history, at, parent(second.segments))
+  prove not step.allowed.contains(parent(first.segments))
+  prove step.moves.moved(parent(first.segments)) == parent(found.destination)
+  prove step.moves.moved(parent(second.segments)) == parent(found.destination)
+  prove parent(first.segments) == parent(second.segments)
+  prove first.segments == second.segments
+}
+
+spec fn Step.collides(self, found: Collision<S>) -> Bool {
+  @moves.shows(found)
+    and @allowed.contains(found.first)
+    and @allowed.contains(found.second)
+    and is_cut(@moves, @allowed, found.first)
+}
+
+proof fn tracing_back<S: Key + Copy + Owned>(
+  steps: [Step<S>],
+  earlier: Int,
+  at: Int,
+  back: Map<List<S>, List<S>>,
+  end: [S],
+) {
+  require leads_back(back, steps, earlier, at), is_used(steps, at, end)
+  claim is_used(steps, earlier, moved(back, end))
+  claim followed(steps, earlier, at, moved(back, end)) == end
+
+  coming_from_somewhere(steps, earlier, at, end)
+}
+
+proof fn meeting_in_use<S: Key + Copy + Owned>(
+  history: History<S>,
+  earlier: Int,
+  at: Int,
+  back: Map<List<S>, List<S>>,
+  found: Collision<S>,
+  first: List<S>,
+  second: List<S>,
+) {
+  require 0 <= earlier <= at < history.steps.size, leads_back(back, history.steps, earlier, at)
+  require history.steps[at].collides(found)
+  require first == moved(back, found.first), second == moved(back, found.second)
+  claim history.shows(Meeting { first, second, step: at + 1 }, earlier)
+
+  colliding_in_use(history, at, found)
+  tracing_back(history.steps, earlier, at, back, found.first)
+  tracing_back(history.steps, earlier, at, back, found.second)
+}
