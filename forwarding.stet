@@ -141,7 +141,8 @@ fn overlay<S: Key + Copy + Owned>(layers: [Layer<S>]) -> Renaming<S> {
   reduce(targets)
 }
 
-// Has each layer's position, under the root of each of its branches.
+// Has each layer's position, under the root of each of its outermost branches. With the nested ones
+// too, a deep path would try the same layer at every level.
 type LayerIndex<S: Key + Copy + Owned> = PrefixMap<S, List<Size>>
 
 fn index_by_root<S: Key + Copy + Owned>(layers: [Layer<S>]) -> LayerIndex<S> {
@@ -151,13 +152,18 @@ fn index_by_root<S: Key + Copy + Owned>(layers: [Layer<S>]) -> LayerIndex<S> {
   for at, layer in layers {
     invariant lists_layers(positions, layers, at)
 
-    for root, is_in in layer.paths.marks.entries {
+    marks = layer.paths.marks
+    for root, _ in marks.entries {
       invariant lists_layers(positions, layers, at)
-      invariant every key, mark in layer.paths.marks.entries {
-        _rest.has(key) or not mark or (positions.get(key) is some(listed) and listed.has(at))
+      invariant every key, _ in marks.entries {
+        _rest.has(key)
+          or not is_outermost(marks.entries, key)
+          or (positions.get(key) is some(listed) and listed.has(at))
       }
 
-      if is_in { positions.get_or_insert(root, []).push(at) }
+      if root.is_empty() or marks.longest_match(root[..root.size - 1]) is none {
+        positions.get_or_insert(root, []).push(at)
+      }
     }
   }
 

@@ -25,24 +25,34 @@ spec fn Renaming.overlays(self, layers: [Layer<S>]) -> Bool {
     }
 }
 
-// The size of a prefix of the path that's marked as one of the set's branches.
-spec fn branch_depth<S: Key + Copy + Owned>(set: Branches<S>, path: [S]) -> Int {
-  require set.contains(path)
-  claim 0 <= result <= path.size and set.marks.entries.get(path[..result]) == true
-  decreases path.size
-
-  if set.marks.entries.has(path) { path.size } else { branch_depth(set, parent(path)) }
+spec fn is_outermost<S: Key>(marks: Map<List<S>, Bool>, root: [S]) -> Bool {
+  marks.has(root) and (root.is_empty() or has_no_match(marks, parent(root)))
 }
 
-// Each of the first `count` layers is listed under the roots of its branches.
+// The size of the shortest prefix of the path that's marked, or -1 if none is.
+spec fn branch_depth<S: Key + Copy + Owned>(set: Branches<S>, path: [S]) -> Int {
+  claim if result < 0 {
+    has_no_match(set.marks.entries, path) and not set.contains(path)
+  } else {
+    result <= path.size and is_outermost(set.marks.entries, path[..result])
+  }
+
+  decreases path.size
+
+  above = if path.is_empty() { -1 } else { branch_depth(set, parent(path)) }
+  if above < 0 and set.marks.entries.has(path) { path.size } else { above }
+}
+
+// Each of the first `count` layers is listed under the roots of its outermost branches.
 spec fn lists_layers<S: Key + Copy + Owned>(
   positions: Map<List<S>, List<Size>>,
   layers: [Layer<S>],
   count: Int,
 ) -> Bool {
   count <= layers.size and every at in 0..count {
-    every root, is_in in layers[at].paths.marks.entries {
-      not is_in or (positions.get(root) is some(listed) and listed.has(at))
+    every root, _ in layers[at].paths.marks.entries {
+      not is_outermost(layers[at].paths.marks.entries, root)
+        or (positions.get(root) is some(listed) and listed.has(at))
     }
   }
 }
