@@ -190,6 +190,9 @@ fn total_along<S: Key + Copy + Owned>(changes: PrefixMap<S, Int>, path: [S]) -> 
   proved require has_small_totals(changes.entries)
   claim result == total_of(changes.entries, path)
 
+  // The prefixes between the path and the nearest place above it needn't be hashed.
+  above = if path.is_empty() { none } else { changes.longest_match(path[..path.size - 1]) }
+  nearest = if above is some((size, _)) { size } else { -1 }
   var total = 0
   for size in 0..path.size + 1 {
     invariant total == if size == 0 { 0 } else { total_of(changes.entries, path[..size - 1]) }
@@ -197,6 +200,7 @@ fn total_along<S: Key + Copy + Owned>(changes: PrefixMap<S, Int>, path: [S]) -> 
     prove 0
       <= total_of(changes.entries, AnyPath { segments: path[..size] }.segments)
       <= Size.max_items()
+    if nearest < size < path.size { continue }
     if changes.get(path[..size]) is some(change) { total += change }
   }
 
