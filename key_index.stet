@@ -71,17 +71,11 @@ fn Tree.add(edit self, key: [S]) {
     at = @nodes[at].children.get_or_insert(segment, next)
     if at == next { @nodes.push(Node { children: Map(), is_key: false }) }
     proof keeping_a_node(before, @nodes, key[..depth])
-    prove parent(key[..depth + 1]) == key[..depth]
   }
 
   spec unmarked = @nodes
   @nodes[at].is_key = true
   proof keeping_a_node(unmarked, @nodes, key)
-  prove every other: AnyPath<S> {
-    if (old self).holds(other.segments) { @holds(other.segments) }
-  } by {
-    keeping_a_node(old @nodes, @nodes, other.segments)
-  }
 }
 
 // Returns the size of the longest key that the path starts with, or 0 if there's none.
@@ -92,9 +86,7 @@ fn Tree.longest_key(self, path: [S]) -> Size {
   var at: Size = 0, longest: Size = 0
   for depth, segment in path {
     invariant at < @nodes.size and node_for(@nodes, path[..depth]) == at and longest <= depth
-    invariant every size in longest + 1..=depth { not @holds(path[..size]) }
 
-    prove parent(path[..depth + 1]) == path[..depth]
     proof nothing_below_a_gap(@nodes, path, depth + 1, path.size)
     at = @nodes[at].children.get(segment) else return longest
     if @nodes[at].is_key { longest = depth + 1 }

@@ -52,13 +52,8 @@ proof fn favors_name<S: Key + Copy + Owned>(
     and end == history.followed(history.favored(published, last, name), history.steps.size, name)
     and history.is_holder(end, name)
 
-  (latest, path) = (history.steps.size, AnyPath { segments: name })
-  if last < latest and history.uses(published, path.segments) {
-    prove not layers[0].paths.contains(path.segments) and layers[1].paths.contains(path.segments)
-    prove first_with(layers, name) == 1
-  } else {
+  if last == history.steps.size or not history.uses(published, name) {
     redirects_name(history, plain, names, last, name)
-    prove first_with(layers, name) == if last == latest { 0 } else { latest - last + 1 }
   }
 
   staying_in_use(history.steps, history.favored(published, last, name), history.steps.size, name)
@@ -92,7 +87,6 @@ proof fn favors_every_name<S: Key + Copy + Owned>(
     (at, latest) = (first_with(layers, from), history.steps.size)
     version = if at == 0 { latest } else if at == 1 { published } else { latest - at + 1 }
     if at > 1 { prove history.is_layer(plain[at - 1], names, version) }
-    prove history.uses(version, AnyPath { segments: from }.segments)
   }
 }
 

@@ -212,17 +212,6 @@ proof fn putting_before<S: Key + Copy + Owned>(
     splice_moves_path(before, area, paths, fresh, spliced, path.segments)
     dropping_on_path(spliced, after, path.segments)
   }
-
-  prove every from, to in after {
-    if area.contains(from) {
-      paths.contains(from) and to != inherited(after, from)
-    } else {
-      before.has(from)
-    }
-  } by {
-    dropping_on_path(spliced, after, from)
-    prove spliced.get(AnyPath { segments: from }.segments) == to
-  }
 }
 
 // The rules take each path in use at one version to its place at a later one, and name no other.

@@ -30,8 +30,5 @@ proof fn nothing_below_a_gap<S: Key + Copy + Owned>(
 
   decreases end
 
-  if end > gap {
-    nothing_below_a_gap(nodes, path, gap, end - 1)
-    prove parent(path[..end]) == path[..end - 1]
-  }
+  if end > gap { nothing_below_a_gap(nodes, path, gap, end - 1) }
 }

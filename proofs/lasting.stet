@@ -20,18 +20,6 @@ proof fn reached_from_somewhere<S: Key + Copy + Owned>(history: History<S>, at: 
   claim any path: AnyPath<S> {
     history.carries(at, path.segments) and history.steps[at].moves.moved(path.segments) == end
   }
-
-  steps = history.steps
-  prove every start: AnyPath<S> {
-    if followed(steps, 0, at + 1, start.segments) == end and lasts(steps, at + 1, start.segments) {
-      any path: AnyPath<S> {
-        history.carries(at, path.segments) and steps[at].moves.moved(path.segments) == end
-      }
-    }
-  } by {
-    path = AnyPath { segments: followed(steps, 0, at, start.segments) }
-    prove history.carries(at, path.segments) and steps[at].moves.moved(path.segments) == end
-  }
 }
 
 proof fn lost_with_its_parent<S: Key + Copy + Owned>(history: History<S>, at: Int, path: [S]) {
@@ -41,12 +29,10 @@ proof fn lost_with_its_parent<S: Key + Copy + Owned>(history: History<S>, at: In
   decreases at
 
   steps = history.steps
-  prove not steps[at].moves.targets.entries.has(path)
   if path.is_empty() { return }
   if steps[at].rules_out(parent(path)) { ruled_out_with_parent(steps[at].moves, path) }
   if at == 0 {
     all_start_out_reached(steps)
-    prove is_reached(steps, 0, AnyPath { segments: parent(path) }.segments)
     return
   }
 
@@ -78,9 +64,6 @@ proof fn going_through_a_step<S: Key + Copy + Owned>(
   require step.moves.is_put_before(targets, onward, step.area, carried)
 
   claim moved(targets, path) == moved(onward, step.moves.moved(path))
-
-  step_keeps_to_area(step, path)
-  prove carried.contains(AnyPath { segments: path }.segments) == step.area.contains(path)
 }
 
 proof fn rewinding_a_table<S: Key + Copy + Owned>(
@@ -105,10 +88,8 @@ proof fn rewinding_a_table<S: Key + Copy + Owned>(
       moved(targets, path.segments) == followed(steps, at, to, path.segments)
     }
   } by {
-    going_through_a_step(history, at, carried, onward, targets, path.segments)
     following_from_the_front(steps, at, to, path.segments)
     reaching_a_place(steps, at, path.segments)
-    prove is_used(steps, at + 1, AnyPath { segments: step.moves.moved(path.segments) }.segments)
   }
 
   prove every from, _ in targets { is_used(steps, at, from) } by {
@@ -136,7 +117,6 @@ proof fn rule_is_in_use<S: Key + Copy + Owned>(
   carrying_a_path(history, at, from)
   if not step.area.contains(from) { return }
 
-  prove carried.contains(AnyPath { segments: from }.segments)
   if not history.loses(at, from) { return }
   prove not onward.has(step.moves.moved(from))
   lost_with_its_parent(history, at, from)
@@ -144,8 +124,6 @@ proof fn rule_is_in_use<S: Key + Copy + Owned>(
   if not from.is_empty() {
     going_through_a_step(history, at, carried, onward, targets, parent(from))
   }
-
-  prove moved(targets, from) == inherited(targets, from)
 }
 
 proof fn finding_the_carried<S: Key + Copy + Owned>(
@@ -161,13 +139,6 @@ proof fn finding_the_carried<S: Key + Copy + Owned>(
   }
 
   claim are_carried(carried, history.steps, at)
-
-  prove every path: AnyPath<S> {
-    carried.contains(path.segments)
-      == (history.steps[at].area.contains(path.segments) and history.carries(at, path.segments))
-  } by {
-    carrying_a_path(history, at, path.segments)
-  }
 }
 
 // `landed` has the places that the carried paths go to, and `undo` takes them back.
@@ -206,12 +177,6 @@ proof fn landing_the_carried<S: Key + Copy + Owned>(
   } by {
     landing_on_a_place(history, at, carried, end.segments)
   }
-
-  prove every end: AnyPath<S> {
-    if landed.contains(end.segments) {
-      step.area.contains(end.segments) and step.area.contains(undo.moved(end.segments))
-    }
-  }
 }
 
 proof fn landing_on_a_place<S: Key + Copy + Owned>(
@@ -232,14 +197,6 @@ proof fn landing_on_a_place<S: Key + Copy + Owned>(
 
   carrying_a_path(history, at, end)
   if is_reached(steps, at + 1, end) { reached_from_somewhere(history, at, end) }
-  prove every path: AnyPath<S> {
-    if step.area.contains(end) and step.moves.moved(path.segments) == end {
-      carried.contains(path.segments) == history.carries(at, path.segments)
-        and (not carried.contains(path.segments) or is_reached(steps, at + 1, end))
-    }
-  } by {
-    carrying_a_path(history, at, path.segments)
-  }
 }
 
 // The new rules send the place of any path that the step carried where `back` sent that path.
@@ -281,8 +238,6 @@ proof fn undoing_a_step<S: Key + Copy + Owned>(
     }
   } by {
     step_keeps_to_area(step, path.segments)
-    end = AnyPath { segments: step.moves.moved(path.segments) }
-    prove not step.area.contains(path.segments) or landed.contains(end.segments)
   }
 
   prove every path: AnyPath<S> {
@@ -332,13 +287,7 @@ proof fn rule_back_is_in_use<S: Key + Copy + Owned>(
   reaching_a_place(history.steps, at, path)
   if not history.loses(at, path) { return }
   lost_with_its_parent(history, at, path)
-  prove moved(targets, end) == moved(back, AnyPath { segments: path }.segments)
   prove not back.has(path)
-  if not path.is_empty() {
-    above = AnyPath { segments: parent(path) }
-    prove history.steps[at].moves.moved(above.segments) == parent(end)
-    prove moved(targets, parent(end)) == moved(back, above.segments)
-  }
 }
 
 // Two paths that collide at the start of a piece are both in use.
@@ -361,18 +310,11 @@ proof fn colliding_in_use<S: Key + Copy + Owned>(
   }
 
   carrying_a_path(history, at, first.segments)
-  carrying_a_path(history, at, second.segments)
   if not history.loses(at, first.segments) { return }
 
   // Otherwise their parents would meet too, and the first one's is outside the step's area.
   lost_with_its_parent(history, at, first.segments)
   lost_with_its_parent(history, at, second.segments)
-  prove not first.segments.is_empty() and not second.segments.is_empty()
-  carrying_a_path(history, at, parent(first.segments))
-  carrying_a_path(history, at, parent(second.segments))
-  prove not step.allowed.contains(parent(first.segments))
-  prove step.moves.moved(parent(first.segments)) == parent(found.destination)
-  prove step.moves.moved(parent(second.segments)) == parent(found.destination)
   prove parent(first.segments) == parent(second.segments)
   prove first.segments == second.segments
 }

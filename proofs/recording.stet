@@ -188,9 +188,7 @@ proof fn rewinding_a_path<S: Key + Copy + Owned>(steps: [Step<S>], at: Int, path
 }
 
 proof fn all_start_out_reached<S: Key + Copy + Owned>(steps: [Step<S>]) {
-  claim every path: AnyPath<S> { is_reached(steps, 0, path.segments) } by {
-    prove followed(steps, 0, 0, path.segments) == path.segments and lasts(steps, 0, path.segments)
-  }
+  claim every path: AnyPath<S> { is_reached(steps, 0, path.segments) }
 }
 
 proof fn remembering_a_step<S: Key + Copy + Owned>(
@@ -206,11 +204,9 @@ proof fn remembering_a_step<S: Key + Copy + Owned>(
     every path: AnyPath<S> { is_remembered(steps + [step], at, path.segments) }
   } by {
     reached_as_before(steps, step, at)
-    prove is_remembered(steps, at, path.segments)
   }
 
   reached_as_before(steps, step, steps.size)
-  prove every path: AnyPath<S> { is_remembered(steps + [step], steps.size, path.segments) }
 }
 
 // Outside its area, a step reaches what it found. Inside, it allows the paths that it carried.
@@ -225,8 +221,6 @@ proof fn carrying_a_path<S: Key + Copy + Owned>(history: History<S>, at: Int, pa
   claim is_remembered(steps, at, path)
 
   step_keeps_to_area(step, path)
-  prove is_recorded(steps, at, AnyPath { segments: path }.segments)
-  prove is_remembered(steps, at, AnyPath { segments: path }.segments)
   if is_carried { reaching_a_place(steps, at, path) }
 }
 
@@ -256,17 +250,5 @@ proof fn taking_back_a_step<S: Key + Copy + Owned>(
       }
   } by {
     carrying_a_path(history, at, path.segments)
-  }
-
-  prove every path: AnyPath<S> {
-    (step.area.contains(path.segments) or not step.dropped.contains(path.segments))
-      and carried.contains(path.segments)
-        == (step.area.contains(path.segments)
-          and is_reached(steps, at, path.segments)
-          and not step.rules_out(path.segments))
-  } by {
-    carrying_a_path(history, at, path.segments)
-    end = AnyPath { segments: step.moves.moved(path.segments) }
-    prove after.contains(end.segments) == is_reached(steps, at + 1, end.segments)
   }
 }

@@ -108,15 +108,7 @@ proof fn redirects_name<S: Key + Copy + Owned>(
   claim overlaid(layers, name) == history.followed(last, history.steps.size, name)
   claim history.is_holder(history.followed(last, history.steps.size, name), name)
 
-  (steps, path) = (history.steps, AnyPath { segments: name })
-  prove every i in 0..steps.size - last { not layers[i].paths.contains(path.segments) } by {
-    prove history.is_layer(layers[i], names, steps.size - i)
-      and not history.uses(steps.size - i, name)
-  }
-
-  prove history.is_layer(layers[steps.size - last], names, last)
-  prove layers[steps.size - last].paths.contains(path.segments)
-  staying_in_use(steps, last, steps.size, name)
+  staying_in_use(history.steps, last, history.steps.size, name)
 }
 
 spec fn History.are_former(self, names: Branches<S>) -> Bool {
@@ -151,6 +143,5 @@ proof fn redirects_every_name<S: Key + Copy + Owned>(
   } by {
     at = first_with(layers, from)
     prove history.is_layer(layers[at], former, history.steps.size - at)
-    prove history.uses(history.steps.size - at, AnyPath { segments: from }.segments)
   }
 }

@@ -47,8 +47,6 @@ proof fn names_are_wanted<S: Key + Copy + Owned>(
     if names.contains(name.segments) and history.uses(version, name.segments) {
       history.wants(names, from, to, version, name.segments)
     }
-  } by {
-    prove history.followed(version, version, name.segments) == name.segments
   }
 }
 
@@ -185,9 +183,7 @@ proof fn following_the_wanted<S: Key + Copy + Owned>(
     }
   } by {
     becoming_wanted(history, names, from, to, at, end.segments)
-    step_keeps_to_area(step, end.segments)
     rewinding_a_path(history.steps, at, end.segments)
-    if at < to { names_are_wanted(history, names, from, to, at) }
   }
 
   prove every path: AnyPath<S> {
@@ -198,8 +194,6 @@ proof fn following_the_wanted<S: Key + Copy + Owned>(
         step.moves.moved(path.segments) == path.segments
       }
     }
-  } by {
-    staying_wanted(history, names, from, to, at, path.segments)
   }
 }
 
@@ -302,7 +296,6 @@ proof fn finding_routed_origins<S: Key + Copy + Owned>(
     }
   } by {
     staying_wanted(history, names, from, to, at, path.segments)
-    prove after.paths.contains(AnyPath { segments: step.moves.moved(path.segments) }.segments)
   }
 }
 
@@ -322,8 +315,6 @@ proof fn landing_in_a_layer<S: Key + Copy + Owned>(
   claim history.uses(at, path)
   claim moved(after.targets.entries, end) == history.followed(at, history.steps.size, path)
 
-  prove history.uses(at + 1, AnyPath { segments: end }.segments)
-  rewinding_a_path(history.steps, at, path)
   following_from_the_front(history.steps, at, history.steps.size, path)
 }
 
@@ -365,8 +356,6 @@ proof fn vacating<S: Key + Copy + Owned>(
       layer.paths.contains(name.segments)
     }
   } by {
-    prove not history.uses(at + 1, name.segments)
-    step_keeps_to_area(history.steps[at], name.segments)
     rewinding_a_path(history.steps, at, name.segments)
   }
 }
@@ -398,7 +387,6 @@ proof fn walking_back<S: Key + Copy + Owned>(
     history.steps[at].rewinds(walk, before, after)
   claim history.is_walk(walk, names, from, to, at)
 
-  step = history.steps[at]
   prove every name: AnyPath<S> {
     if walk.paths.contains(name.segments) {
       history.uses(at, name.segments)
@@ -406,14 +394,12 @@ proof fn walking_back<S: Key + Copy + Owned>(
           == history.followed(at, history.steps.size, name.segments)
     }
   } by {
-    step_keeps_to_area(step, name.segments)
     landing_in_a_layer(history, at, after, name.segments)
   }
 
   prove every path: AnyPath<S> {
     if history.wants(names, from, to, at, path.segments) { walk.paths.contains(path.segments) }
   } by {
-    step_keeps_to_area(step, path.segments)
     staying_wanted(history, names, from, to, at, path.segments)
   }
 }
@@ -440,19 +426,4 @@ proof fn joining_layers<S: Key + Copy + Owned>(
   }
 
   claim history.are_layers(later + earlier, names, from, to)
-
-  prove every i, layer in earlier {
-    every name: AnyPath<S> {
-      if names.contains(name.segments) and history.last_uses(middle - 1 - i, name.segments) {
-        layer.paths.contains(name.segments)
-      }
-    }
-  } by {
-    prove every j in 0..later.size { not later[j].paths.contains(name.segments) } by {
-      prove history.is_layer(later[j], names, to - 1 - j)
-        and not history.uses(to - 1 - j, name.segments)
-    }
-  }
-
-  prove every i, layer in earlier { history.is_layer(layer, names, middle - 1 - i) }
 }

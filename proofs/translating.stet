@@ -37,8 +37,6 @@ proof fn pulls_back_path<S: Key + Copy + Owned>(
 
   claim branches.marked(marks, path) == (allowed.contains(path) and set.contains(moves.moved(path)))
 
-  prove is_cut(moves, allowed, AnyPath { segments: path }.segments) == is_cut(moves, allowed, path)
-
   if not path.is_empty() { pulls_back_path(moves, set, allowed, marks, parent(path)) }
 }
 
@@ -94,25 +92,6 @@ spec fn has_piece<S: Key + Copy + Owned>(
   not set.contains(cut) or marks.get(moves.moved(cut)) == true
 }
 
-// If the set's paths never meet, only another piece can fill a gap.
-proof fn gap_has_no_follower<S: Key + Copy + Owned>(
-  moves: Renaming<S>,
-  set: Branches<S>,
-  cut: [S],
-  start: [S],
-) {
-  require moves.keeps_apart(set), set.contains(start), not is_cut(moves, set, start)
-  claim not leaves_gap(moves, set, cut, moves.moved(start))
-
-  if not leaves_gap(moves, set, cut, moves.moved(start)) { return }
-  (one, other) = (AnyPath { segments: parent(cut) }, AnyPath { segments: parent(start) })
-  prove moves.moved(one.segments) == parent(moves.moved(start))
-  prove moves.moved(other.segments) == parent(moves.moved(start))
-  prove one.segments == other.segments
-  prove cut[cut.size - 1] == start[start.size - 1]
-  prove cut == start
-}
-
 proof fn carries_to_place<S: Key + Copy + Owned>(
   moves: Renaming<S>,
   set: Branches<S>,
@@ -135,10 +114,6 @@ proof fn carries_to_place<S: Key + Copy + Owned>(
       every start: AnyPath<S> {
         if leaves_gap(moves, set, cut.segments, end) { not arrives(moves, set, start, end) }
       }
-    } by {
-      if arrives(moves, set, start, end) {
-        gap_has_no_follower(moves, set, cut.segments, start.segments)
-      }
     }
 
     return
@@ -147,9 +122,6 @@ proof fn carries_to_place<S: Key + Copy + Owned>(
   // Any other place is reached just by the children of the paths that reach its parent.
   prove every start: AnyPath<S> {
     if arrives(moves, set, start, end) { not end.is_empty() and moves.reaches(set, parent(end)) }
-  } by {
-    prove not is_cut(moves, set, start.segments)
-    prove arrives(moves, set, AnyPath { segments: parent(start.segments) }, parent(end))
   }
 
   last = end.last() else return
@@ -158,9 +130,6 @@ proof fn carries_to_place<S: Key + Copy + Owned>(
     if arrives(moves, set, start, parent(end)) { moves.reaches(set, end) }
   } by {
     child = AnyPath { segments: start.segments + [last] }
-    prove parent(child.segments) == start.segments
-    prove would_arrive(moves, set, child, end)
-    prove not is_cut(moves, set, child.segments)
     prove arrives(moves, set, child, end)
   }
 }
