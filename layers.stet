@@ -12,7 +12,7 @@ part of renaming
 // Some paths that are in use at one version, and rules that take them to the present.
 type Layer<S: Key + Copy + Owned> { paths: Branches<S>, targets: Targets<S> }
 
-// Has the paths to follow back through each merge, under that step's position.
+// Has the paths to follow back through a merge, under that step's position.
 type Routes<S: Key + Copy + Owned> = Map<Int, Branches<S>>
 
 // Returns a layer for each version, from the present back. The present's has all its paths. Each
@@ -112,13 +112,14 @@ fn History.present_layer(self) -> Layer<S> {
   Layer { paths: @present, targets: PrefixMap.new(targets) }
 }
 
-// Follows whatever has one of the names at a version in `from..to`, as far as the last merge.
+// Follows whatever has one of the names at a version in `from..to`, as far as the last merge that
+// needs a route.
 fn History.routes(self, names: Branches<S>, from: Int, to: Int) -> Routes<S> {
   proved require 0 <= from <= @steps.size
   claim @are_routes(result, names, from, to)
 
   var routes = Map<Int, Branches<S>>()
-  last_merge = @steps.find_last_where(step => not step.is_move) else return routes
+  last_merge = @steps.find_last_where(step => step.can_multiply()) else return routes
   var places = copy names
   proof only_names_are_wanted_at_first(self, names, from, to)
   for at in from..last_merge + 1 {
@@ -130,14 +131,21 @@ fn History.routes(self, names: Branches<S>, from: Int, to: Int) -> Routes<S> {
     if at + 1 < to { landed = landed.union(names.intersection(step.area)) }
     proof following_the_wanted(self, names, from, to, at, places, carried, landed)
     places.replace_in(step.area, landed)
-    if not step.is_move { routes[at] = carried }
+    if step.can_multiply() { routes[at] = carried }
   }
 
   routes
 }
 
-// Returns the paths in a step's area that it sends into `after`. At a merge, it leaves out those
-// that aren't on a route.
+// A merge whose targets were all free is like a move, and gives each place one origin at most.
+fn Step.can_multiply(self) -> Bool {
+  if @is_move { return false }
+  back = @moves.reversed_rules() catch SharedTarget(_) { return true }
+  not @allowed.intersection(@moves.ruled_out(back)).is_empty()
+}
+
+// Returns the paths in a step's area that it sends into `after`. If the step has a route, it
+// leaves out those that aren't on it.
 fn History.routed_origins(self, at: Int, routes: Routes<S>, after: Branches<S>) -> Branches<S> {
   proved require 0 <= at < @steps.size and @steps[at].allowed.covers(@route(routes, at))
   claim @steps[at].are_origins(result, @route(routes, at), after)
