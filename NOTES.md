@@ -1,12 +1,7 @@
 # Notes
 
 ## Open questions about the spec
-- **Should a published name be redirected even while something else has that name now?** After
-  `docs -> archive` and `wiki -> docs`, the ticket's words have publishing 0 send `docs` to `archive`.
-  But the forwarding table must never move a path that's in use now (rule 14), and the ticket doesn't
-  lift that. So we leave `docs` alone, and a link from version 0 finds the wiki there. The alternative
-  hides the live `docs`, sends `wiki` on to `archive` by a second hop, and makes a swap redirect
-  forever. `between(0, latest)` still says where the old `docs` went.
+None.
 
 ## Rules that must always hold
 1. A path is moved by the longest rule that matches it, and by no other.
@@ -38,6 +33,13 @@
     and nothing takes exponential time or memory.
 17. A present path's names are exactly those that it, or anything merged into it, has had.
 18. Publishing the latest version gives the same forwarding table as naming none.
+19. Steps that stay inside one branch never make the table between two versions exponentially costly,
+    if the steps between those versions leave that branch alone. Nor do they do so to a forwarding
+    table, if no former name is in that branch or leads into it. A name leads where that table sends
+    it, so its other holders don't count.
+20. Going back never takes exponential time or memory, whether or not it's refused.
+21. Whatever README.md says of time and memory is true. Where a small answer is known to be costly,
+    it gives both.
 
 ## Other rules that a user would notice
 - If several pairs of paths collide, or two tables disagree on several paths, which example is given

@@ -94,15 +94,31 @@ A move is refused, and changes nothing, for the first of these that applies to i
 3. `TargetTaken`: it would rule out something that an earlier step moved by name, which is a path that was in use and was exactly a rule's prefix. It has the present path, and that step's number.
 
 ## Size and speed
-Moving a path takes at most one hash lookup for each of its prefixes. Composing or inverting tables of 100,000 rules takes about a quarter of a second, and collapsing 100,000 moves takes a second or two (test/large.stet). Each call of `origins` tries every branch that was merged above the path, even if none of them reaches it. To ask about many paths, use `preimage`, which shares that work.
+These times and sizes were measured with Text segments, on one machine. A slow or busy one can take twice as long, or more. The package sets no limit, so bound a series or a history that comes from a stranger.
 
-Every merge leaves two old names for what's below it, so a minimal table can be exponentially larger than its series. Ten rounds of lifting `a` and `b` into the root need 2,046 rules. The package sets no limit, so bound a series that comes from a stranger.
+**Tables.** Moving a path takes at most one hash lookup for each of its prefixes, after one pass over it. Composing or inverting tables of 100,000 rules takes about a quarter of a second, and collapsing 100,000 moves takes about a second (test/large.stet). Each call of `origins` tries every branch that was merged above the path, even if none of them reaches it. To ask about many paths, use `preimage`, which shares that work.
 
-If a series has a small result, `chain` doesn't build such a table on the way. Some steps would need one on their own, as a long rollback does, so it adds those a few at a time to the table so far. That rebuilds the table each time, so rolling back 1,000 nested moves beside 100,000 other rules takes about ten seconds.
+Every merge leaves two old names for what's below it, so a minimal table can be exponentially larger than its series. Ten rounds of lifting `a` and `b` into the root need 2,046 rules. If a series has a small result, `chain` doesn't build such a table on the way. Nor does it multiply a large merge by steps that are then undone, so long as the steps after the merge stay small when they're collapsed by themselves.
 
-A history of 1,000 moves in a tree of 300 folders takes about a quarter of a second to record, and so does each of its longest tables. If the moves nest the folders very deep, that's a second or two (test/long_history.stet). Favoring a version goes through the history twice, so it takes up to about twice as long as `forwarding`. Each step looks through all that the history knows, so ten times the moves take a hundred times as long or more. `in_use` and `between` work back from the present, and keep nothing between calls.
+**Histories.** A history of 1,000 moves in a shallow tree of 300 folders takes under a quarter of a second to record, and so does each of its longest tables. If the moves nest the folders 300 to 500 deep, that's 2 to 5 seconds (test/deep_nesting.stet), and the forwarding table can take 1.3 GB. Favoring a version goes through the history twice, so it takes up to about twice as long as `forwarding`. Each step looks through all that the history knows, so ten times the moves take a hundred times as long or more. Nothing is kept between calls.
 
-Without merges, no call takes exponential time or memory. With them, a table, a set or a path's names can double with each step. Going back builds the forward table first, even if it's then refused.
+Without merges, no call takes exponential time or memory. With them, a table, a set or a path's names can double with each step, but these stay cheap:
+- Recording never doubles, and nor does going back, whether or not it's refused.
+- In a table between two versions, only the steps between them can double anything. The others are just passed over, at about the cost of recording them.
+- In a forwarding table, the steps inside a branch can only double anything if a former name is in that branch or leads into it. Finding that out can make the table take about three times as long.
+
+**Some small answers are still costly.** The forwarding table keeps every name that each step vacates until it's done, even those that need no rule. So it takes time and memory for each step, times the rules and holes in what that step moves, times their depth. These are the costly cases that we know of:
+
+| Input | Answer | Time | Memory |
+|-|-|-|-|
+| Rename 10,000 pages in one move, and then their folder 1,000 times. | `forwarding` has 11,000 rules. Recording and the other tables take 3 to 10 s each. | 12 s | 2.2 GB |
+| In 1,000 moves, nest 100 folders with a vacated name between each two, and keep renaming the top one. | `forwarding` has 10,801 rules, and favoring version 0 has 1,000. | 8 to 10 s | 2.3 GB |
+| Nest 500 releases with 1,000 merges, and not moves. | Going back has 501 rules. Recording and the other tables take 3 to 6 s each. | 18 s | 1 GB |
+| Merge 2,000 folders into one, and then move 2,000 others to new names inside it. The cost is the product of the two. | `forwarding` has 4,000 rules. | 6 s | 1.6 GB |
+| Roll back 1,000 nested moves, beside 100,000 other rules. `chain` adds them a few at a time, and rebuilds the table each time. | 100,000 rules | 22 s | 0.3 GB |
+| Merge 5,000 folders, move 5,000 names inside the result, undo that, and repeat it all 50 times. | `chain` has 5,001 rules. | 12 s | 0.8 GB |
+
+Where the list above doesn't rule out doubling, a small answer has no limit on its time or memory. For example, `in_use` builds the set of every version on its way back from the present.
 
 ## What's proved
 **Tables**
@@ -139,8 +155,8 @@ These rules are about paths "in use", which are all that *could* exist, given th
 - They're checked for segments that are Int, Text, or a record of a Text and an Int (proved.stet). Bool and variant segments are only tested. For another type, a claim on your own function that calls the package is proved for that type.
 - They're about calls that return, so they don't rule out running out of memory, and they say nothing about speed. They assume the claims of Stet's standard library.
 - Saving and loading are proved for the lists themselves. Writing those to a file, and reading them back, is up to you.
-- Two things are checked at run time: that `image`'s count at a place doesn't overflow as it goes up or down by one, and that `chain`, which recurses about 50 levels deep at most, has enough stack.
+- Three things are checked at run time: that `image`'s count at a place doesn't overflow as it goes up or down by one, that a total of rules is one that memory could hold, and that `chain` and the forwarding tables, which recurse about 50 levels deep at most, have enough stack.
 - The failures' messages and the numbers in a `NoSuchVersion` are only tested. So is what "Size and speed" says of growth, such as that a history without merges is never exponential. The times in that section are only measured.
-- The tests limit time and memory only loosely, and a small answer isn't always cheap. After 30 merges, `forwarding` can need over 12 GB to find one rule. `chain` and `between` can need as much, if thousands of branches are merged and a large step is then undone (REVIEWS.md).
+- The tests limit time and memory only loosely, and don't run the costly cases above.
 
 The tests also compare the operations with a slow model, on generated tables, sets and histories, and try some on every small one.
