@@ -1,5 +1,5 @@
 import renaming { Conflict, Renaming, Rule }
-import ./model { Draft, Letter, moved, path, paths_up_to, rules_of, table_of }
+import ./model { Draft, Letter, moved, path, paths_up_to, rule, rules_of, table_of }
 
 test "the longest matching rule decides, whatever their order" {
   general = ("src", "lib")
@@ -8,6 +8,16 @@ test "the longest matching rule decides, whatever their order" {
   expect moves.apply(path("src")) == path("lib")
   expect moves.apply(path("src/io/file")) == path("lib/io/file")
   expect moves.apply(path("src/tests/io")) == path("checks/io")
+}
+
+test "the longest rule decides among prefixes of twenty lengths, in both directions" {
+  moves = Renaming.of(List.filled_by(20, n => rule("a/".repeat(n) + "a", "r{n + 1}")))
+  expect moves.apply(path("a/".repeat(21) + "a")) == path("r20/a/a")
+
+  side = path("a/".repeat(7) + "b")
+  expect moves.apply(side) == path("r7/b") and moves.apply(path("b/a")) == path("b/a")
+  expect moves.origins(path("r7/b")) == Set.of([side, path("r7/b")])
+  expect moves.origins(path("r7/a")) == Set.of([path("r7/a")])
 }
 
 test "a rule only matches whole segments, at the start" {

@@ -33,6 +33,28 @@ test "a gap that a longer rule leaves is still a former name" {
   expect history.forwarding().apply(path("b/a/a")) == path("b/b/a/a")
 }
 
+test "releases that are recorded as merges are followed both ways, and held at their new places" {
+  var history = History<Text>.new()
+  for draft in ["drafts/r0", "drafts/r1"] {
+    history.add_merge(table_of([("docs", "docs/prev")]))
+    history.add_merge(table_of([(draft, "docs/current")]))
+  }
+
+  forward = [
+    rule("docs", "docs/prev/prev"),
+    rule("drafts/r0", "docs/prev/current"),
+    rule("drafts/r1", "docs/current"),
+  ]
+
+  expect history.between(0, 4).rules() == Set.of(forward)
+  expect history.between(4, 0).rules()
+    == Set.of(forward.map(one => Rule { from: one.to, to: one.from }))
+
+  held = ["docs/current", "docs/prev/current", "docs/prev/prev"].map(place => rule(place, place))
+  expect history.forwarding().rules()
+    == Set.of(forward[..] + [rule("docs/prev", "docs/prev/prev")] + held)
+}
+
 test "renaming each of 16 levels needs few rules, where a plain series needs 65,535" {
   var history = History<Text>.new(), series = List<Renaming<Text>>(), above = List<Text>()
   for level in 1..=16 {
