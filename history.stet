@@ -1,8 +1,15 @@
 // Follows a tree through a series of steps, and knows which paths could have been in use.
 //
-// Only the present set of paths is kept. An earlier one is worked out by going back from it, so it
-// reflects all that the later steps have said. Each step only rebuilds the part of a set that's in
-// its own area.
+// A move rules out the paths that would end up at its targets, and so changes what's known of the
+// earlier versions. The code and its proofs have four words for that:
+// - A path is *reached* at a version if it was in use when that version was the latest.
+// - It's *used* there if it's still in use, because no later step has ruled it out. So at the
+//   latest version, the two are the same.
+// - A step *drops* the reached paths that it rules out. A merge drops none.
+// - It *carries* the other reached paths in its area.
+//
+// Only the present set of paths is stored, and an earlier one is worked out from it. Each
+// step only rebuilds the part of a set that's in its own area.
 
 part of renaming
 
@@ -26,14 +33,20 @@ pub type History<S: Key + Copy + Owned> {
   // What was in use when a step moved it by name is never ruled out later.
   claim keeps_named(@steps, @named.entries)
 
-// Of the paths that `moves` sends to one in use, those in `area` were in use just if `allowed` has
-// them. It has no path outside `area`. `dropped` has the paths that the step found in use, and
-// ruled out.
+// A table, with what's needed to go back through it.
 type Step<S: Key + Copy + Owned> {
   moves: Renaming<S>,
   is_move: Bool,
+  // The branches that the rules move paths from or to. The step leaves all other paths alone.
   area: Branches<S>,
+  // Going back, a path in the area is in use if it's allowed, and it ends up at one that's in use.
+  // - A merge allows just the paths that it carried. Several may end up in one place, so nothing
+  //   else could tell which of them were there.
+  // - A move allows all of the area that it doesn't rule out, whether or not it was reached. Those
+  //   paths never meet, so their places tell which were there, and the set stays as small as the
+  //   table.
   allowed: Branches<S>,
+  // The reached paths that the step ruled out.
   dropped: Branches<S>,
 }
   claim @moves.stays_in(@area) and @area.covers(@allowed)
@@ -59,8 +72,8 @@ pub fn History.add_merge(edit self, take moves: Renaming<S>) {
   claim @adds(old self, old moves, is_move: false)
 
   area = moves.area()
-  used = @present.intersection(area)
-  @add(Step { moves, is_move: false, area, allowed: used, dropped: Branches.nothing() }, used)
+  carried = @present.intersection(area)
+  @add(Step { moves, is_move: false, area, allowed: carried, dropped: Branches.nothing() }, carried)
 }
 
 // Adds a step which also says that each rule's target branch was free. That rules out any path that
@@ -88,25 +101,24 @@ pub fn History.add_move(edit self, take moves: Renaming<S>)
 
   back = moves.reversed_rules()
   area = moves.area()
-  used = @present.intersection(area)
-  proof branches_lie_in_area(self, moves, area, used)
-  if moves.unused_prefix(used) is some(prefix) { fail UnusedBranch { prefix } }
+  reached = @present.intersection(area)
+  proof branches_lie_in_area(self, moves, area, reached)
+  if moves.unused_prefix(reached) is some(prefix) { fail UnusedBranch { prefix } }
 
-  lost = moves.ruled_out(back)
+  ruled_out = moves.ruled_out(back)
   for path, step in @named.entries {
-    if lost.has(path) { fail TargetTaken { path, step } }
+    if ruled_out.has(path) { fail TargetTaken { path, step } }
   }
 
-  // The paths that are left never meet, so going back needs no record of which were in use.
-  allowed = area.difference(lost)
+  allowed = area.difference(ruled_out)
   proof spared_paths_never_meet(moves, back.entries)
-  (kept, dropped) = (used.difference(lost), used.intersection(lost))
-  @add(Step { moves, is_move: true, area, allowed, dropped }, kept)
+  (carried, dropped) = (reached.difference(ruled_out), reached.intersection(ruled_out))
+  @add(Step { moves, is_move: true, area, allowed, dropped }, carried)
 }
 
-// Adds a step, given the paths in its area that are in use and that it doesn't rule out.
-fn History.add(edit self, take step: Step<S>, used: Branches<S>) {
-  proved require step.fits(@present, used)
+// Adds a step, given the paths that it carries.
+fn History.add(edit self, take step: Step<S>, carried: Branches<S>) {
+  proved require step.fits(@present, carried)
   proved require every path, _ in @named.entries { not step.rules_out(path) }
   claim identical(@steps, old @steps + [old step])
 
@@ -124,7 +136,7 @@ fn History.add(edit self, take step: Step<S>, used: Branches<S>) {
       not step.area.contains(start) or named.has(step.moves.moved(start))
     }
 
-    if used.has(from) { named[to] = @steps.size + 1 }
+    if carried.has(from) { named[to] = @steps.size + 1 }
   }
 
   spec earlier = @named.entries
@@ -132,9 +144,9 @@ fn History.add(edit self, take step: Step<S>, used: Branches<S>) {
   proof naming_after_a_step(@steps, step, @present, earlier, @named.entries)
 
   spec before = @present
-  @present.replace_in(step.area, step.image(used))
-  proof adding_a_step(@steps, step, before, used, @present)
-  proof remembering_a_step(@steps, step, before, used)
+  @present.replace_in(step.area, step.image(carried))
+  proof adding_a_step(@steps, step, before, carried, @present)
+  proof remembering_a_step(@steps, step, before, carried)
   @steps.push(step)
 }
 

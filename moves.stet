@@ -98,8 +98,8 @@ fn Renaming.ruled_out(self, back: Targets<S>) -> Branches<S> {
   prove every path: AnyPath<S> {
     branches.marked(marks, path.segments) == @rules_out(path.segments)
   } by {
-    marks_what_is_lost(self, back.entries, marks, path.segments)
-    lost_unless_taken_back(self, back.entries, path.segments)
+    marks_what_is_ruled_out(self, back.entries, marks, path.segments)
+    ruled_out_unless_taken_back(self, back.entries, path.segments)
   }
 
   branches.from_marks(marks)

@@ -6,7 +6,7 @@
 part of renaming
 
 // The path had been reached, but some step rules it out.
-spec fn History.loses(self, version: Int, path: [S]) -> Bool {
+spec fn History.is_ruled_out_later(self, version: Int, path: [S]) -> Bool {
   is_reached(@steps, version, path) and not survives(@steps, version, path)
 }
 
@@ -22,8 +22,8 @@ proof fn reached_from_somewhere<S: Key + Copy + Owned>(history: History<S>, at: 
   }
 }
 
-proof fn lost_with_its_parent<S: Key + Copy + Owned>(history: History<S>, at: Int, path: [S]) {
-  require history.carries(at, path), history.loses(at, path)
+proof fn carried_with_its_parent<S: Key + Copy + Owned>(history: History<S>, at: Int, path: [S]) {
+  require history.carries(at, path), history.is_ruled_out_later(at, path)
   claim not history.steps[at].moves.targets.entries.has(path)
   claim path.is_empty() or history.carries(at, parent(path))
   decreases at
@@ -43,7 +43,7 @@ proof fn lost_with_its_parent<S: Key + Copy + Owned>(history: History<S>, at: In
       is_reached(steps, at, parent(path))
     }
   } by {
-    lost_with_its_parent(history, at - 1, start.segments)
+    carried_with_its_parent(history, at - 1, start.segments)
     reaching_a_place(steps, at - 1, parent(start.segments))
   }
 }
@@ -117,9 +117,9 @@ proof fn rule_is_in_use<S: Key + Copy + Owned>(
   carrying_a_path(history, at, from)
   if not step.area.contains(from) { return }
 
-  if not history.loses(at, from) { return }
+  if not history.is_ruled_out_later(at, from) { return }
   prove not onward.has(step.moves.moved(from))
-  lost_with_its_parent(history, at, from)
+  carried_with_its_parent(history, at, from)
   going_through_a_step(history, at, carried, onward, targets, from)
   if not from.is_empty() {
     going_through_a_step(history, at, carried, onward, targets, parent(from))
@@ -285,8 +285,8 @@ proof fn rule_back_is_in_use<S: Key + Copy + Owned>(
   claim is_used(history.steps, at + 1, end)
 
   reaching_a_place(history.steps, at, path)
-  if not history.loses(at, path) { return }
-  lost_with_its_parent(history, at, path)
+  if not history.is_ruled_out_later(at, path) { return }
+  carried_with_its_parent(history, at, path)
   prove not back.has(path)
 }
 
@@ -310,11 +310,11 @@ proof fn colliding_in_use<S: Key + Copy + Owned>(
   }
 
   carrying_a_path(history, at, first.segments)
-  if not history.loses(at, first.segments) { return }
+  if not history.is_ruled_out_later(at, first.segments) { return }
 
   // Otherwise their parents would meet too, and the first one's is outside the step's area.
-  lost_with_its_parent(history, at, first.segments)
-  lost_with_its_parent(history, at, second.segments)
+  carried_with_its_parent(history, at, first.segments)
+  carried_with_its_parent(history, at, second.segments)
   prove parent(first.segments) == parent(second.segments)
   prove first.segments == second.segments
 }

@@ -65,12 +65,12 @@ spec fn can_rewind<S: Key + Copy + Owned>(steps: [Step<S>]) -> Bool {
   }
 }
 
-// `used` has the present paths in the step's area that it doesn't rule out. The step allows just
+// `carried` has the present paths in the step's area that it doesn't rule out. The step allows just
 // those, or if it's a move, all that it doesn't rule out.
-spec fn Step.fits(self, present: Branches<S>, used: Branches<S>) -> Bool {
+spec fn Step.fits(self, present: Branches<S>, carried: Branches<S>) -> Bool {
   every path: AnyPath<S> {
     is_spared = @area.contains(path.segments) and not @rules_out(path.segments)
-    used.contains(path.segments) == (is_spared and present.contains(path.segments))
+    carried.contains(path.segments) == (is_spared and present.contains(path.segments))
       and @allowed.contains(path.segments)
         == (is_spared and (@is_move or present.contains(path.segments)))
       and @dropped.contains(path.segments)
@@ -116,14 +116,14 @@ proof fn adding_a_step<S: Key + Copy + Owned>(
   steps: [Step<S>],
   step: Step<S>,
   before: Branches<S>,
-  used: Branches<S>,
+  carried: Branches<S>,
   after: Branches<S>,
 ) {
-  require can_rewind(steps), has_reached(before, steps), step.fits(before, used)
+  require can_rewind(steps), has_reached(before, steps), step.fits(before, carried)
   require every end: AnyPath<S> {
     after.contains(end.segments)
       == if step.area.contains(end.segments) {
-        step.moves.reaches(used, end.segments)
+        step.moves.reaches(carried, end.segments)
       } else {
         before.contains(end.segments)
       }
@@ -195,9 +195,9 @@ proof fn remembering_a_step<S: Key + Copy + Owned>(
   steps: [Step<S>],
   step: Step<S>,
   before: Branches<S>,
-  used: Branches<S>,
+  carried: Branches<S>,
 ) {
-  require can_take_back(steps), has_reached(before, steps), step.fits(before, used)
+  require can_take_back(steps), has_reached(before, steps), step.fits(before, carried)
   claim can_take_back(steps + [step])
 
   prove every at in 0..steps.size {

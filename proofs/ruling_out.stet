@@ -78,25 +78,28 @@ spec fn are_reversed<S: Key>(targets: Map<List<S>, List<S>>, back: Map<List<S>, 
     and every to, from in back { targets.get(from) == to }
 }
 
-proof fn marks_what_is_lost<S: Key + Copy + Owned>(
+proof fn marks_what_is_ruled_out<S: Key + Copy + Owned>(
   moves: Renaming<S>,
   back: Map<List<S>, List<S>>,
   marks: Map<List<S>, Bool>,
   path: [S],
 ) {
   require are_reversed(moves.targets.entries, back)
-  require every key, is_lost in marks { is_lost == (moved(back, moves.moved(key)) != key) }
+  require every key, is_ruled_out in marks {
+    is_ruled_out == (moved(back, moves.moved(key)) != key)
+  }
+
   require every from, to in moves.targets.entries {
     marks.has(from) and marks.has(inherited(back, to))
   }
 
   claim branches.marked(marks, path) == (moved(back, moves.moved(path)) != path)
 
-  if not path.is_empty() { marks_what_is_lost(moves, back, marks, parent(path)) }
+  if not path.is_empty() { marks_what_is_ruled_out(moves, back, marks, parent(path)) }
 }
 
 // A path is ruled out exactly if the reversed rules don't take it back.
-proof fn lost_unless_taken_back<S: Key + Copy + Owned>(
+proof fn ruled_out_unless_taken_back<S: Key + Copy + Owned>(
   moves: Renaming<S>,
   back: Map<List<S>, List<S>>,
   path: [S],
@@ -149,6 +152,6 @@ proof fn spared_paths_never_meet<S: Key + Copy + Owned>(
   claim moves.spares_no_pair() and moves.spares_prefixes()
 
   prove every from, _ in moves.targets.entries { not moves.rules_out(from) } by {
-    lost_unless_taken_back(moves, back, from)
+    ruled_out_unless_taken_back(moves, back, from)
   }
 }
