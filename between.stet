@@ -75,13 +75,13 @@ fn History.forward_table(self, earlier: Int, later: Int) -> Renaming<S> {
   proved require 0 <= earlier <= later <= @steps.size
   claim leads_between(result.targets.entries, @steps, earlier, later)
 
-  var reached = @reached_at(later), onward = PrefixMap.new(Map<List<S>, List<S>>())
+  var reached = @paths_at(later, :reached), onward = PrefixMap.new(Map<List<S>, List<S>>())
   proof no_rules_lead_nowhere(onward.entries, @steps, later)
   for at in reverse earlier..later {
     // `reached` and `onward` are the set and the table for this version.
     invariant are_reached(reached, @steps, at) and leads_between(onward.entries, @steps, at, later)
 
-    carried = @take_back(at, edit reached)
+    carried = @rewind(at, :reached, edit reached)
     spec after = onward.entries
     @steps[at].moves.put_before(edit onward, @steps[at].area, carried)
     proof rewinding_a_table(self, at, later, carried, after, onward.entries)
@@ -97,7 +97,7 @@ fn History.backward_table(self, earlier: Int, later: Int) -> Renaming<S> fails M
   claim if succeeds { leads_back(result.targets.entries, @steps, earlier, later) }
   claim if fails Meeting(found) { @shows(found, earlier) and found.step <= later }
 
-  var reached = @reached_at(earlier), back = PrefixMap.new(Map<List<S>, List<S>>())
+  var reached = @paths_at(earlier, :reached), back = PrefixMap.new(Map<List<S>, List<S>>())
   proof no_rules_lead_nowhere(back.entries, @steps, earlier)
   for at in earlier..later {
     // `reached` and `back` are the set and the table for this version.

@@ -8,7 +8,7 @@
 // - A step *drops* the reached paths that it rules out. A merge drops none.
 // - It *carries* the other reached paths in its area.
 //
-// Only the present set of paths is stored, and an earlier one is worked out from it. Each
+// Only the present set of paths is stored, and rewind.stet works out the earlier ones from it. Each
 // step only rebuilds the part of a set that's in its own area.
 
 part of renaming
@@ -27,7 +27,7 @@ pub type History<S: Key + Copy + Owned> {
   // The present path of each thing that was moved by name, and the number of a step that did it.
   named: PrefixMap<S, Int>,
 }
-  claim can_rewind(@steps) and can_take_back(@steps)
+  claim can_rewind_used(@steps) and can_rewind_reached(@steps)
   claim has_reached(@present, @steps)
   claim every path, number in @named.entries { was_named(@steps, number, path) }
   // What was in use when a step moved it by name is never ruled out later.
@@ -150,96 +150,8 @@ fn History.add(edit self, take step: Step<S>, carried: Branches<S>) {
   @steps.push(step)
 }
 
-// Returns the paths that are in use at a version.
-pub fn History.in_use(self, version: Int) -> Branches<S> fails NoSuchVersion {
-  claim fails == not @has_version(version)
-  claim if succeeds {
-    every path: AnyPath<S> {
-      result.contains(path.segments) == @uses(version, path.segments)
-    }
-  }
-
-  @check_version(version)
-  @used_at(version)
-}
-
-// Returns all the names that a present path has had, with its own. One that isn't in use has none.
-pub fn History.names(self, path: [S]) -> Set<List<S>> {
-  claim every name: AnyPath<S> {
-    result.has(name.segments)
-      == any version in 0..=@version() { @held(path, version, name.segments) }
-  }
-
-  // So there are no names exactly when the path isn't in use.
-  claim result.has(path) == @uses(@version(), path) and (result.has(path) or result.is_empty())
-
-  proof only_used_paths_have_names(self, path)
-  if not @present.has(path) { return Set() }
-
-  var holders = Set.of([copy path]), found = holders
-  for at in reverse 0..@steps.size {
-    invariant every name: AnyPath<S> {
-      found.has(name.segments)
-        == any version in at..=@version() { @held(path, version, name.segments) }
-    }
-
-    spec ends = holders
-    holders = @steps[at].used_origins(holders)
-    proof rewinding_holders(self, path, at, ends, holders)
-    found.add_all(holders)
-  }
-
-  found
-}
-
 fn History.check_version(self, version: Int) fails NoSuchVersion {
   if not (0 <= version <= @steps.size) { fail NoSuchVersion { version, latest: @steps.size } }
-}
-
-fn History.used_at(self, version: Int) -> Branches<S> {
-  proved require 0 <= version <= @steps.size
-  claim are_used(result, @steps, version)
-
-  var used = @present
-  for at in reverse version..@steps.size {
-    invariant are_used(used, @steps, at)
-
-    _ = @steps[at].rewind(edit used)
-  }
-
-  used
-}
-
-// Returns the paths that were in use when the version was the latest. Later moves may have ruled
-// some of them out.
-fn History.reached_at(self, version: Int) -> Branches<S> {
-  proved require 0 <= version <= @steps.size
-  claim are_reached(result, @steps, version)
-
-  proof all_start_out_reached(@steps)
-  if version == 0 { return Branches.everything() }
-
-  var reached = @present
-  for at in reverse version..@steps.size {
-    invariant are_reached(reached, @steps, at)
-
-    _ = @take_back(at, edit reached)
-  }
-
-  reached
-}
-
-// Turns the paths that were reached after a step into those that were before it. Returns the ones
-// in its area that it didn't rule out. Unlike `rewind`, this never multiplies the marks at a merge.
-fn History.take_back(self, at: Int, edit reached: Branches<S>) -> Branches<S> {
-  proved require 0 <= at < @steps.size and are_reached(reached, @steps, at + 1)
-  claim are_reached(reached, @steps, at) and are_carried(result, @steps, at)
-
-  Step { moves, is_move, area, allowed, dropped } = @steps[at]
-  carried = if is_move { moves.preimage_within(reached, area, allowed) } else { copy allowed }
-  proof taking_back_a_step(self, at, reached, carried)
-  reached.replace_in(area, carried.union(dropped))
-  carried
 }
 
 // Returns the places where some of the allowed paths end up.
@@ -250,48 +162,6 @@ fn Step.image(self, set: Branches<S>) -> Branches<S> {
   }
 
   if @is_move { @moves.image_apart(set) } else { @moves.image(set) }
-}
-
-// Turns the paths in use after the step into those before it. Returns the ones in its area.
-fn Step.rewind(self, edit used: Branches<S>) -> Branches<S> {
-  claim @leads_into(used, old used) and @is_part(result, used)
-
-  before = @moves.preimage_within(used, @area, @allowed)
-  used.replace_in(@area, before)
-  before
-}
-
-// Returns the paths in use before the step that it sends to `ends`, which are in use after it.
-fn Step.used_origins(self, ends: Set<List<S>>) -> Set<List<S>> {
-  claim @are_admitted_origins(result, ends)
-
-  var starts = Set<List<S>>()
-  for end in ends {
-    invariant every start: AnyPath<S> {
-      place = @moves.moved(start.segments)
-      starts.has(start.segments)
-        == (@admits(start.segments) and ends.has(place) and not _rest.has(place))
-    }
-
-    if not @area.has(end) {
-      starts.add(end)
-      continue
-    }
-
-    spec before = starts
-    origins = @moves.origins(end)
-    for origin in origins {
-      invariant every start: AnyPath<S> {
-        is_done = origins.has(start.segments) and not _rest.has(start.segments)
-        starts.has(start.segments)
-          == (before.has(start.segments) or (is_done and @allowed.contains(start.segments)))
-      }
-
-      if @allowed.has(origin) { starts.add(origin) }
-    }
-  }
-
-  starts
 }
 
 // The claims are written in terms of these definitions, which are never compiled.

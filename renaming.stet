@@ -17,6 +17,7 @@ part invert
 part layers
 part moves
 part origins
+part rewind
 part splice
 part translate
 part proofs/moving

@@ -44,7 +44,7 @@ spec fn is_remembered<S: Key + Copy + Owned>(steps: [Step<S>], at: Int, path: [S
         == (is_reached(steps, at, path) and steps[at].area.contains(path)))
 }
 
-spec fn can_take_back<S: Key + Copy + Owned>(steps: [Step<S>]) -> Bool {
+spec fn can_rewind_reached<S: Key + Copy + Owned>(steps: [Step<S>]) -> Bool {
   every at in 0..steps.size {
     every path: AnyPath<S> { is_remembered(steps, at, path.segments) }
   }
@@ -59,7 +59,7 @@ spec fn is_recorded<S: Key + Copy + Owned>(steps: [Step<S>], at: Int, path: [S])
       or steps[at].admits(path) == (is_reached(steps, at, path) and not steps[at].rules_out(path)))
 }
 
-spec fn can_rewind<S: Key + Copy + Owned>(steps: [Step<S>]) -> Bool {
+spec fn can_rewind_used<S: Key + Copy + Owned>(steps: [Step<S>]) -> Bool {
   every at in 0..steps.size {
     every path: AnyPath<S> { is_recorded(steps, at, path.segments) }
   }
@@ -119,7 +119,7 @@ proof fn adding_a_step<S: Key + Copy + Owned>(
   carried: Branches<S>,
   after: Branches<S>,
 ) {
-  require can_rewind(steps), has_reached(before, steps), step.fits(before, carried)
+  require can_rewind_used(steps), has_reached(before, steps), step.fits(before, carried)
   require every end: AnyPath<S> {
     after.contains(end.segments)
       == if step.area.contains(end.segments) {
@@ -129,7 +129,7 @@ proof fn adding_a_step<S: Key + Copy + Owned>(
       }
   }
 
-  claim can_rewind(steps + [step]) and has_reached(after, steps + [step])
+  claim can_rewind_used(steps + [step]) and has_reached(after, steps + [step])
 
   longer = steps + [step]
   reached_as_before(steps, step, steps.size)
@@ -156,7 +156,7 @@ proof fn adding_a_step<S: Key + Copy + Owned>(
 }
 
 proof fn recorded_as_before<S: Key + Copy + Owned>(steps: [Step<S>], step: Step<S>, at: Int) {
-  require can_rewind(steps), 0 <= at < steps.size
+  require can_rewind_used(steps), 0 <= at < steps.size
   claim every path: AnyPath<S> { is_recorded(steps + [step], at, path.segments) } by {
     reached_as_before(steps, step, at)
     end = AnyPath { segments: steps[at].moves.moved(path.segments) }
@@ -165,24 +165,8 @@ proof fn recorded_as_before<S: Key + Copy + Owned>(steps: [Step<S>], step: Step<
   }
 }
 
-// `before` has the paths that the step admits, and sends into `after`.
-spec fn Step.leads_into(self, before: Branches<S>, after: Branches<S>) -> Bool {
-  every path: AnyPath<S> {
-    before.contains(path.segments)
-      == (@admits(path.segments) and after.contains(@moves.moved(path.segments)))
-  }
-}
-
-// `inside` has the set's paths that are in the step's area.
-spec fn Step.is_part(self, inside: Branches<S>, set: Branches<S>) -> Bool {
-  every path: AnyPath<S> {
-    inside.contains(path.segments)
-      == (set.contains(path.segments) and @area.contains(path.segments))
-  }
-}
-
 proof fn rewinding_a_path<S: Key + Copy + Owned>(steps: [Step<S>], at: Int, path: [S]) {
-  require can_rewind(steps), 0 <= at < steps.size
+  require can_rewind_used(steps), 0 <= at < steps.size
   claim is_used(steps, at, path)
     == (steps[at].admits(path) and is_used(steps, at + 1, steps[at].moves.moved(path)))
 }
@@ -197,8 +181,8 @@ proof fn remembering_a_step<S: Key + Copy + Owned>(
   before: Branches<S>,
   carried: Branches<S>,
 ) {
-  require can_take_back(steps), has_reached(before, steps), step.fits(before, carried)
-  claim can_take_back(steps + [step])
+  require can_rewind_reached(steps), has_reached(before, steps), step.fits(before, carried)
+  claim can_rewind_reached(steps + [step])
 
   prove every at in 0..steps.size {
     every path: AnyPath<S> { is_remembered(steps + [step], at, path.segments) }
@@ -224,7 +208,34 @@ proof fn carrying_a_path<S: Key + Copy + Owned>(history: History<S>, at: Int, pa
   if is_carried { reaching_a_place(steps, at, path) }
 }
 
-proof fn taking_back_a_step<S: Key + Copy + Owned>(
+proof fn rewinding_the_used<S: Key + Copy + Owned>(
+  history: History<S>,
+  at: Int,
+  after: Branches<S>,
+  carried: Branches<S>,
+) {
+  require 0 <= at < history.steps.size, are_used(after, history.steps, at + 1)
+
+  spec (steps, step) = (history.steps, history.steps[at])
+
+  require every path: AnyPath<S> {
+    carried.contains(path.segments)
+      == (step.allowed.contains(path.segments) and after.contains(step.moves.moved(path.segments)))
+  }
+
+  claim every path: AnyPath<S> {
+    is_used(steps, at, path.segments)
+      == if step.area.contains(path.segments) {
+        carried.contains(path.segments)
+      } else {
+        after.contains(path.segments)
+      }
+  } by {
+    rewinding_a_path(steps, at, path.segments)
+  }
+}
+
+proof fn rewinding_the_reached<S: Key + Copy + Owned>(
   history: History<S>,
   at: Int,
   after: Branches<S>,
