@@ -31,7 +31,7 @@ pub fn History.forwarding(self) -> Renaming<S> {
   }
 
   former = @present.complement()
-  layers = @layers(former)
+  layers = @all_layers(former)
   redirects = overlay(layers)
   proof redirects_every_name(self, former, layers, redirects)
   redirects
@@ -86,7 +86,7 @@ pub fn History.forwarding_favoring(self, published: Int) -> Renaming<S> fails No
   others = former.difference(favored.paths)
 
   // The present stays in front, or a redirect could hide a path that's in use, or lead in a circle.
-  var layers = @layers(others)
+  var layers = @all_layers(others)
   spec plain = layers
   layers.insert(1, favored)
   redirects = overlay(layers)

@@ -6,6 +6,9 @@
 //
 // A name may have had several holders, and only the latest one counts. Which that is can't be known
 // until the later versions are done. So versions are only taken together while that stays small.
+//
+// `try_walk_back` is the one walk. `all_layers` uses it to find what each step vacated, by way of
+// `layers_by_halves`, and `whole_layer` uses it to find all of a published version's names.
 
 part of renaming
 
@@ -15,72 +18,51 @@ type Layer<S: Key + Copy + Owned> { paths: Branches<S>, targets: Targets<S> }
 // Has the paths to follow back through a merge, under that step's position.
 type Routes<S: Key + Copy + Owned> = Map<Int, Branches<S>>
 
+// What's found on the way back to a version.
+type Walk<S: Key + Copy + Owned> {
+  // This has all of the names that are in use at that version.
+  oldest: Layer<S>,
+  // The layers that were asked for, latest first.
+  layers: List<Layer<S>>,
+}
+
 // Returns a layer for each version, from the present back. The present's has all its paths. Each
 // other one has those of `names` that it was the last to use, and may have more.
-fn History.layers(self, names: Branches<S>) -> List<Layer<S>> {
+fn History.all_layers(self, names: Branches<S>) -> List<Layer<S>> {
   claim @has_layers(result, names)
 
   // A step adds a few marks and rules for each of its own, so only merges can go past this limit.
   limit = 8 * total_of_rules(@steps, step => step.moves.rule_count())
-  [@present_layer()].list() + @layers_in(names, 0, @steps.size, limit)
+  [@present_layer()].list() + @layers_by_halves(names, 0, @steps.size, limit)
 }
 
-// Returns the layers for the versions `from..to`, latest first.
-fn History.layers_in(self, names: Branches<S>, from: Int, to: Int, limit: Int) -> List<Layer<S>> {
-  proved require 0 <= from <= to <= @steps.size
-  claim @are_layers(result, names, from, to)
-  claim terminates
-  decreases to - from
-
-  if @layers_within(names, from, to, limit) is some(layers) { return layers }
-
-  middle = (from + to) / 2
-
-  // allow(deep-input): each call halves the range, so it goes at most 48 levels deep.
-  later = @layers_in(names, middle, to, limit)
-
-  // A layer that's really large shows that the others may be, so they get more room.
-  widest = later.max_by(layer => layer.size())?.size() else 0
-  unsettled = names.difference(paths_of(later))
-  earlier = @layers_in(unsettled, from, middle, max(limit, 2 * widest))
-  proof joining_layers(self, names, unsettled, from, middle, to, later, earlier)
-  later + earlier
-}
-
-// Does what `layers_in` does in one walk. If there are several versions, it gives up when a merge
-// would have to multiply more than `limit` marks and rules.
-fn History.layers_within(
+// Returns the layers for the versions `from..to`, latest first. If one walk for all of them gives
+// up, this does the later half, and then the earlier half for just the names that are left.
+fn History.layers_by_halves(
   self,
   names: Branches<S>,
   from: Int,
   to: Int,
   limit: Int,
-) -> List<Layer<S>>? {
+) -> List<Layer<S>> {
   proved require 0 <= from <= to <= @steps.size
-  claim if to - from <= 1 { result is not none }
-  claim if result is some(layers) { @are_layers(layers, names, from, to) }
+  claim @are_layers(result, names, from, to)
+  claim terminates
+  decreases to - from
 
-  routes = @routes(names, from, to)
-  var walk = @present_layer(), layers = List<Layer<S>>()
-  for at in reverse from..@steps.size {
-    invariant @is_walk(walk, names, from, to, at) and @are_layers(layers, names, min(at, to), to)
+  if take @try_walk_back(names, from, to, limit) is some(walk) { return take walk.layers }
 
-    if to - from > 1 and routes.has(at) and walk.size_in(@steps[at].area) > limit { return none }
+  middle = (from + to) / 2
 
-    before = @routed_origins(at, routes, walk.paths)
-    proof finding_routed_origins(self, names, from, to, routes, at, walk, before)
-    if at < to {
-      layer = @steps[at].vacated(before, walk)
-      proof vacating(self, names, from, to, at, walk, before, layer)
-      layers.push(layer)
-    }
+  // allow(deep-input): each call halves the range, so it goes at most 48 levels deep.
+  later = @layers_by_halves(names, middle, to, limit)
 
-    spec (after, inside) = (walk, before)
-    @steps[at].rewind_layer(edit walk, before)
-    proof walking_back(self, names, from, to, at, after, inside, walk)
-  }
-
-  layers
+  // A layer that's really large shows that the others may be, so they get more room.
+  widest = later.max_by(layer => layer.size())?.size() else 0
+  unsettled = names.difference(paths_of(later))
+  earlier = @layers_by_halves(unsettled, from, middle, max(limit, 2 * widest))
+  proof joining_layers(self, names, unsettled, from, middle, to, later, earlier)
+  later + earlier
 }
 
 // Returns a layer that has all of `names` that are in use at the version.
@@ -88,20 +70,44 @@ fn History.whole_layer(self, version: Int, names: Branches<S>) -> Layer<S> {
   proved require 0 <= version <= @steps.size
   claim @has_all(result, names, version)
 
-  routes = @routes(names, version, version + 1)
-  var walk = @present_layer()
-  for at in reverse version..@steps.size {
-    invariant @is_walk(walk, names, version, version + 1, at)
+  walk = @try_walk_back(names, version, version, limit: 0) else panic("one version has no limit")
+  take walk.oldest
+}
 
-    before = @routed_origins(at, routes, walk.paths)
-    proof finding_routed_origins(self, names, version, version + 1, routes, at, walk, before)
-    spec (after, inside) = (walk, before)
-    @steps[at].rewind_layer(edit walk, before)
-    proof walking_back(self, names, version, version + 1, at, after, inside, walk)
+// Goes back from the present to version `from`, and makes a layer for each version in `from..to`.
+// If there are several, it gives up when a merge would have to multiply more than `limit` marks and
+// rules.
+fn History.try_walk_back(self, names: Branches<S>, from: Int, to: Int, limit: Int) -> Walk<S>? {
+  proved require 0 <= from <= to <= @steps.size
+  claim if to - from <= 1 { result is not none }
+  claim if result is some(walk) {
+    @has_all(walk.oldest, names, from) and @are_layers(walk.layers, names, from, to)
   }
 
-  proof names_are_wanted(self, names, version, version + 1, version)
-  walk
+  // The oldest version's names are followed even if no layers are asked for.
+  end = max(to, from + 1)
+  routes = @routes(names, from, end)
+  var oldest = @present_layer(), layers = List<Layer<S>>()
+  for at in reverse from..@steps.size {
+    invariant @is_walk(oldest, names, from, end, at) and @are_layers(layers, names, min(at, to), to)
+
+    if to - from > 1 and routes.has(at) and oldest.size_in(@steps[at].area) > limit { return none }
+
+    before = @routed_origins(at, routes, oldest.paths)
+    proof finding_routed_origins(self, names, from, end, routes, at, oldest, before)
+    if at < to {
+      layer = @steps[at].vacated(before, oldest)
+      proof vacating(self, names, from, end, at, oldest, before, layer)
+      layers.push(layer)
+    }
+
+    spec (after, inside) = (oldest, before)
+    @steps[at].rewind_layer(edit oldest, before)
+    proof walking_back(self, names, from, end, at, after, inside, oldest)
+  }
+
+  proof names_are_wanted(self, names, from, end, from)
+  Walk { oldest, layers }
 }
 
 fn History.present_layer(self) -> Layer<S> {
