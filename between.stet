@@ -81,9 +81,13 @@ fn History.forward_table(self, earlier: Int, later: Int) -> Renaming<S> {
     // `reached` and `onward` are the set and the table for this version.
     invariant are_reached(reached, @steps, at) and leads_between(onward.entries, @steps, at, later)
 
-    carried = @rewind(at, :reached, edit reached)
+    step = @steps[at]
+    carried = step.carried_into(reached, :reached)
+    proof rewinding_the_reached(self, at, reached, carried)
+    reached.replace_in(step.area, carried.union(step.dropped))
+
     spec after = onward.entries
-    @steps[at].moves.put_before(edit onward, @steps[at].area, carried)
+    step.moves.put_before(edit onward, step.area, carried)
     proof rewinding_a_table(self, at, later, carried, after, onward.entries)
   }
 

@@ -68,34 +68,35 @@ fn History.paths_at(self, version: Int, view: View) -> Branches<S> {
   for at in reverse version..@steps.size {
     invariant @are_paths_at(paths, at, view)
 
-    _ = @rewind(at, view, edit paths)
+    step = @steps[at]
+    carried = step.carried_into(paths, view)
+    match view {
+      :used => {
+        proof rewinding_the_used(self, at, paths, carried)
+        paths.replace_in(step.area, carried)
+      }
+
+      :reached => {
+        proof rewinding_the_reached(self, at, paths, carried)
+        paths.replace_in(step.area, carried.union(step.dropped))
+      }
+    }
   }
 
   paths
 }
 
-// Turns the paths after a step into those before it. Returns the ones of them that it carried.
-fn History.rewind(self, at: Int, view: View, edit paths: Branches<S>) -> Branches<S> {
-  proved require 0 <= at < @steps.size and @are_paths_at(paths, at + 1, view)
-  claim @are_paths_at(paths, at, view)
-  claim if view is :reached { are_carried(result, @steps, at) }
-
-  Step { moves, is_move, area, allowed, dropped } = @steps[at]
-  is_known = view is :reached and not is_move
-  carried = if is_known { copy allowed } else { moves.preimage_within(paths, area, allowed) }
-  match view {
-    :used => {
-      proof rewinding_the_used(self, at, paths, carried)
-      paths.replace_in(area, carried)
-    }
-
-    :reached => {
-      proof rewinding_the_reached(self, at, paths, carried)
-      paths.replace_in(area, carried.union(dropped))
-    }
+// Returns the paths that the step carried into `after`, which has the next version's paths.
+fn Step.carried_into(self, after: Branches<S>, view: View) -> Branches<S> {
+  claim every path: AnyPath<S> {
+    result.contains(path.segments)
+      == (@allowed.contains(path.segments)
+        and ((view is :reached and not @is_move) or after.contains(@moves.moved(path.segments))))
   }
 
-  carried
+  // A merge allows just what it carried, and all of that ends up at a reached path.
+  if view is :reached and not @is_move { return @allowed }
+  @moves.preimage_within(after, @area, @allowed)
 }
 
 // Returns the paths in use before the step that it sends to `ends`, which are in use after it.
