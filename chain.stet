@@ -39,7 +39,7 @@ fn hold_each<S: Key + Copy + Owned>(
 
   // With this much to spare, a try that fails costs about as much as the work that's needed anyway.
   var spare: Size = (held.last()?.rule_count() else 0) + series.size
-  if collapse_within(series, edit spare) is some(rest) {
+  if try_collapse(series, edit spare) is some(rest) {
     hold(edit held, rest, room)
     return
   }
@@ -64,7 +64,7 @@ fn hold<S: Key + Copy + Owned>(edit held: List<Renaming<S>>, take next: Renaming
     decreases held.size
 
     limit = max(last.rule_count() + joined.rule_count(), room)
-    joined = last.then_within(joined, limit) else break
+    joined = last.try_then(joined, limit) else break
     _ = held.pop()
   }
 
@@ -88,7 +88,7 @@ fn join_all<S: Key + Copy + Owned>(take held: List<Renaming<S>>) -> Renaming<S> 
 
 // Collapses a series by halves. Where two tables make more rules than they had between them, the
 // extra ones come out of `spare`, and this gives up if that runs out.
-fn collapse_within<S: Key + Copy + Owned>(series: [Renaming<S>], edit spare: Size) -> Renaming<S>? {
+fn try_collapse<S: Key + Copy + Owned>(series: [Renaming<S>], edit spare: Size) -> Renaming<S>? {
   claim if series.size <= 1 { result is not none }
   claim if result is some(whole) {
     every path: AnyPath<S> {
@@ -105,10 +105,10 @@ fn collapse_within<S: Key + Copy + Owned>(series: [Renaming<S>], edit spare: Siz
   proof halves_move_in_turn(series, middle)
 
   // allow(deep-input): each call halves the series, so it goes at most 48 levels deep.
-  first = try collapse_within(series[..middle], edit spare)
-  next = try collapse_within(series[middle..], edit spare)
+  first = try try_collapse(series[..middle], edit spare)
+  next = try try_collapse(series[middle..], edit spare)
   given = first.rule_count() + next.rule_count()
-  both = try first.then_within(next, given + spare)
+  both = try first.try_then(next, given + spare)
   spare = try Size.of(spare - max(both.rule_count() - given, 0))
   both
 }

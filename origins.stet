@@ -53,48 +53,48 @@ fn Renaming.origins_below(self, path: [S], known: Int, above: Set<List<S>>) -> S
   found
 }
 
-// A rule inside another's branch leaves a hole where that branch lands. Holes are where candidates
-// drop out, so a search for many paths keeps the origins of each hole that it passes. Otherwise
-// every merged branch would be tried again for every path in the hole.
-type Holes<S: Key + Copy + Owned> {
-  places: PrefixMap<S, Bool>,
+// Keeps some origins during a search for many paths. A rule inside another's branch leaves a hole
+// where that branch lands, and holes are where candidates drop out. So each hole's origins are kept
+// once they're found. Otherwise every merged branch would be tried again for every path in it.
+type OriginCache<S: Key + Copy + Owned> {
+  holes: PrefixMap<S, ()>,
   origins: Map<List<S>, Set<List<S>>>,
 }
 
-fn Renaming.holes(self) -> Holes<S> {
+fn Renaming.origin_cache(self) -> OriginCache<S> {
   claim @knows(result)
 
-  var places = Map<List<S>, Bool>()
+  var holes = Map<List<S>, ()>()
   for from, _ in @targets.entries {
     place = inherited_destination(@targets, from)
-    if place != from { places[place] = true }
+    if place != from { holes[place] = () }
   }
 
   var origins = Map<List<S>, Set<List<S>>>()
   origins[[]] = @origins([])
-  Holes { places: PrefixMap.new(places), origins }
+  OriginCache { holes: PrefixMap.new(holes), origins }
 }
 
 // Does what `origins` does, but starts from the deepest hole that the path is in.
-fn Renaming.origins_past(self, edit holes: Holes<S>, path: [S]) -> Set<List<S>> {
-  proved require @knows(holes)
-  claim @knows(holes) and @are_origins(result, path)
+fn Renaming.cached_origins(self, edit cache: OriginCache<S>, path: [S]) -> Set<List<S>> {
+  proved require @knows(cache)
+  claim @knows(cache) and @are_origins(result, path)
 
   var known = 0
   for size in 1..path.size + 1 {
-    invariant 0 <= known < size and holes.origins.has(path[..known]) and @knows(holes)
+    invariant 0 <= known < size and cache.origins.has(path[..known]) and @knows(cache)
 
     place = path[..size]
-    if holes.places.get(place) is none { continue }
-    if not holes.origins.has(place) {
-      found = @origins_below(place, known, holes.origins[path[..known]])
-      holes.origins[copy place] = found
+    if cache.holes.get(place) is none { continue }
+    if not cache.origins.has(place) {
+      found = @origins_below(place, known, cache.origins[path[..known]])
+      cache.origins[copy place] = found
     }
 
     known = size
   }
 
-  @origins_below(path, known, holes.origins[path[..known]])
+  @origins_below(path, known, cache.origins[path[..known]])
 }
 
 // The set has just the paths that this table sends to `end`.
@@ -105,6 +105,6 @@ pub spec fn Renaming.are_origins(self, starts: Set<List<S>>, end: [S]) -> Bool {
 }
 
 // The origins that have been kept are right, and the root's are among them.
-spec fn Renaming.knows(self, holes: Holes<S>) -> Bool {
-  holes.origins.has([]) and every place, starts in holes.origins { @are_origins(starts, place) }
+spec fn Renaming.knows(self, cache: OriginCache<S>) -> Bool {
+  cache.origins.has([]) and every place, starts in cache.origins { @are_origins(starts, place) }
 }

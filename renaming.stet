@@ -150,11 +150,11 @@ pub fn Renaming.then(self, next: Renaming<S>) -> Renaming<S> {
     result.moved(path.segments) == next.moved(@moved(path.segments))
   }
 
-  @then_within(next, Size.max_items()) else panic("no table has that many rules")
+  @try_then(next, Size.max_items()) else panic("no table has that many rules")
 }
 
 // Does what `then` does, but gives up once it has found more than `limit` rules.
-fn Renaming.then_within(self, next: Renaming<S>, limit: Int) -> Renaming<S>? {
+fn Renaming.try_then(self, next: Renaming<S>, limit: Int) -> Renaming<S>? {
   claim if limit >= Size.max_items() { result is not none }
   claim if result is some(both) {
     every path: AnyPath<S> {
@@ -171,9 +171,9 @@ fn Renaming.then_within(self, next: Renaming<S>, limit: Int) -> Renaming<S>? {
     targets[from] = next.apply(to)
   }
 
-  var holes = @holes()
+  var cache = @origin_cache()
   for from, to in next.targets.entries {
-    invariant @knows(holes)
+    invariant @knows(cache)
     invariant follows_both(self, next, targets)
     invariant every key, _ in @targets.entries { targets.has(key) }
     invariant every start: AnyPath<S> {
@@ -183,7 +183,7 @@ fn Renaming.then_within(self, next: Renaming<S>, limit: Int) -> Renaming<S>? {
     }
 
     spec before = targets
-    origins = @origins_past(edit holes, from)
+    origins = @cached_origins(edit cache, from)
     for origin in origins {
       invariant follows_both(self, next, targets)
       invariant every key, _ in before { targets.has(key) }

@@ -44,9 +44,9 @@ fn Renaming.targets_for(
   claim @sends_on(paths, result, onward.entries)
 
   // A path can only part from its parent by landing on one of onward's rules, or at a cut.
-  var targets = Map<List<S>, List<S>>(), holes = @holes()
+  var targets = Map<List<S>, List<S>>(), cache = @origin_cache()
   for end, to in onward.entries {
-    invariant @knows(holes) and @leads_on(paths, targets, onward.entries)
+    invariant @knows(cache) and @leads_on(paths, targets, onward.entries)
     invariant every start: AnyPath<S> {
       if paths.contains(start.segments) and onward.entries.has(@moved(start.segments)) {
         _rest.has(@moved(start.segments)) or targets.has(start.segments)
@@ -55,7 +55,7 @@ fn Renaming.targets_for(
 
     if not area.has(end) { continue }
     spec before = targets
-    starts = @origins_past(edit holes, end).into_list()
+    starts = @cached_origins(edit cache, end).into_list()
     spec listed = starts
     for at, start in take starts {
       invariant @leads_on(paths, targets, onward.entries)

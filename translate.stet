@@ -43,10 +43,10 @@ fn Renaming.preimage_within(
     marks[root] = is_in and set.has(@apply(root))
   }
 
-  var holes = @holes()
+  var cache = @origin_cache()
   spec at_cuts = marks
   for root, is_in in set.marks.entries {
-    invariant @knows(holes)
+    invariant @knows(cache)
     invariant marks_what_arrives(self, set, allowed, marks)
     invariant every key, _ in at_cuts { marks.has(key) }
     invariant every start: AnyPath<S> {
@@ -57,7 +57,7 @@ fn Renaming.preimage_within(
 
     if not area.has(root) { continue }
     spec before = marks
-    origins = @origins_past(edit holes, root).into_list()
+    origins = @cached_origins(edit cache, root).into_list()
     spec listed = origins
     for at, origin in take origins {
       invariant marks_what_arrives(self, set, allowed, marks)
