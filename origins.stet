@@ -10,6 +10,54 @@ pub fn Renaming.origins(self, path: [S]) -> Set<List<S>> {
   @origins_below(path, 0, Set.of([List<S>()]))
 }
 
+// Pulls the entries of `later` back through this table: each path that ends up exactly at one of
+// its keys gets that key's value in `found`. This is how rules are composed, and how a set's marks
+// are taken back. It stops early once `found` has more than `limit` entries.
+fn Renaming.pull_back<S: Key + Copy + Owned, V: Copy + Owned + Equal>(
+  self,
+  later: Map<List<S>, V>,
+  edit found: Map<List<S>, V>,
+  scope: Scope<S>,
+  limit: Int = Size.max_items(),
+) {
+  proved require scope is not :only(paths, area) or @sends_into(paths, area)
+  claim @is_pulled_back(found, old found, later, scope)
+  claim found.size > limit or every start: AnyPath<S> {
+    if scope.wants(start.segments) and later.has(@moved(start.segments)) {
+      found.has(start.segments)
+    }
+  }
+
+  var cache = @origin_cache()
+  for end, value in later {
+    invariant @knows(cache) and @is_pulled_back(found, old found, later, scope)
+    invariant every start: AnyPath<S> {
+      if scope.wants(start.segments) and later.has(@moved(start.segments)) {
+        _rest.has(@moved(start.segments)) or found.has(start.segments)
+      }
+    }
+
+    if scope is :only(_, area) and not area.has(end) { continue }
+    spec before = found
+    starts = @cached_origins(edit cache, end).into_list()
+    spec listed = starts
+    for at, start in take starts {
+      invariant @is_pulled_back(found, old found, later, scope)
+      invariant every key, _ in before { found.has(key) }
+      invariant every i in 0..at { found.has(listed[i]) or not scope.wants(listed[i]) }
+
+      prove @moved(AnyPath { segments: start }.segments) == end
+      if scope is not :only(paths, _) or paths.has(start) { found.put(start, value) }
+    }
+
+    if found.size > limit { return }
+  }
+}
+
+// Which paths a search wants: all of them, or only a set's. That comes with an area where they all
+// end up, so that no other place has to be looked at.
+type Scope<S: Key + Copy + Owned> = all | only(read Branches<S>, read Branches<S>)
+
 // Returns a path's origins, given those of its first `known` segments. `above` may have other paths
 // too, and may leave out any that have a rule of their own.
 fn Renaming.origins_below(self, path: [S], known: Int, above: Set<List<S>>) -> Set<List<S>> {
@@ -101,6 +149,22 @@ fn Renaming.cached_origins(self, edit cache: OriginCache<S>, path: [S]) -> Set<L
 pub spec fn Renaming.are_origins(self, starts: Set<List<S>>, end: [S]) -> Bool {
   every start: AnyPath<S> {
     starts.has(start.segments) == (@moved(start.segments) == end)
+  }
+}
+
+spec fn Scope.wants(self, path: [S]) -> Bool { self is not :only(paths, _) or paths.contains(path) }
+
+// `found` has all the keys of `before`. Each value is as it was, or is the one that `later` has for
+// the place where that key ends up.
+spec fn Renaming.is_pulled_back<S: Key + Copy + Owned, V: Copy + Owned + Equal>(
+  self,
+  found: Map<List<S>, V>,
+  before: Map<List<S>, V>,
+  later: Map<List<S>, V>,
+  scope: Scope<S>,
+) -> Bool {
+  (every key, _ in before { found.has(key) }) and every key, value in found {
+    before.get(key) == value or (scope.wants(key) and later.get(@moved(key)) == value)
   }
 }
 

@@ -153,7 +153,8 @@ pub fn Renaming.then(self, next: Renaming<S>) -> Renaming<S> {
   @try_then(next, Size.max_items()) else panic("no table has that many rules")
 }
 
-// Does what `then` does, but gives up once it has found more than `limit` rules.
+// Does what `then` does, but gives up once it has found more than `limit` rules. `targets_for`
+// is its twin for just a set's paths. This one is kept apart, since it needs no lookups in a set.
 fn Renaming.try_then(self, next: Renaming<S>, limit: Int) -> Renaming<S>? {
   claim if limit >= Size.max_items() { result is not none }
   claim if result is some(both) {
@@ -171,30 +172,8 @@ fn Renaming.try_then(self, next: Renaming<S>, limit: Int) -> Renaming<S>? {
     targets[from] = next.apply(to)
   }
 
-  var cache = @origin_cache()
-  for from, to in next.targets.entries {
-    invariant @knows(cache)
-    invariant follows_both(self, next, targets)
-    invariant every key, _ in @targets.entries { targets.has(key) }
-    invariant every start: AnyPath<S> {
-      if next.targets.entries.has(@moved(start.segments)) {
-        _rest.has(@moved(start.segments)) or targets.has(start.segments)
-      }
-    }
-
-    spec before = targets
-    origins = @cached_origins(edit cache, from)
-    for origin in origins {
-      invariant follows_both(self, next, targets)
-      invariant every key, _ in before { targets.has(key) }
-      invariant every key in origins { _rest.has(key) or targets.has(key) }
-
-      prove @moved(AnyPath { segments: origin }.segments) == from
-      targets[origin] = to
-    }
-
-    if targets.size > limit { return none }
-  }
+  @pull_back(next.targets.entries, edit targets, :all, limit)
+  if targets.size > limit { return none }
 
   prove every path: AnyPath<S> {
     moved(targets, path.segments) == next.moved(@moved(path.segments))

@@ -44,28 +44,8 @@ fn Renaming.targets_for(
   claim @sends_on(paths, result, onward.entries)
 
   // A path can only part from its parent by landing on one of onward's rules, or at a cut.
-  var targets = Map<List<S>, List<S>>(), cache = @origin_cache()
-  for end, to in onward.entries {
-    invariant @knows(cache) and @leads_on(paths, targets, onward.entries)
-    invariant every start: AnyPath<S> {
-      if paths.contains(start.segments) and onward.entries.has(@moved(start.segments)) {
-        _rest.has(@moved(start.segments)) or targets.has(start.segments)
-      }
-    }
-
-    if not area.has(end) { continue }
-    spec before = targets
-    starts = @cached_origins(edit cache, end).into_list()
-    spec listed = starts
-    for at, start in take starts {
-      invariant @leads_on(paths, targets, onward.entries)
-      invariant every key, _ in before { targets.has(key) }
-      invariant every i in 0..at { targets.has(listed[i]) or not paths.contains(listed[i]) }
-
-      prove @moved(AnyPath { segments: start }.segments) == end
-      if paths.has(start) { targets.put(start, to) }
-    }
-  }
+  var targets = Map<List<S>, List<S>>()
+  @pull_back(onward.entries, edit targets, :only(paths, area))
 
   spec landing = targets
   for from, to in @targets.entries {

@@ -43,32 +43,7 @@ fn Renaming.preimage_within(
     marks[root] = is_in and set.has(@apply(root))
   }
 
-  var cache = @origin_cache()
-  spec at_cuts = marks
-  for root, is_in in set.marks.entries {
-    invariant @knows(cache)
-    invariant marks_what_arrives(self, set, allowed, marks)
-    invariant every key, _ in at_cuts { marks.has(key) }
-    invariant every start: AnyPath<S> {
-      if allowed.contains(start.segments) and set.marks.entries.has(@moved(start.segments)) {
-        _rest.has(@moved(start.segments)) or marks.has(start.segments)
-      }
-    }
-
-    if not area.has(root) { continue }
-    spec before = marks
-    origins = @cached_origins(edit cache, root).into_list()
-    spec listed = origins
-    for at, origin in take origins {
-      invariant marks_what_arrives(self, set, allowed, marks)
-      invariant every key, _ in before { marks.has(key) }
-      invariant every i in 0..at { marks.has(listed[i]) or not allowed.contains(listed[i]) }
-
-      prove @moved(AnyPath { segments: origin }.segments) == root
-      if allowed.has(origin) { marks.put(origin, is_in) }
-    }
-  }
-
+  @pull_back(set.marks.entries, edit marks, :only(allowed, area))
   prove every path: AnyPath<S> {
     branches.marked(marks, path.segments)
       == (allowed.contains(path.segments) and set.contains(@moved(path.segments)))
