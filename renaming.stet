@@ -287,6 +287,31 @@ fn reduce<S: Key + Copy + Owned>(take targets: Map<List<S>, List<S>>) -> Renamin
   Renaming { targets: PrefixMap.new(needed), sources }
 }
 
+// Does what `reduce` does for the rules in `area`, in place. Both are needed for speed. This copies
+// only the rules that go, which suits one step's change to a large table. `reduce` copies only
+// those that stay, which suits tables that cancel out.
+fn reduce_within<S: Key + Copy + Owned>(edit targets: Targets<S>, area: Branches<S>) {
+  claim drops_implied(old targets.entries, targets.entries)
+  claim every from, to in targets.entries {
+    not area.contains(from) or to != inherited(old targets.entries, from)
+  }
+
+  var implied = Set<List<S>>()
+  for from, to in targets.entries {
+    invariant every key in implied { targets.entries.get(key) == inherited(targets.entries, key) }
+    invariant every key, end in targets.entries {
+      _rest.has(key)
+        or implied.has(key)
+        or not area.contains(key)
+        or end != inherited(targets.entries, key)
+    }
+
+    if area.has(from) and is_implied(targets, from, to) { implied.add(from) }
+  }
+
+  targets.remove_all(implied)
+}
+
 fn index_by_target<S: Key + Copy + Owned>(targets: Map<List<S>, List<S>>) -> Sources<S> {
   claim is_indexed(targets, result.entries)
 

@@ -13,21 +13,8 @@ fn Renaming.put_before(self, edit onward: Targets<S>, area: Branches<S>, paths: 
   onward.replace_where(path => area.has(path), targets)
 
   // A rule that changes nothing would still be multiplied by each merge that's put before it.
-  var implied = Set<List<S>>()
-  for from, to in onward.entries {
-    invariant every key in implied { onward.entries.get(key) == inherited(onward.entries, key) }
-    invariant every key, end in onward.entries {
-      _rest.has(key)
-        or implied.has(key)
-        or not area.contains(key)
-        or end != inherited(onward.entries, key)
-    }
-
-    if area.has(from) and is_implied(onward, from, to) { implied.add(from) }
-  }
-
   spec spliced = onward.entries
-  onward.remove_all(implied)
+  reduce_within(edit onward, area)
   proof putting_before(self, area, paths, before, fresh, spliced, onward.entries)
 }
 

@@ -171,23 +171,6 @@ proof fn splice_moves_path<S: Key + Copy + Owned>(
   }
 }
 
-// `kept` is `given`, without some rules that only send a path along with its parent.
-spec fn drops_implied<S: Key>(given: Map<List<S>, List<S>>, kept: Map<List<S>, List<S>>) -> Bool {
-  (every from, to in kept { given.get(from) == to })
-    and every from, to in given { kept.has(from) or to == inherited(given, from) }
-}
-
-proof fn dropping_on_path<S: Key>(
-  given: Map<List<S>, List<S>>,
-  kept: Map<List<S>, List<S>>,
-  path: [S],
-) {
-  require drops_implied(given, kept)
-  claim moved(kept, path) == moved(given, path) and inherited(kept, path) == inherited(given, path)
-
-  if not path.is_empty() { dropping_on_path(given, kept, parent(path)) }
-}
-
 proof fn putting_before<S: Key + Copy + Owned>(
   moves: Renaming<S>,
   area: Branches<S>,

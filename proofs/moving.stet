@@ -44,17 +44,25 @@ proof fn moves_by_longest_rule<S: Key + Copy + Owned>(
   }
 }
 
-// `kept` is `given`, without the rules that only send a path along with its parent.
-spec fn has_needed_rules<S: Key>(
-  given: Map<List<S>, List<S>>,
-  kept: Map<List<S>, List<S>>,
-) -> Bool {
-  (every from, to in kept { given.get(from) == to and to != inherited(given, from) })
+// `kept` is `given`, without some rules that only send a path along with its parent.
+spec fn drops_implied<S: Key>(given: Map<List<S>, List<S>>, kept: Map<List<S>, List<S>>) -> Bool {
+  (every from, to in kept { given.get(from) == to })
     and every from, to in given { kept.has(from) or to == inherited(given, from) }
 }
 
+proof fn dropping_on_path<S: Key>(
+  given: Map<List<S>, List<S>>,
+  kept: Map<List<S>, List<S>>,
+  path: [S],
+) {
+  require drops_implied(given, kept)
+  claim moved(kept, path) == moved(given, path) and inherited(kept, path) == inherited(given, path)
+
+  if not path.is_empty() { dropping_on_path(given, kept, parent(path)) }
+}
+
 proof fn dropping_implied_rules<S: Key>(given: Map<List<S>, List<S>>, kept: Map<List<S>, List<S>>) {
-  require has_needed_rules(given, kept)
+  require drops_implied(given, kept), every from, to in kept { to != inherited(given, from) }
   claim every path: AnyPath<S> { moved(kept, path.segments) == moved(given, path.segments) }
 
   claim is_reduced(kept)
