@@ -74,8 +74,6 @@ pub fn Branches.has(self, path: [S]) -> Bool {
   is_marked_in(@marks, path)
 }
 
-internal fn Branches.has_parent_of(self, path: [S]) -> Bool { is_parent_marked_in(@marks, path) }
-
 pub fn Branches.is_empty(self) -> Bool {
   claim result == every path: AnyPath<S> { not @contains(path.segments) }
 
@@ -193,7 +191,7 @@ fn Branches.combine(self, other: Branches<S>, keeps: pure fn(Bool, Bool) -> Bool
 }
 
 // Returns whether the set has the path, and whether it has its parent, with one lookup.
-fn Branches.has_with_parent(self, path: [S]) -> (Bool, Bool) {
+internal fn Branches.has_with_parent(self, path: [S]) -> (Bool, Bool) {
   claim result == (@contains(path), parent_marked(@marks.entries, path))
 
   (size, is_in) = @marks.longest_match(path) else return (false, false)
@@ -227,7 +225,11 @@ internal fn Branches.replace_in(edit self, area: Branches<S>, take inside: Branc
     }
 
     is_in = fresh.get(root) == true
-    if is_in == @has_parent_of(root) { fresh.swap_remove(root) } else { fresh[root] = is_in }
+    if is_in == is_parent_marked_in(@marks, root) {
+      fresh.swap_remove(root)
+    } else {
+      fresh[root] = is_in
+    }
   }
 
   spec before = @marks.entries
@@ -268,6 +270,8 @@ fn is_marked_in<S: Key + Copy + Owned>(marks: PrefixMap<S, Bool>, path: [S]) -> 
   is_in
 }
 
+// `has_with_parent` saves a lookup where both answers are needed, but relies on each mark differing
+// from its parent. This works on any marks.
 fn is_parent_marked_in<S: Key + Copy + Owned>(marks: PrefixMap<S, Bool>, path: [S]) -> Bool {
   claim result == parent_marked(marks.entries, path)
 

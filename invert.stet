@@ -70,19 +70,19 @@ pub fn Renaming.inverse_within(self, used: Branches<S>) -> Renaming<S> fails Col
   // Each piece of `used` moves whole, so one rule takes it back.
   var starts = Map<List<S>, List<S>>()
   cuts = @cuts(used)
-  for cut in cuts {
+  for at, cut in cuts {
     invariant every end, start in starts {
-      used.contains(start) and @moved(start) == end and not _rest.has(start) and cuts.has(start)
+      used.contains(start) and @moved(start) == end and any i in 0..at { cuts[i].path == start }
     }
 
-    invariant every start in cuts {
-      _rest.has(start) or not used.contains(start) or starts.get(@moved(start)) == start
+    invariant every i in 0..at {
+      not cuts[i].is_in or starts.get(@moved(cuts[i].path)) == cuts[i].path
     }
 
-    if not used.has(cut) { continue }
-    end = @apply(cut)
-    if starts.put(end, cut) is some(other) {
-      fail Collision { first: other, second: cut, destination: end }
+    if not cut.is_in { continue }
+    end = @apply(cut.path)
+    if starts.put(end, cut.path) is some(other) {
+      fail Collision { first: other, second: cut.path, destination: end }
     }
   }
 

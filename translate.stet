@@ -60,10 +60,9 @@ pub fn Renaming.image(self, set: Branches<S>) -> Branches<S> {
 
   // Pieces may land on each other, so one's hole may be filled by another. Counting those that
   // cover each place settles that without comparing every pair of pieces.
-  cuts = @cuts(set).into_list()
+  cuts = @cuts(set)
   changes = @changes_in_cover(set, cuts)
   spec listed = as_paths(cuts)
-  prove lists_cuts(self, set, listed) by { set_lists_cuts(self, set, cuts) }
   proof totals_fit(self, set, listed, changes.entries)
 
   var marks = Map<List<S>, Bool>()
@@ -86,40 +85,21 @@ fn Renaming.image_apart(self, set: Branches<S>) -> Branches<S> {
   claim every end: AnyPath<S> { result.contains(end.segments) == @reaches(set, end.segments) }
 
   // A piece has a hole where each cut would have gone, unless another piece starts there.
+  cuts = @cuts(set)
   var marks = Map<List<S>, Bool>()
-  for from, _ in @targets.entries {
+  for at, cut in cuts {
     invariant marks_gaps(self, set, marks)
-    invariant every key, _ in @targets.entries { _rest.has(key) or has_gap(self, set, marks, key) }
+    invariant every i in 0..at { has_gap(self, set, marks, cuts[i].path) }
 
-    if set.has_parent_of(from) { marks.put(inherited_destination(@targets, from), false) }
-  }
-
-  for root, is_in in set.marks.entries {
-    invariant marks_gaps(self, set, marks)
-    invariant every key, _ in @targets.entries { has_gap(self, set, marks, key) }
-    invariant every key, _ in set.marks.entries { _rest.has(key) or has_gap(self, set, marks, key) }
-
-    if not is_in { marks.put(inherited_destination(@targets, root), false) }
+    if cut.is_parent_in { marks.put(inherited_destination(@targets, cut.path), false) }
   }
 
   spec gaps = marks
-  for from, to in @targets.entries {
+  for at, cut in cuts {
     invariant adds_pieces(self, set, gaps, marks)
-    invariant every key, _ in @targets.entries {
-      _rest.has(key) or has_piece(self, set, marks, key)
-    }
+    invariant every i in 0..at { has_piece(self, set, marks, cuts[i].path) }
 
-    if set.has(from) { marks[to] = true }
-  }
-
-  for root, is_in in set.marks.entries {
-    invariant adds_pieces(self, set, gaps, marks)
-    invariant every key, _ in @targets.entries { has_piece(self, set, marks, key) }
-    invariant every key, _ in set.marks.entries {
-      _rest.has(key) or has_piece(self, set, marks, key)
-    }
-
-    if is_in { marks.put(@apply(root), true) }
+    if cut.is_in { marks.put(@apply(cut.path), true) }
   }
 
   prove every end: AnyPath<S> {
@@ -132,7 +112,8 @@ fn Renaming.image_apart(self, set: Branches<S>) -> Branches<S> {
 }
 
 // Returns how many more pieces cover each place than cover its parent.
-fn Renaming.changes_in_cover(self, set: Branches<S>, cuts: [List<S>]) -> PrefixMap<S, Int> {
+fn Renaming.changes_in_cover(self, set: Branches<S>, cuts: [Cut<S>]) -> PrefixMap<S, Int> {
+  proved require describe_set(cuts, set)
   claim has_changes(self, set, as_paths(cuts), result.entries)
 
   var changes = Map<List<S>, Int>()
@@ -140,24 +121,48 @@ fn Renaming.changes_in_cover(self, set: Branches<S>, cuts: [List<S>]) -> PrefixM
     invariant has_changes(self, set, as_paths(cuts)[..at], changes)
 
     // One piece starts here, and the piece above has a hole where this branch would have gone.
-    if set.has(cut) { changes.get_or_insert(@apply(cut), 0) += 1 }
-    if set.has_parent_of(cut) {
-      changes.get_or_insert(inherited_destination(@targets, cut), 0) -= 1
+    if cut.is_in { changes.get_or_insert(@apply(cut.path), 0) += 1 }
+    if cut.is_parent_in {
+      changes.get_or_insert(inherited_destination(@targets, cut.path), 0) -= 1
     }
   }
 
   PrefixMap.new(changes)
 }
 
-// Returns the paths that have a rule or a mark. They cut the set into pieces that each move whole.
-fn Renaming.cuts(self, set: Branches<S>) -> Set<List<S>> {
-  claim every path: AnyPath<S> {
-    result.has(path.segments) == is_cut(self, set, path.segments)
+// A path that has a rule or a mark. Those cut a set into pieces that each move whole.
+data Cut<S: Key + Copy + Owned> { path: [S], is_in: Bool, is_parent_in: Bool }
+
+// Returns each of the set's cuts once.
+fn Renaming.cuts(self, set: Branches<S>) -> List<Cut<S>> {
+  claim lists_cuts(self, set, as_paths(result)) and describe_set(result, set)
+
+  var cuts = List<Cut<S>>()
+  for from, _ in @targets.entries {
+    invariant describe_set(cuts, set) and as_paths(cuts).all_distinct(cut => cut)
+    invariant every path: AnyPath<S> {
+      as_paths(cuts).has(path)
+        == (@targets.entries.has(path.segments) and not _rest.has(path.segments))
+    }
+
+    (is_in, is_parent_in) = set.has_with_parent(from)
+    cuts.push(Cut { path: from, is_in, is_parent_in })
   }
 
-  var found = Set.of(@targets.entries.keys())
-  found.extend(set.marks.entries.keys())
-  found
+  for root, is_in in set.marks.entries {
+    invariant describe_set(cuts, set) and as_paths(cuts).all_distinct(cut => cut)
+    invariant every path: AnyPath<S> {
+      as_paths(cuts).has(path)
+        == (@targets.entries.has(path.segments)
+          or (set.marks.entries.has(path.segments) and not _rest.has(path.segments)))
+    }
+
+    if @targets.get(root) is none {
+      cuts.push(Cut { path: root, is_in, is_parent_in: not is_in })
+    }
+  }
+
+  cuts
 }
 
 // Adds up the changes at all of a path's prefixes.

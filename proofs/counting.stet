@@ -2,10 +2,18 @@
 
 part of renaming
 
-spec fn as_paths<S: Key>(paths: [List<S>]) -> [AnyPath<S>] {
-  claim result.size == paths.size and every i in 0..paths.size { result[i].segments == paths[i] }
+spec fn as_paths<S: Key + Copy + Owned>(cuts: [Cut<S>]) -> [AnyPath<S>] {
+  claim result.size == cuts.size and every i in 0..cuts.size { result[i].segments == cuts[i].path }
 
-  paths.map(path => AnyPath { segments: path })
+  cuts.map(cut => AnyPath { segments: cut.path })
+}
+
+// Each cut says truly whether the set has it, and its parent.
+spec fn describe_set<S: Key + Copy + Owned>(cuts: [Cut<S>], set: Branches<S>) -> Bool {
+  every cut in cuts {
+    cut.is_in == set.contains(cut.path)
+      and cut.is_parent_in == branches.parent_marked(set.marks.entries, cut.path)
+  }
 }
 
 spec fn lists_cuts<S: Key + Copy + Owned>(
@@ -15,16 +23,6 @@ spec fn lists_cuts<S: Key + Copy + Owned>(
 ) -> Bool {
   cuts.all_distinct(cut => cut)
     and every path: AnyPath<S> { cuts.has(path) == is_cut(moves, set, path.segments) }
-}
-
-proof fn set_lists_cuts<S: Key + Copy + Owned>(
-  moves: Renaming<S>,
-  set: Branches<S>,
-  cuts: [List<S>],
-) {
-  require cuts.all_distinct(cut => cut)
-  require every path: AnyPath<S> { cuts.has(path.segments) == is_cut(moves, set, path.segments) }
-  claim lists_cuts(moves, set, as_paths(cuts))
 }
 
 // The path is in the set, and ends up at `end`.
