@@ -7,8 +7,26 @@
 //
 // A large merge multiplies the rules of whatever follows it, even if the next step undoes them. So
 // a table that would add many rules is held back, until the steps after it have had their turn.
+//
+// The work goes into `held`, a list of tables that act in turn as the steps so far do. The first
+// has all that's settled, and the others are waiting.
+// 1. `hold_series` asks `try_collapse` for one table for a run of steps. If that gives up, it does
+//    each half of the run in turn.
+// 2. `hold_table` adds that table to `held`, and joins it to those before it while that's cheap.
+// 3. `join_all` joins whatever is left, at any cost.
+//
+// There are two budgets, both counted in rules. They decide the order of the work, and never where
+// a path goes.
+// - `spare` is for one try at a run: how many more rules its joins may make than they were given.
+// - `room` is for the whole series: how large a join in `held` may grow, and how many rules may be
+//   waiting.
 
 part of renaming
+
+// `room` has this much for each of the series' rules. Even without a large merge, a rule often
+// becomes two, since a path in a folder that was moved earlier has two old names. With less room,
+// such joins would be put off. With more, a join that's given up would waste more.
+const room_per_rule = 2
 
 // Collapses a series of tables, oldest first, into one. An empty series moves nothing.
 pub fn Renaming.chain(series: [Renaming<S>]) -> Renaming<S> {
@@ -19,13 +37,13 @@ pub fn Renaming.chain(series: [Renaming<S>]) -> Renaming<S> {
   claim terminates
 
   var held = List<Renaming<S>>()
-  hold_each(edit held, series, room: 2 * total_of_rules(series, step => step.rule_count()))
+  room = room_per_rule * total_of_rules(series, step => step.rule_count())
+  hold_series(edit held, series, room)
   join_all(held)
 }
 
-// Adds the series to the end of `held`, in as few tables as stay small. The first of those has all
-// that's been settled, and the others have about `room` rules at most.
-fn hold_each<S: Key + Copy + Owned>(
+// Adds the series to the end of `held`, in as few tables as stay small.
+fn hold_series<S: Key + Copy + Owned>(
   edit held: List<Renaming<S>>,
   series: [Renaming<S>],
   room: Int,
@@ -40,7 +58,7 @@ fn hold_each<S: Key + Copy + Owned>(
   // With this much to spare, a try that fails costs about as much as the work that's needed anyway.
   var spare: Size = (held.last()?.rule_count() else 0) + series.size
   if try_collapse(series, edit spare) is some(rest) {
-    hold(edit held, rest, room)
+    hold_table(edit held, rest, room)
     return
   }
 
@@ -49,12 +67,17 @@ fn hold_each<S: Key + Copy + Owned>(
   proof halves_move_in_turn(series, middle)
 
   // allow(deep-input): each call halves the series, so it goes at most 48 levels deep.
-  hold_each(edit held, series[..middle], room)
-  hold_each(edit held, series[middle..], room)
+  hold_series(edit held, series[..middle], room)
+  hold_series(edit held, series[middle..], room)
 }
 
-// Adds one table, and joins it to those before it for as long as that's cheap.
-fn hold<S: Key + Copy + Owned>(edit held: List<Renaming<S>>, take next: Renaming<S>, room: Int) {
+// Adds one table, and joins it to those before it for as long as that's cheap. If too many rules
+// are then waiting, it settles them all.
+fn hold_table<S: Key + Copy + Owned>(
+  edit held: List<Renaming<S>>,
+  take next: Renaming<S>,
+  room: Int,
+) {
   claim every path: AnyPath<S> {
     moved_in_turn(held, path.segments) == (old next).moved(moved_in_turn(old held, path.segments))
   }
@@ -63,8 +86,9 @@ fn hold<S: Key + Copy + Owned>(edit held: List<Renaming<S>>, take next: Renaming
   while held.last() is some(last) {
     decreases held.size
 
-    limit = max(last.rule_count() + joined.rule_count(), room)
-    joined = last.try_then(joined, limit) else break
+    // A join that makes no more rules than it's given is always worth doing.
+    given = last.rule_count() + joined.rule_count()
+    joined = last.try_then(joined, max(given, room)) else break
     _ = held.pop()
   }
 

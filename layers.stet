@@ -12,6 +12,18 @@
 
 part of renaming
 
+// These two set a walk's `limit`, which decides how the work is split, and never where a name goes.
+// If it's too low, versions are split that needn't be, and each part walks back from the present
+// again. If it's too high, more is wasted before a walk gives up.
+
+// Each of a step's rules adds a few marks and rules to a walk, at its prefix, its target and the
+// holes that those leave. This is more than that, so only merges can go past the limit.
+const limit_per_rule = 8
+
+// A finished layer that's really large shows that the others may be. So a later walk may be this
+// many times as large as the widest, or else it would give up on layers that are much the same.
+const limit_per_widest = 2
+
 // Some paths that are in use at one version, and rules that take them to the present.
 type Layer<S: Key + Copy + Owned> { paths: Branches<S>, targets: Targets<S> }
 
@@ -31,8 +43,7 @@ type Walk<S: Key + Copy + Owned> {
 fn History.all_layers(self, names: Branches<S>) -> List<Layer<S>> {
   claim @has_layers(result, names)
 
-  // A step adds a few marks and rules for each of its own, so only merges can go past this limit.
-  limit = 8 * total_of_rules(@steps, step => step.moves.rule_count())
+  limit = limit_per_rule * total_of_rules(@steps, step => step.moves.rule_count())
   [@present_layer()].list() + @layers_by_halves(names, 0, @steps.size, limit)
 }
 
@@ -57,10 +68,9 @@ fn History.layers_by_halves(
   // allow(deep-input): each call halves the range, so it goes at most 48 levels deep.
   later = @layers_by_halves(names, middle, to, limit)
 
-  // A layer that's really large shows that the others may be, so they get more room.
   widest = later.max_by(layer => layer.size())?.size() else 0
   unsettled = names.difference(paths_of(later))
-  earlier = @layers_by_halves(unsettled, from, middle, max(limit, 2 * widest))
+  earlier = @layers_by_halves(unsettled, from, middle, max(limit, limit_per_widest * widest))
   proof joining_layers(self, names, unsettled, from, middle, to, later, earlier)
   later + earlier
 }

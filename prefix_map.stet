@@ -5,6 +5,10 @@
 
 import ./key_index { KeyIndex }
 
+// With no more keys than this, it's cheaper to turn a path away by comparing it with each of them
+// than by hashing its prefixes.
+const few_keys = 2
+
 pub type PrefixMap<S: Key + Copy + Owned, V: Owned> {
   pub readonly entries: Map<List<S>, V>,
   // This may still list keys that have been dropped.
@@ -99,8 +103,9 @@ pub fn PrefixMap.longest_match(self, path: [S]) -> (Int, read V)? {
     none => has_no_match(@entries, path)
   }
 
-  // A step's area usually has two keys, and is tried on every key of a large map.
-  if @entries.size <= 2 and not @entries.any((key, _) => path.starts_with(key)) { return none }
+  if @entries.size <= few_keys and not @entries.any((key, _) => path.starts_with(key)) {
+    return none
+  }
 
   for size in reverse 0..@index.bound(path) + 1 {
     if @get(path[..size]) is some(value) { return (size, value) }
