@@ -1,48 +1,23 @@
 // Records 1,000 moves that nest folders hundreds deep, checks the tables, and limits each call.
-import renaming { History, Renaming, Rule }
-import tasks
+import renaming { Renaming, Rule }
+import ./checks { check, record, timed }
 
-data Wrong { check: Text }
-data Stopped { check: Text, report: tasks.StopReport }
-
-// The owner asked for about ten seconds. This leaves room for a machine that's slow or busy.
-const limits = tasks.Limits { cpu: :total(20s) }
-
-fn timed<T: Copy + Owned>(name: Str, call: concurrent fn() -> T?) -> T {
-  start = Clock.monotonic()
-  answer = tasks.isolated(limits, f: call) catch tasks.StopReport(report) {
-    fail Stopped { check: name, report }
-  }
-
-  Console.print("{name}: {(Clock.monotonic() - start).ms()} ms")
-  answer else fail Wrong { check: name }
-}
-
-fn check(name: Str, is_right: Bool) {
-  if not is_right { fail Wrong { check: name } }
-}
-
-fn record(moves: [Rule<Text>]) -> History<Text>? {
-  var history = History<Text>.new()
-  for rule in moves {
-    history.add_move(Renaming.of([rule])) catch _ { return none }
-  }
-
-  history
-}
+// Each call should take under ten seconds. This leaves room for a machine that's slow or busy.
+const limit = 20s
 
 // Checks the first and last versions' tables against `rules`, and returns the forwarding table.
 fn follow(name: Str, moves: [Rule<Text>], rules: [Rule<Text>]) -> Renaming<Text> {
-  history = timed("{name}, record", () => record(moves))
+  steps = moves.map(rule => Renaming.of([rule]))
+  history = timed("{name}, record", limit, () => record(steps))
 
-  forward = timed("{name}, forward", () => history.between(0, moves.size) catch _ { none })
+  forward = timed("{name}, forward", limit, () => history.between(0, moves.size) catch _ { none })
   check("{name}, forward", forward.rules() == Set.of(rules))
 
-  back = timed("{name}, back", () => history.between(moves.size, 0) catch _ { none })
+  back = timed("{name}, back", limit, () => history.between(moves.size, 0) catch _ { none })
   turned = rules.map(rule => Rule { from: rule.to, to: rule.from })
   check("{name}, back", back.rules() == Set.of(turned))
 
-  redirects = timed("{name}, forwarding", () => some(history.forwarding()))
+  redirects = timed("{name}, forwarding", limit, () => some(history.forwarding()))
   check("{name}, forwarding", rules.all(rule => {
     redirects.apply(rule.to) == rule.to and redirects.apply(rule.from) != rule.from
   }))

@@ -1,24 +1,7 @@
 // Records long and wide histories, checks their answers, and limits how long each call takes.
 import random
-import renaming { History, Renaming, Rule }
-import tasks
-
-data Wrong { check: Text }
-data Stopped { check: Text, report: tasks.StopReport }
-
-fn timed<T: Copy + Owned>(name: Str, limit: Duration, call: concurrent fn() -> T?) -> T {
-  (start, limits) = (Clock.monotonic(), tasks.Limits { cpu: :total(limit) })
-  answer = tasks.isolated(limits, f: call) catch tasks.StopReport(report) {
-    fail Stopped { check: name, report }
-  }
-
-  Console.print("{name}: {(Clock.monotonic() - start).ms()} ms")
-  answer else fail Wrong { check: name }
-}
-
-fn check(name: Str, is_right: Bool) {
-  if not is_right { fail Wrong { check: name } }
-}
+import renaming { Renaming, Rule }
+import ./checks { check, record, timed }
 
 // Some moves, and the path of each folder at each version.
 data Reorganized { moves: List<Renaming<Text>>, versions: List<List<List<Text>>> }
@@ -45,15 +28,6 @@ fn reorganize(deepest_parent: Int) -> Reorganized {
   }
 
   Reorganized { moves, versions }
-}
-
-fn record(moves: [Renaming<Text>]) -> History<Text>? {
-  var history = History<Text>.new()
-  for step in moves {
-    history.add_move(step) catch _ { return none }
-  }
-
-  history
 }
 
 fn sends(moves: Renaming<Text>, starts: [List<Text>], ends: [List<Text>]) -> Bool {
@@ -106,7 +80,7 @@ fn relocate(places: [List<Text>], count: Size) -> Reorganized {
 }
 
 fn main() {
-  // Ten seconds is what the owner asked for.
+  // A thousand moves in a tree of this size should never keep a caller waiting over ten seconds.
   follow("a shallow tree", reorganize(deepest_parent: 3), 10s)
   follow("a tree that grows deep", reorganize(deepest_parent: 300), 10s)
 

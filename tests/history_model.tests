@@ -1,4 +1,4 @@
-// A slow model of a history, which follows the ticket's words one path at a time.
+// A slow model of a history, which follows README.md's section on histories one path at a time.
 import renaming { History, Renaming, Rule, SharedTarget, TargetTaken, UnusedBranch }
 import ./model { Letter, moved, paths_up_to }
 

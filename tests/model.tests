@@ -1,4 +1,4 @@
-// What the other tests share: a slow model that follows the spec's words, and small inputs.
+// What the other tests share: a slow model that follows SPEC.md's words, and small inputs.
 import renaming { Branches, Conflict, Renaming, Rule }
 
 // With so few segments, generated rules often overlap. A variant has no order, so this also shows
