@@ -100,7 +100,7 @@ These times and sizes were measured with Text segments, on one machine. A slow o
 
 Every merge leaves two old names for what's below it, so a minimal table can be exponentially larger than its series. Ten rounds of lifting `a` and `b` into the root need 2,046 rules. If a series has a small result, `chain` doesn't build such a table on the way. Nor does it multiply a large merge by steps that are then undone, so long as the steps after the merge stay small when they're collapsed by themselves.
 
-**Histories.** A history of 1,000 moves in a shallow tree of 300 folders takes under a quarter of a second to record, and so does each of its longest tables. If the moves nest the folders 300 to 500 deep, that's 2 to 5 seconds (test/deep_nesting.stet), and the forwarding table can take 1.3 GB. Favoring a version goes through the history twice, so it takes up to about twice as long as `forwarding`. Each step looks through all that the history knows, so ten times the moves take a hundred times as long or more. Nothing is kept between calls.
+**Histories.** A history of 1,000 moves in a shallow tree of 300 folders takes under a quarter of a second to record, and so does each of its longest tables. If the moves nest the folders 300 to 500 deep, that's 2 to 5 seconds (slow/deep_nesting.stet), and the forwarding table can take 1.3 GB. Favoring a version goes through the history twice, so it takes up to about twice as long as `forwarding`. Each step looks through all that the history knows, so ten times the moves take a hundred times as long or more. Nothing is kept between calls.
 
 Without merges, no call takes exponential time or memory. With them, a table, a set or a path's names can double with each step, but these stay cheap:
 - Recording never doubles, and nor does going back, whether or not it's refused.
