@@ -3,9 +3,7 @@
 // A branch can have holes in it, and a hole can have branches in it. Without those, a translation
 // couldn't be exact, since a table can move part of a branch and leave the rest.
 
-part proofs/marking
-part proofs/describing
-part proofs/patching
+part proofs/branches
 
 import ./prefix_map { AnyPath, PrefixMap, has_no_match, is_longest_match, parent }
 

@@ -3,7 +3,7 @@
 // Hashing a prefix takes a pass over it. That's cheap while the keys have only a few lengths. If
 // they have many, a tree of their segments finds the longest one in a single pass.
 
-part proofs/indexing
+part proofs/key_index
 
 import ./prefix_map { AnyPath, parent }
 

@@ -20,23 +20,21 @@ part origins
 part rewind
 part splice
 part translate
-part proofs/moving
-part proofs/comparing
+part proofs/between
+part proofs/between_size
+part proofs/chain
+part proofs/forwarding
+part proofs/history
+part proofs/history_paths
+part proofs/invert
+part proofs/layers
+part proofs/moves
 part proofs/origins
-part proofs/composing
-part proofs/translating
-part proofs/inverting
-part proofs/counting
-part proofs/sorting
-part proofs/ruling_out
-part proofs/recording
-part proofs/following
-part proofs/naming
-part proofs/bounding
-part proofs/lasting
-part proofs/routing
-part proofs/redirecting
-part proofs/favoring
+part proofs/renaming
+part proofs/rewind
+part proofs/splice
+part proofs/translate
+part proofs/translate_image
 
 import ./branches
 import ./prefix_map { AnyPath, PrefixMap, has_no_match, is_longest_match, parent }

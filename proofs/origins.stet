@@ -1,4 +1,4 @@
-// Why undoing each rule that could lead to a path finds all of its origins.
+// For origins.stet: why undoing each rule that could lead to a path finds all of its origins.
 
 part of renaming
 
@@ -79,16 +79,4 @@ proof fn every_origin_is_a_candidate<S: Key + Copy + Owned>(
       longest_rule_decides(targets, ancestor, size)
     }
   }
-}
-
-// This is -1 if no key matches.
-spec fn longest_match_size<S: Key, V>(entries: Map<List<S>, V>, path: [S]) -> Int {
-  claim if result < 0 {
-    has_no_match(entries, path)
-  } else {
-    is_longest_match(entries, path, result)
-  }
-
-  if entries.has(path) { return path.size }
-  if path.is_empty() { -1 } else { longest_match_size(entries, parent(path)) }
 }

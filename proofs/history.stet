@@ -1,38 +1,7 @@
-// Why a history's present set is right, and why going back from it gives the earlier ones.
+// For adding a step in history.stet: why the present set stays right, why each step records enough
+// to go back through it, and why nothing that was moved by name is ever ruled out.
 
 part of renaming
-
-spec fn has_reached<S: Key + Copy + Owned>(present: Branches<S>, steps: [Step<S>]) -> Bool {
-  every path: AnyPath<S> {
-    present.contains(path.segments) == is_reached(steps, steps.size, path.segments)
-  }
-}
-
-spec fn are_used<S: Key + Copy + Owned>(used: Branches<S>, steps: [Step<S>], version: Int) -> Bool {
-  every path: AnyPath<S> {
-    used.contains(path.segments) == is_used(steps, version, path.segments)
-  }
-}
-
-spec fn are_reached<S: Key + Copy + Owned>(
-  set: Branches<S>,
-  steps: [Step<S>],
-  version: Int,
-) -> Bool {
-  every path: AnyPath<S> {
-    set.contains(path.segments) == is_reached(steps, version, path.segments)
-  }
-}
-
-// The set has the paths in the step's area that it found in use, and didn't rule out.
-spec fn are_carried<S: Key + Copy + Owned>(set: Branches<S>, steps: [Step<S>], at: Int) -> Bool {
-  0 <= at < steps.size and every path: AnyPath<S> {
-    set.contains(path.segments)
-      == (steps[at].area.contains(path.segments)
-        and is_reached(steps, at, path.segments)
-        and not steps[at].rules_out(path.segments))
-  }
-}
 
 // The step has kept what it found at this path, if going back from the next version can't tell.
 spec fn is_remembered<S: Key + Copy + Owned>(steps: [Step<S>], at: Int, path: [S]) -> Bool {
@@ -49,8 +18,6 @@ spec fn can_rewind_reached<S: Key + Copy + Owned>(steps: [Step<S>]) -> Bool {
     every path: AnyPath<S> { is_remembered(steps, at, path.segments) }
   }
 }
-
-spec fn Step.admits(self, path: [S]) -> Bool { @allowed.contains(path) or not @area.contains(path) }
 
 // If the path's place is reached, the step's record says whether that's by way of this path.
 spec fn is_recorded<S: Key + Copy + Owned>(steps: [Step<S>], at: Int, path: [S]) -> Bool {
@@ -76,18 +43,6 @@ spec fn Step.fits(self, present: Branches<S>, carried: Branches<S>) -> Bool {
       and @dropped.contains(path.segments)
         == (present.contains(path.segments) and @rules_out(path.segments))
   }
-}
-
-proof fn step_keeps_to_area<S: Key + Copy + Owned>(step: Step<S>, path: [S]) {
-  claim step.area.contains(step.moves.moved(path)) == step.area.contains(path)
-  claim if not step.area.contains(path) { step.takes(path, path) }
-
-  if not step.area.contains(path) { only_rules_out_in_area(step.moves, step.area, path) }
-}
-
-proof fn reaching_a_place<S: Key + Copy + Owned>(steps: [Step<S>], at: Int, path: [S]) {
-  require 0 <= at < steps.size, is_reached(steps, at, path), not steps[at].rules_out(path)
-  claim is_reached(steps, at + 1, steps[at].moves.moved(path))
 }
 
 proof fn reached_as_before<S: Key + Copy + Owned>(steps: [Step<S>], step: Step<S>, version: Int) {
@@ -165,16 +120,6 @@ proof fn recorded_as_before<S: Key + Copy + Owned>(steps: [Step<S>], step: Step<
   }
 }
 
-proof fn rewinding_a_path<S: Key + Copy + Owned>(steps: [Step<S>], at: Int, path: [S]) {
-  require can_rewind_used(steps), 0 <= at < steps.size
-  claim is_used(steps, at, path)
-    == (steps[at].admits(path) and is_used(steps, at + 1, steps[at].moves.moved(path)))
-}
-
-proof fn all_start_out_reached<S: Key + Copy + Owned>(steps: [Step<S>]) {
-  claim every path: AnyPath<S> { is_reached(steps, 0, path.segments) }
-}
-
 proof fn remembering_a_step<S: Key + Copy + Owned>(
   steps: [Step<S>],
   step: Step<S>,
@@ -193,73 +138,138 @@ proof fn remembering_a_step<S: Key + Copy + Owned>(
   reached_as_before(steps, step, steps.size)
 }
 
-// Outside its area, a step reaches what it found. Inside, it allows the paths that it carried.
-proof fn carrying_a_path<S: Key + Copy + Owned>(history: History<S>, at: Int, path: [S]) {
-  require 0 <= at < history.steps.size
-
-  spec (steps, step) = (history.steps, history.steps[at])
-  spec is_carried = is_reached(steps, at, path) and not step.rules_out(path)
-  claim is_carried == (step.admits(path) and is_reached(steps, at + 1, step.moves.moved(path)))
-  claim step.area.contains(step.moves.moved(path)) == step.area.contains(path)
-  claim step.area.contains(path) or step.takes(path, path)
-  claim is_remembered(steps, at, path)
-
-  step_keeps_to_area(step, path)
-  if is_carried { reaching_a_place(steps, at, path) }
-}
-
-proof fn rewinding_the_used<S: Key + Copy + Owned>(
+proof fn branches_lie_in_area<S: Key + Copy + Owned>(
   history: History<S>,
-  at: Int,
-  after: Branches<S>,
-  carried: Branches<S>,
+  moves: Renaming<S>,
+  area: Branches<S>,
+  used: Branches<S>,
 ) {
-  require 0 <= at < history.steps.size, are_used(after, history.steps, at + 1)
-
-  spec (steps, step) = (history.steps, history.steps[at])
-
+  require moves.stays_in(area)
   require every path: AnyPath<S> {
-    carried.contains(path.segments)
-      == (step.allowed.contains(path.segments) and after.contains(step.moves.moved(path.segments)))
+    used.contains(path.segments)
+      == (history.present.contains(path.segments) and area.contains(path.segments))
   }
 
-  claim every path: AnyPath<S> {
-    is_used(steps, at, path.segments)
-      == if step.area.contains(path.segments) {
-        carried.contains(path.segments)
-      } else {
-        after.contains(path.segments)
-      }
+  claim every from, _ in moves.targets.entries {
+    history.lacks_branch(moves, from) == has_none_below(used, from)
   } by {
-    rewinding_a_path(steps, at, path.segments)
+    prove every path: AnyPath<S> {
+      if from.is_prefix_of(path.segments) {
+        used.contains(path.segments) == history.uses(history.steps.size, path.segments)
+      }
+    } by {
+      area_has_branch(area, from, path.segments)
+    }
   }
 }
 
-proof fn rewinding_the_reached<S: Key + Copy + Owned>(
-  history: History<S>,
-  at: Int,
-  after: Branches<S>,
-  carried: Branches<S>,
+// Each rule's prefix that had been reached is still in use, and `named` has its present path.
+spec fn keeps_named<S: Key + Copy + Owned>(steps: [Step<S>], named: Map<List<S>, Int>) -> Bool {
+  every at in 0..steps.size {
+    every from, _ in steps[at].moves.targets.entries {
+      if is_reached(steps, at, from) {
+        survives(steps, at, from) and named.has(followed(steps, at, steps.size, from))
+      }
+    }
+  }
+}
+
+// The step takes a path that has this number in `named` to `end`.
+spec fn Step.carries_name(self, named: Map<List<S>, Int>, end: [S], number: Int) -> Bool {
+  any start, given in named { given == number and @moves.moved(start) == end }
+}
+
+// One of the step's rules has a present path as its prefix, and `end` as its target.
+spec fn Step.gives_name(self, present: Branches<S>, end: [S]) -> Bool {
+  any from, to in @moves.targets.entries { to == end and present.contains(from) }
+}
+
+// How one more step changes what becomes of a path.
+proof fn going_one_step_further<S: Key + Copy + Owned>(
+  steps: [Step<S>],
+  step: Step<S>,
+  version: Int,
+  path: [S],
 ) {
-  require 0 <= at < history.steps.size, are_reached(after, history.steps, at + 1)
+  require 0 <= version <= steps.size
 
-  spec (steps, step) = (history.steps, history.steps[at])
+  spec (longer, place) = (steps + [step], followed(steps, version, steps.size, path))
+  claim followed(longer, version, longer.size, path) == step.moves.moved(place)
+  claim survives(longer, version, path)
+    == (survives(steps, version, path) and not step.rules_out(place))
+  claim is_reached(longer, version, path) == is_reached(steps, version, path)
 
-  require every path: AnyPath<S> {
-    carried.contains(path.segments)
-      == (step.allowed.contains(path.segments)
-        and (not step.is_move or after.contains(step.moves.moved(path.segments))))
+  decreases steps.size - version
+
+  if version < steps.size {
+    following_from_the_front(steps, version, steps.size, path)
+    going_one_step_further(steps, step, version + 1, steps[version].moves.moved(path))
+  }
+}
+
+proof fn still_named<S: Key + Copy + Owned>(
+  steps: [Step<S>],
+  step: Step<S>,
+  number: Int,
+  path: [S],
+) {
+  require was_named(steps, number, path), not step.rules_out(path)
+  claim was_named(steps + [step], number, step.moves.moved(path))
+
+  prove every from, _ in steps[number - 1].moves.targets.entries {
+    if is_used(steps, number - 1, from) and followed(steps, number - 1, steps.size, from) == path {
+      is_used(steps + [step], number - 1, from)
+        and followed(steps + [step], number - 1, steps.size + 1, from) == step.moves.moved(path)
+    }
+  } by {
+    going_one_step_further(steps, step, number - 1, from)
+  }
+}
+
+proof fn naming_after_a_step<S: Key + Copy + Owned>(
+  steps: [Step<S>],
+  step: Step<S>,
+  present: Branches<S>,
+  before: Map<List<S>, Int>,
+  after: Map<List<S>, Int>,
+) {
+  require has_reached(present, steps), keeps_named(steps, before)
+  require every path, number in before {
+    was_named(steps, number, path)
+      and not step.rules_out(path)
+      and after.has(step.moves.moved(path))
   }
 
-  claim are_carried(carried, steps, at) and step.area.covers(step.dropped)
-  claim every path: AnyPath<S> {
-    is_reached(steps, at, path.segments)
-      == if step.area.contains(path.segments) {
-        carried.contains(path.segments) or step.dropped.contains(path.segments)
-      } else {
-        after.contains(path.segments)
-      }
+  require every from, to in step.moves.targets.entries {
+    after.has(to) or not present.contains(from)
+  }
+
+  require every end, number in after {
+    step.carries_name(before, end, number)
+      or (number == steps.size + 1 and step.gives_name(present, end))
+  }
+
+  claim every path, number in after { was_named(steps + [step], number, path) }
+  claim keeps_named(steps + [step], after)
+
+  longer = steps + [step]
+  prove every path, number in before { was_named(longer, number, step.moves.moved(path)) } by {
+    still_named(steps, step, number, path)
+  }
+
+  prove every from, to in step.moves.targets.entries {
+    if present.contains(from) { was_named(longer, longer.size, to) }
   } by {
-    carrying_a_path(history, at, path.segments)
+    going_one_step_further(steps, step, steps.size, from)
+  }
+
+  prove every at in 0..longer.size {
+    every from, _ in longer[at].moves.targets.entries {
+      if is_reached(longer, at, from) {
+        survives(longer, at, from) and after.has(followed(longer, at, longer.size, from))
+      }
+    }
+  } by {
+    going_one_step_further(steps, step, at, from)
   }
 }

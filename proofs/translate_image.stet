@@ -1,50 +1,7 @@
-// Why the count that `image` keeps for a place is the number of the set's paths that end up there.
+// For `image` in translate.stet: why the count that it keeps for a place is the number of the set's
+// paths that end up there.
 
 part of renaming
-
-spec fn as_paths<S: Key + Copy + Owned>(cuts: [Cut<S>]) -> [AnyPath<S>] {
-  claim result.size == cuts.size and every i in 0..cuts.size { result[i].segments == cuts[i].path }
-
-  cuts.map(cut => AnyPath { segments: cut.path })
-}
-
-// Each cut says truly whether the set has it, and its parent.
-spec fn describe_set<S: Key + Copy + Owned>(cuts: [Cut<S>], set: Branches<S>) -> Bool {
-  every cut in cuts {
-    cut.is_in == set.contains(cut.path)
-      and cut.is_parent_in == branches.parent_marked(set.marks.entries, cut.path)
-  }
-}
-
-spec fn lists_cuts<S: Key + Copy + Owned>(
-  moves: Renaming<S>,
-  set: Branches<S>,
-  cuts: [AnyPath<S>],
-) -> Bool {
-  cuts.all_distinct(cut => cut)
-    and every path: AnyPath<S> { cuts.has(path) == is_cut(moves, set, path.segments) }
-}
-
-// The path is in the set, and ends up at `end`.
-spec fn arrives<S: Key + Copy + Owned>(
-  moves: Renaming<S>,
-  set: Branches<S>,
-  path: AnyPath<S>,
-  end: [S],
-) -> Bool {
-  set.contains(path.segments) and moves.moved(path.segments) == end
-}
-
-// The path would arrive at `end` if it followed its parent.
-spec fn would_arrive<S: Key + Copy + Owned>(
-  moves: Renaming<S>,
-  set: Branches<S>,
-  path: AnyPath<S>,
-  end: [S],
-) -> Bool {
-  branches.parent_marked(set.marks.entries, path.segments)
-    and inherited(moves.targets.entries, path.segments) == end
-}
 
 spec fn change_at<S: Key + Copy + Owned>(
   moves: Renaming<S>,

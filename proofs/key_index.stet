@@ -1,4 +1,5 @@
-// Why a tree keeps its keys as it grows, and why a search of it can stop at the first gap.
+// For key_index.stet: why a tree keeps its keys as it grows, and why a search of it can stop at the
+// first gap.
 
 part of key_index
 

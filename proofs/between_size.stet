@@ -1,4 +1,4 @@
-// Why a table between two versions is small, if there are no merges.
+// For between.stet: why a table between two versions is small, if there are no merges.
 //
 // A path that no rule ever names keeps its parent at every version, so it never needs a rule. The
 // others never meet, so there's at most one of them for each of the steps' rules.
@@ -40,21 +40,6 @@ proof fn same_present_path<S: Key + Copy + Owned>(steps: [Step<S>], from: Int, t
   if to > from {
     same_present_path(steps, from, to - 1, path)
     following_from_the_front(steps, to - 1, steps.size, followed(steps, from, to - 1, path))
-  }
-}
-
-proof fn ruled_out_with_parent<S: Key + Copy + Owned>(moves: Renaming<S>, path: [S]) {
-  require not path.is_empty(), not moves.targets.entries.has(path), moves.rules_out(parent(path))
-  claim moves.rules_out(path)
-
-  // Either it lands on a target, whose rule can't have carried it, or it has its parent's owner.
-  (targets, end) = (moves.targets.entries, moves.moved(path))
-  if any _, to in targets { to == end } {
-    prove every from, to in targets {
-      if to == end { not moves.carries(from, path) }
-    } by {
-      if moves.carries(from, path) { longest_rule_decides(targets, path, from.size) }
-    }
   }
 }
 
@@ -103,33 +88,6 @@ proof fn parent_survives<S: Key + Copy + Owned>(steps: [Step<S>], version: Int, 
   unnamed_through_a_step(steps, version, path)
   end = steps[version].moves.moved(path)
   parent_survives(steps, version + 1, end)
-}
-
-// A path in use comes from one that's in use at any earlier version.
-proof fn coming_from_somewhere<S: Key + Copy + Owned>(
-  steps: [Step<S>],
-  from: Int,
-  to: Int,
-  end: [S],
-) {
-  require 0 <= from <= to <= steps.size, is_used(steps, to, end)
-  claim any start: AnyPath<S> {
-    is_used(steps, from, start.segments) and followed(steps, from, to, start.segments) == end
-  }
-
-  decreases to
-
-  if to == from { return }
-
-  prove every path: AnyPath<S> {
-    if steps[to - 1].takes(path.segments, end) and is_reached(steps, to - 1, path.segments) {
-      any start: AnyPath<S> {
-        is_used(steps, from, start.segments) and followed(steps, from, to, start.segments) == end
-      }
-    }
-  } by {
-    coming_from_somewhere(steps, from, to - 1, path.segments)
-  }
 }
 
 proof fn parent_is_used<S: Key + Copy + Owned>(steps: [Step<S>], version: Int, path: [S]) {
@@ -221,23 +179,6 @@ proof fn bounding_a_forward_table<S: Key + Copy + Owned>(
   }
 
   if history.has_no_merges() { few_paths_are_named(history, earlier, forward) }
-}
-
-// The rules take each path in use at the earlier version back from its place at the later one, and
-// name no other.
-spec fn leads_back<S: Key + Copy + Owned>(
-  targets: Map<List<S>, List<S>>,
-  steps: [Step<S>],
-  earlier: Int,
-  later: Int,
-) -> Bool {
-  0 <= earlier <= later <= steps.size
-    and (every key, _ in targets { is_used(steps, later, key) })
-    and every path: AnyPath<S> {
-      if is_used(steps, earlier, path.segments) {
-        moved(targets, followed(steps, earlier, later, path.segments)) == path.segments
-      }
-    }
 }
 
 proof fn unnamed_comes_back_with_parent<S: Key + Copy + Owned>(

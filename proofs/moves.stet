@@ -1,63 +1,64 @@
-// Why a step keeps to its area, and why the paths that a move doesn't rule out never meet.
+// For moves.stet: why a move is refused for an unused branch just when it should be, what it rules
+// out, and why the paths that it doesn't rule out never meet.
 
 part of renaming
 
-// The area has every rule's prefix and target, and no holes. No path enters it or leaves it, and
-// the others stay where they are.
-spec fn Renaming.stays_in(self, area: Branches<S>) -> Bool {
-  area.has_no_holes()
-    and (every from, to in @targets.entries { area.contains(from) and area.contains(to) })
-    and every path: AnyPath<S> {
-      if area.contains(path.segments) {
-        area.contains(@moved(path.segments))
-      } else {
-        @moved(path.segments) == path.segments
-      }
-    }
+spec fn has_none_below<S: Key + Copy + Owned>(set: Branches<S>, prefix: [S]) -> Bool {
+  every path: AnyPath<S> {
+    not (prefix.is_prefix_of(path.segments) and set.contains(path.segments))
+  }
 }
 
-proof fn stays_on_path<S: Key + Copy + Owned>(
+// `above` has each rule's prefix that `root` starts with, and that's shorter than `limit`.
+spec fn Renaming.lists_rules_above(self, above: Set<List<S>>, root: [S], limit: Int) -> Bool {
+  limit <= root.size and every size in 0..limit {
+    not @targets.entries.has(root[..size]) or above.has(root[..size])
+  }
+}
+
+spec fn Renaming.lists_rules_above_roots(self, above: Set<List<S>>, set: Branches<S>) -> Bool {
+  every root: AnyPath<S> {
+    if set.has_branch_at(root.segments) {
+      @lists_rules_above(above, root.segments, root.segments.size)
+    }
+  }
+}
+
+// Going up from one of the set's paths leads to the prefix, or to a root below it.
+proof fn climbing_to_a_root<S: Key + Copy + Owned>(
   moves: Renaming<S>,
-  marks: Map<List<S>, Bool>,
+  set: Branches<S>,
+  above: Set<List<S>>,
+  prefix: [S],
   path: [S],
 ) {
-  require every _, is_in in marks { is_in }
-  require every from, to in moves.targets.entries { marks.has(from) and marks.has(to) }
-  claim moves.moved(path) == path
-    or (branches.marked(marks, path) and branches.marked(marks, moves.moved(path)))
-
-  if not path.is_empty() { stays_on_path(moves, marks, parent(path)) }
-}
-
-proof fn area_is_closed<S: Key + Copy + Owned>(
-  moves: Renaming<S>,
-  marks: Map<List<S>, Bool>,
-  area: Branches<S>,
-) {
-  require every _, is_in in marks { is_in }
-  require every from, to in moves.targets.entries { marks.has(from) and marks.has(to) }
-  require every path: AnyPath<S> {
-    area.contains(path.segments) == branches.marked(marks, path.segments)
-  }
-
-  claim moves.stays_in(area)
-
-  prove every path: AnyPath<S> {
-    moves.moved(path.segments) == path.segments
-      or (area.contains(path.segments) and area.contains(moves.moved(path.segments)))
-  } by {
-    stays_on_path(moves, marks, path.segments)
-    end = AnyPath { segments: moves.moved(path.segments) }
-    prove area.contains(end.segments) == branches.marked(marks, end.segments)
-  }
-}
-
-proof fn area_has_branch<S: Key + Copy + Owned>(area: Branches<S>, root: [S], path: [S]) {
-  require area.has_no_holes(), area.contains(root), root.is_prefix_of(path)
-  claim area.contains(path)
+  require moves.lists_rules_above_roots(above, set), moves.targets.entries.has(prefix)
+  require prefix.is_prefix_of(path), set.contains(path)
+  claim set.contains(prefix) or above.has(prefix)
   decreases path.size
 
-  if root.size < path.size { area_has_branch(area, root, parent(path)) }
+  if path.size == prefix.size { return }
+  if not set.has_branch_at(AnyPath { segments: path }.segments) {
+    climbing_to_a_root(moves, set, above, prefix, parent(path))
+  }
+}
+
+proof fn finding_a_root<S: Key + Copy + Owned>(
+  moves: Renaming<S>,
+  set: Branches<S>,
+  above: Set<List<S>>,
+  prefix: [S],
+) {
+  require moves.lists_rules_above_roots(above, set), moves.targets.entries.has(prefix)
+  claim set.contains(prefix) != has_none_below(set, prefix) or above.has(prefix)
+
+  prove every path: AnyPath<S> {
+    if prefix.is_prefix_of(path.segments) and set.contains(path.segments) {
+      set.contains(prefix) or above.has(prefix)
+    }
+  } by {
+    climbing_to_a_root(moves, set, above, prefix, path.segments)
+  }
 }
 
 proof fn only_rules_out_in_area<S: Key + Copy + Owned>(
@@ -153,5 +154,20 @@ proof fn spared_paths_never_meet<S: Key + Copy + Owned>(
 
   prove every from, _ in moves.targets.entries { not moves.rules_out(from) } by {
     ruled_out_unless_taken_back(moves, back, from)
+  }
+}
+
+proof fn ruled_out_with_parent<S: Key + Copy + Owned>(moves: Renaming<S>, path: [S]) {
+  require not path.is_empty(), not moves.targets.entries.has(path), moves.rules_out(parent(path))
+  claim moves.rules_out(path)
+
+  // Either it lands on a target, whose rule can't have carried it, or it has its parent's owner.
+  (targets, end) = (moves.targets.entries, moves.moved(path))
+  if any _, to in targets { to == end } {
+    prove every from, to in targets {
+      if to == end { not moves.carries(from, path) }
+    } by {
+      if moves.carries(from, path) { longest_rule_decides(targets, path, from.size) }
+    }
   }
 }

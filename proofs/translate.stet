@@ -1,9 +1,54 @@
-// Why a translated set has exactly the right paths.
+// For translate.stet: why `preimage` and `image_apart` give exactly the right paths, and what their
+// cuts are.
 
 part of renaming
 
 spec fn is_cut<S: Key + Copy + Owned>(moves: Renaming<S>, set: Branches<S>, path: [S]) -> Bool {
   moves.targets.entries.has(path) or set.marks.entries.has(path)
+}
+
+spec fn as_paths<S: Key + Copy + Owned>(cuts: [Cut<S>]) -> [AnyPath<S>] {
+  claim result.size == cuts.size and every i in 0..cuts.size { result[i].segments == cuts[i].path }
+
+  cuts.map(cut => AnyPath { segments: cut.path })
+}
+
+// Each cut says truly whether the set has it, and its parent.
+spec fn describe_set<S: Key + Copy + Owned>(cuts: [Cut<S>], set: Branches<S>) -> Bool {
+  every cut in cuts {
+    cut.is_in == set.contains(cut.path)
+      and cut.is_parent_in == branches.parent_marked(set.marks.entries, cut.path)
+  }
+}
+
+spec fn lists_cuts<S: Key + Copy + Owned>(
+  moves: Renaming<S>,
+  set: Branches<S>,
+  cuts: [AnyPath<S>],
+) -> Bool {
+  cuts.all_distinct(cut => cut)
+    and every path: AnyPath<S> { cuts.has(path) == is_cut(moves, set, path.segments) }
+}
+
+// The path is in the set, and ends up at `end`.
+spec fn arrives<S: Key + Copy + Owned>(
+  moves: Renaming<S>,
+  set: Branches<S>,
+  path: AnyPath<S>,
+  end: [S],
+) -> Bool {
+  set.contains(path.segments) and moves.moved(path.segments) == end
+}
+
+// The path would arrive at `end` if it followed its parent.
+spec fn would_arrive<S: Key + Copy + Owned>(
+  moves: Renaming<S>,
+  set: Branches<S>,
+  path: AnyPath<S>,
+  end: [S],
+) -> Bool {
+  branches.parent_marked(set.marks.entries, path.segments)
+    and inherited(moves.targets.entries, path.segments) == end
 }
 
 // Each mark says whether its own path is allowed, and ends up in the set.

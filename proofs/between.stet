@@ -1,25 +1,50 @@
-// Why a table between two versions needn't know what later moves have ruled out.
+// For between.stet: why its tables lead from one version to another, though they're built without
+// knowing what later moves have ruled out.
 //
 // A path that's ruled out was never moved by name, so it went along with its parent at every step.
 // It needs no rule, and isn't where two pieces first meet.
 
 part of renaming
 
-// The path had been reached, but some step rules it out.
-spec fn History.is_ruled_out_later(self, version: Int, path: [S]) -> Bool {
-  is_reached(@steps, version, path) and not survives(@steps, version, path)
-}
-
-// The step found the path in use, and didn't rule it out.
-spec fn History.carries(self, at: Int, path: [S]) -> Bool {
-  0 <= at < @steps.size and is_reached(@steps, at, path) and not @steps[at].rules_out(path)
-}
-
-proof fn reached_from_somewhere<S: Key + Copy + Owned>(history: History<S>, at: Int, end: [S]) {
-  require 0 <= at < history.steps.size, is_reached(history.steps, at + 1, end)
-  claim any path: AnyPath<S> {
-    history.carries(at, path.segments) and history.steps[at].moves.moved(path.segments) == end
+// The rules take each path in use at one version to its place at a later one, and name no other.
+spec fn leads_between<S: Key + Copy + Owned>(
+  targets: Map<List<S>, List<S>>,
+  steps: [Step<S>],
+  from: Int,
+  to: Int,
+) -> Bool {
+  (every key, _ in targets { is_used(steps, from, key) }) and every path: AnyPath<S> {
+    if is_used(steps, from, path.segments) {
+      moved(targets, path.segments) == followed(steps, from, to, path.segments)
+    }
   }
+}
+
+// The rules take each path in use at the earlier version back from its place at the later one, and
+// name no other.
+spec fn leads_back<S: Key + Copy + Owned>(
+  targets: Map<List<S>, List<S>>,
+  steps: [Step<S>],
+  earlier: Int,
+  later: Int,
+) -> Bool {
+  0 <= earlier <= later <= steps.size
+    and (every key, _ in targets { is_used(steps, later, key) })
+    and every path: AnyPath<S> {
+      if is_used(steps, earlier, path.segments) {
+        moved(targets, followed(steps, earlier, later, path.segments)) == path.segments
+      }
+    }
+}
+
+proof fn no_rules_lead_nowhere<S: Key + Copy + Owned>(
+  targets: Map<List<S>, List<S>>,
+  steps: [Step<S>],
+  version: Int,
+) {
+  require targets.is_empty()
+  claim leads_between(targets, steps, version, version)
+  claim if 0 <= version <= steps.size { leads_back(targets, steps, version, version) }
 }
 
 proof fn carried_with_its_parent<S: Key + Copy + Owned>(history: History<S>, at: Int, path: [S]) {
@@ -357,4 +382,17 @@ proof fn meeting_in_use<S: Key + Copy + Owned>(
   colliding_in_use(history, at, found)
   tracing_back(history.steps, earlier, at, back, found.first)
   tracing_back(history.steps, earlier, at, back, found.second)
+}
+
+proof fn only_merges_meet<S: Key + Copy + Owned>(
+  history: History<S>,
+  version: Int,
+  found: Meeting<S>,
+) {
+  require history.shows(found, version)
+  claim not history.steps[found.step - 1].is_move
+
+  (steps, at) = (history.steps, found.step - 1)
+  staying_in_use(steps, version, at, found.first)
+  staying_in_use(steps, version, at, found.second)
 }

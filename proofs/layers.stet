@@ -1,4 +1,5 @@
-// Why a walk back that only takes some routes through the merges still finds each name's holder.
+// For layers.stet: why a walk back that only takes some routes through the merges still finds each
+// name's holder.
 
 part of renaming
 
@@ -426,4 +427,9 @@ proof fn joining_layers<S: Key + Copy + Owned>(
   }
 
   claim history.are_layers(later + earlier, names, from, to)
+}
+
+// There's a layer for each version, from the present back, and the present's has all its paths.
+spec fn History.has_layers(self, layers: [Layer<S>], names: Branches<S>) -> Bool {
+  @are_layers(layers, names, 0, @steps.size + 1) and are_used(layers[0].paths, @steps, @steps.size)
 }

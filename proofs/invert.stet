@@ -1,4 +1,4 @@
-// Why a table that passes both checks for a collision is undone by its inverse.
+// For invert.stet: why a table that passes both checks for a collision is undone by its inverse.
 
 part of renaming
 

@@ -1,77 +1,6 @@
-// Why going back through a history finds the names that a path has had, and the tables between its
-// versions.
+// For splice.stet: why a step can be put in front of a table by changing only its area's rules.
 
 part of renaming
-
-proof fn following_from_the_front<S: Key + Copy + Owned>(
-  steps: [Step<S>],
-  at: Int,
-  to: Int,
-  path: [S],
-) {
-  require 0 <= at < to <= steps.size
-  claim followed(steps, at, to, path) == followed(steps, at + 1, to, steps[at].moves.moved(path))
-  decreases to
-
-  if to > at + 1 { following_from_the_front(steps, at, to - 1, path) }
-}
-
-proof fn staying_in_use<S: Key + Copy + Owned>(steps: [Step<S>], from: Int, to: Int, path: [S]) {
-  require 0 <= from <= to <= steps.size, is_used(steps, from, path)
-  claim is_used(steps, to, followed(steps, from, to, path))
-  decreases to
-
-  if to > from { staying_in_use(steps, from, to - 1, path) }
-}
-
-proof fn only_used_paths_have_names<S: Key + Copy + Owned>(history: History<S>, path: [S]) {
-  claim history.present.contains(path) == history.uses(history.steps.size, path)
-  claim every version in 0..=history.steps.size {
-    every name: AnyPath<S> {
-      if history.held(path, version, name.segments) { history.uses(history.steps.size, path) }
-    }
-  }
-
-  prove every version in 0..=history.steps.size {
-    every name: AnyPath<S> {
-      if history.held(path, version, name.segments) { history.uses(history.steps.size, path) }
-    }
-  } by {
-    staying_in_use(history.steps, version, history.steps.size, name.segments)
-  }
-}
-
-spec fn History.are_holders(self, names: Set<List<S>>, path: [S], version: Int) -> Bool {
-  every name: AnyPath<S> {
-    names.has(name.segments) == @held(path, version, name.segments)
-  }
-}
-
-spec fn Step.are_admitted_origins(self, starts: Set<List<S>>, ends: Set<List<S>>) -> Bool {
-  every start: AnyPath<S> {
-    starts.has(start.segments)
-      == (@admits(start.segments) and ends.has(@moves.moved(start.segments)))
-  }
-}
-
-proof fn rewinding_holders<S: Key + Copy + Owned>(
-  history: History<S>,
-  path: [S],
-  at: Int,
-  ends: Set<List<S>>,
-  starts: Set<List<S>>,
-) {
-  require 0 <= at < history.steps.size, history.are_holders(ends, path, at + 1)
-  require history.steps[at].are_admitted_origins(starts, ends)
-  claim history.are_holders(starts, path, at)
-
-  prove every name: AnyPath<S> {
-    starts.has(name.segments) == history.held(path, at, name.segments)
-  } by {
-    rewinding_a_path(history.steps, at, name.segments)
-    following_from_the_front(history.steps, at, history.steps.size, name.segments)
-  }
-}
 
 // Only the set's paths have rules.
 spec fn has_rules_in<S: Key + Copy + Owned>(
@@ -195,41 +124,4 @@ proof fn putting_before<S: Key + Copy + Owned>(
     splice_moves_path(before, area, paths, fresh, spliced, path.segments)
     dropping_on_path(spliced, after, path.segments)
   }
-}
-
-// The rules take each path in use at one version to its place at a later one, and name no other.
-spec fn leads_between<S: Key + Copy + Owned>(
-  targets: Map<List<S>, List<S>>,
-  steps: [Step<S>],
-  from: Int,
-  to: Int,
-) -> Bool {
-  (every key, _ in targets { is_used(steps, from, key) }) and every path: AnyPath<S> {
-    if is_used(steps, from, path.segments) {
-      moved(targets, path.segments) == followed(steps, from, to, path.segments)
-    }
-  }
-}
-
-proof fn no_rules_lead_nowhere<S: Key + Copy + Owned>(
-  targets: Map<List<S>, List<S>>,
-  steps: [Step<S>],
-  version: Int,
-) {
-  require targets.is_empty()
-  claim leads_between(targets, steps, version, version)
-  claim if 0 <= version <= steps.size { leads_back(targets, steps, version, version) }
-}
-
-proof fn only_merges_meet<S: Key + Copy + Owned>(
-  history: History<S>,
-  version: Int,
-  found: Meeting<S>,
-) {
-  require history.shows(found, version)
-  claim not history.steps[found.step - 1].is_move
-
-  (steps, at) = (history.steps, found.step - 1)
-  staying_in_use(steps, version, at, found.first)
-  staying_in_use(steps, version, at, found.second)
 }
