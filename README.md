@@ -1,9 +1,64 @@
 # renaming
-Tables that move whole branches of a path space, such as folders, module names or topics. A series of reorganizations collapses into one minimal table, which can be compared, inverted, and asked what's behind a new path. A history follows a tree through its moves, and knows which paths could have been in use.
+Folders, module names and topic trees get reorganized again and again, and each time leaves more forwarding rules behind. This Stet package takes those reorganizations and works out one small table that sends every old path straight to its new place. It can also compare tables, undo them, and find the old paths behind a new one.
 
-A path is a list of segments, of any type that can be a Map's key. A rule replaces one leading run of segments by another. The longest rule that matches decides, and a path that no rule matches stays where it is.
+A *path* is a list of segments, of any type that can be a Map's key. A *rule* such as `wiki -> docs` replaces one leading run of segments by another, so it moves a whole *branch*, which is a path and all that's below it. A *table* is a set of rules. The longest rule that matches a path decides where it goes, and a path that no rule matches stays where it is.
 
-Add the package with `stet add DIR local/renaming`, where DIR is this folder.
+## A history, or plain tables?
+**Use a history (`History`) when one real tree has changed over time,** and you want its redirects, or to go back to an earlier version. A history keeps track of which names were free and which were given up. So it never redirects a path that's in use now, it makes no rules for paths that can't have existed, and it can undo its moves.
+
+**Use plain tables (`Renaming`) when you just have rules,** and want to apply, combine, compare or invert them. A plain table assumes that every path may exist. So if `docs` is moved away and later used again, a collapsed series of tables still moves `docs`, which would be wrong for a redirect.
+
+Each step of a history is a plain table, and so is each table that it gives you.
+
+## From reorganizations to redirects
+Add the package to your project with `stet add DIR local/renaming`, where DIR is this folder. Then record each reorganization in order. Use `add_move` if its target was free, and `add_merge` if something may already have been there.
+
+```stet
+import local/renaming { History, Renaming, Rule }
+
+fn path(text: Str) -> List<Text> { text.split('/').map(segment => copy segment) }
+
+fn step(from: Str, to: Str) -> Renaming<Text> {
+  Renaming.of([Rule { from: path(from), to: path(to) }])
+}
+
+fn main() {
+  var history = History<Text>.new()
+  history.add_move(step("wiki", "docs"))
+  history.add_move(step("docs/api", "reference"))
+  history.add_merge(step("news", "blog"))  // There was already a blog.
+
+  redirects = history.forwarding()
+  for rule in redirects.sorted_rules() {
+    Console.print("/{rule.from.join("/")} -> /{rule.to.join("/")}")
+  }
+
+  Console.print("/wiki/api/list is now /{redirects.apply(path("wiki/api/list")).join("/")}")
+}
+```
+It prints:
+```text
+/docs/api -> /reference
+/news -> /blog
+/wiki -> /docs
+/wiki/api -> /reference
+/wiki/api/list is now /reference/list
+```
+Each old link takes one hop, however often its page has moved. If you give the rules to a web server, it has to use the longest prefix that matches, by whole segments. A table can have a rule such as `docs/v1 -> docs/v1`, which holds a branch in place under a shorter rule, and means that those paths aren't redirected.
+
+This example is demo/redirects.stet. Read the next section before you publish a site's redirects.
+
+## Limits that can break links
+- **A history doesn't know which paths really exist.** It counts a path as "in use" if it *could* exist, given the steps. So when a name is used again, old links below it aren't redirected, even if the new holder has no such path. After the moves `docs/api -> api`, `docs -> archive` and `wiki -> docs`, the only redirect is `wiki -> docs`. Links to `docs/api` break, because the wiki could have had an `api`. Publishing version 0 with `forwarding_favoring(0)` doesn't change that. `between(0, 3)` does say where the old paths went.
+- **A folder that's lifted into its parent gets no redirect.** After `docs/v1 -> docs`, the path `docs/v1` is still in use, since there could have been a `docs/v1/v1`. To get redirects, move its children by name, as in one move with `docs/v1/api -> docs/api` and `docs/v1/faq -> docs/faq`.
+- **No step says that a vacated name was made anew.** After the move `current -> v1`, the history can't be told that someone made a new `current`. `forwarding` goes on sending it to `v1`, which hides it. The move `current -> v2` is refused with `UnusedBranch`. As a merge it's accepted, but it moves nothing, and adds no redirect.
+- **The table that undoes a move can be refused as a move.** After one move with `docs -> archive` and `docs/api -> docs/api`, `between(1, 0)` is `archive -> docs`. `add_move` refuses that with `TargetTaken`, because it would rule out `docs/api`, which step 1 moved by name. `add_merge` accepts it, and it does undo the move.
+- **An implied rule doesn't count as moving a path by name.** A table only keeps the rules that it needs, so `a/x -> b/x` beside `a -> b` is dropped, and doesn't protect `a/x`. The move `c -> b/x` is then accepted, and `a/x` is taken never to have existed. Its old links lead to what was `c`.
+
+A few inputs also take a lot of time or memory, and "Size and speed" below lists them.
+
+## Tables
+This example joins two tables, and asks the result some questions.
 
 ```stet
 import local/renaming { Branches, Renaming, Rule }
@@ -21,9 +76,8 @@ fn main() {
   Console.print(back.apply(["tests", "io"]).join("/"))  // src/tests/io
 }
 ```
-demo/main.stet is a longer example, with a site's redirects.
+demo/main.stet is a longer example with plain tables.
 
-## Tables
 | Call | What it does |
 |-|-|
 | `Renaming.of(rules)` | Makes a table whose rules take effect together, so `a -> b` with `b -> a` is a swap. Fails with a `Conflict` if a prefix has two targets. |
@@ -44,7 +98,7 @@ To save a table, keep its `sorted_rules()`, and load them with `Renaming.of`.
 An inverse undoes its table. The table undoes the inverse too, unless it leaves a place that nothing reaches, as `docs -> docs/v1` does.
 
 ## Sets of branches
-A branch is a path and all that's below it. A table can move part of a branch, so a set's branches can have holes, and those can have branches.
+A `Branches` is a set of paths that's made of whole branches. A table can move part of a branch, so a set's branches can have holes, and those can have branches.
 
 | Call | What it does |
 |-|-|
@@ -55,7 +109,7 @@ A branch is a path and all that's below it. A table can move part of a branch, s
 | `s.union(other)`, `s.intersection(other)`, `s.difference(other)`, `s.complement()` | Makes another set. |
 
 ## Histories
-A history starts at version 0, with every path in use. Each table that's added is a step, and step 1 makes version 1. A path is in use at the next version if one in use ends up there.
+A history starts at version 0, with every path in use. Each table that's added is a step, and step 1 makes version 1. A path is in use at the next version if one in use ends up there. Whatever is at a path is that name's *holder*.
 
 ```stet
 import local/renaming { History, Renaming, Rule }
@@ -120,7 +174,9 @@ Without merges, no call takes exponential time or memory. With them, a table, a 
 
 Where the list above doesn't rule out doubling, a small answer has no limit on its time or memory. For example, `in_use` builds the set of every version on its way back from the present.
 
-## What's proved
+## What's proved, and what's only tested
+Stet's prover checks each of these statements for every input, and not just for the ones that a test tries. The last part says where the proofs stop.
+
 **Tables**
 - A table sends each path where the longest of its given rules says, and leaves the others alone. Rules are refused exactly when a prefix has two targets. The `Conflict` then holds the earliest rule that contradicts one before it, and that one's target.
 - A composed table, or a collapsed series, sends every path exactly where its parts would in turn.
@@ -138,9 +194,9 @@ Where the list above doesn't rule out doubling, a small answer has no limit on i
 
 **Histories**
 
-These rules are about paths "in use", which are all that *could* exist, given the steps. After `docs/v1 -> docs`, the path `docs/v1` is still in use, since there could have been a `docs/v1/v1`. So neither forwarding table redirects its old links.
+These rules are about the paths "in use", and not about those that really exist. "Limits that can break links" says where that matters.
 
-- A step is added as it was given, and a refused move changes nothing. A move is refused exactly when one of the three reasons applies, for the first that does, and with a true example. Nothing that was moved by name is ever ruled out. Only a step's minimal rules count for that, so `a/x -> b/x` beside `a -> b` doesn't protect `a/x`.
+- A step is added as it was given, and a refused move changes nothing. A move is refused exactly when one of the three reasons applies, for the first that does, and with a true example. Nothing that was moved by name is ever ruled out. Only a step's minimal rules count for that.
 - `in_use` has exactly the paths that come from a path of version 0 which no step rules out. It, `between` and `forwarding_favoring` fail with `NoSuchVersion` exactly when a version doesn't exist.
 - Forward, `between` sends each path in use exactly where the steps take it. Backward, it takes each one back, or else it's refused with two paths in use that do first meet at that step. Either way, a path in use goes to one that's in use.
 - A history without merges can always be undone, and no table between its versions has more rules than all its steps together.
@@ -159,4 +215,6 @@ These rules are about paths "in use", which are all that *could* exist, given th
 - The failures' messages and the numbers in a `NoSuchVersion` are only tested. So is what "Size and speed" says of growth, such as that a history without merges is never exponential. The times in that section are only measured.
 - The tests limit time and memory only loosely, and don't run the costly cases above.
 
-The tests also compare the operations with a slow model, on generated tables, sets and histories, and try some on every small one.
+The tests also compare the operations with a slow model, on generated tables, sets and histories, and try some on every small one. They check the examples in "Limits that can break links" too.
+
+To run the proofs and the tests, use `stet prove` and `stet test --scripts`. NOTES.md lists the rules that any change has to keep.

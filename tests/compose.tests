@@ -14,7 +14,7 @@ test "a later move of a sub-branch reaches back to its old name" {
     == [rule("lib/tests", "tests"), rule("src", "lib"), rule("src/tests", "tests")]
 }
 
-test "the README's example gives the answers in its comments" {
+test "the README's example of tables gives the answers in its comments" {
   both = table_of([("src", "lib")]).then(table_of([("lib/tests", "tests")]))
   expect both.apply(path("src/tests/io")) == path("tests/io")
   expect both.origins(path("tests/io")) == paths(["src/tests/io", "lib/tests/io", "tests/io"])

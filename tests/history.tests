@@ -7,7 +7,7 @@ test "a new history has every path in use" {
   expect history.version() == 0 and history.in_use(0) == Branches.everything()
 }
 
-test "the README's example gives the answers in its comments" {
+test "the README's example of a history gives the answers in its comments" {
   history = history_of([("src", "lib"), ("lib/tests", "tests")])
   expect history.between(2, 0).apply(path("tests/io")) == path("src/tests/io")
   expect history.forwarding().apply(path("lib/tests/io")) == path("tests/io")
