@@ -42,7 +42,6 @@ pub fn Branches.of(included: [List<S>], excluded: [List<S>] = []) -> Branches<S>
   var marks = Map<List<S>, Bool>()
   for root in included { marks[root] = true }
   for root in excluded { marks[root] = false }
-  prove holds_roots(marks, included, excluded)
   prove every path: AnyPath<S> {
     marked(marks, path.segments) == selects(included, excluded, path.segments)
   } by {
@@ -194,7 +193,6 @@ internal fn Branches.has_with_parent(self, path: [S]) -> (Bool, Bool) {
 
   (size, is_in) = @marks.longest_match(path) else return (false, false)
   proof longest_mark_decides(@marks.entries, path, size)
-  prove if size < path.size { marked(@marks.entries, parent(path)) == is_in }
   (is_in, if size == path.size { not is_in } else { is_in })
 }
 

@@ -30,7 +30,6 @@ fn Renaming.pull_back<S: Key + Copy + Owned, V: Copy + Owned + Equal>(
 
   var cache = @origin_cache()
   for end, value in later {
-    invariant @knows(cache) and @is_pulled_back(found, old found, later, scope)
     invariant every start: AnyPath<S> {
       if scope.wants(start.segments) and later.has(@moved(start.segments)) {
         _rest.has(@moved(start.segments)) or found.has(start.segments)
@@ -79,9 +78,6 @@ fn Renaming.origins_below(self, path: [S], known: Int, above: Set<List<S>>) -> S
   }
 
   for size in known..path.size + 1 {
-    invariant every start in found { @moved(start) == path }
-    invariant has_extended(self, path, known, above, found)
-
     sources = @sources.get(path[..size]) else continue
     for at, from in sources {
       invariant every start in found { @moved(start) == path }

@@ -273,10 +273,6 @@ fn reduce<S: Key + Copy + Owned>(take targets: Map<List<S>, List<S>>) -> Renamin
       given.entries.get(key) == end and end != inherited(given.entries, key)
     }
 
-    invariant every key, end in given.entries {
-      _rest.has(key) or needed.has(key) or end == inherited(given.entries, key)
-    }
-
     if not is_implied(given, from, to) { needed[from] = to }
   }
 

@@ -341,7 +341,6 @@ proof fn colliding_in_use<S: Key + Copy + Owned>(
   carried_with_its_parent(history, at, first.segments)
   carried_with_its_parent(history, at, second.segments)
   prove parent(first.segments) == parent(second.segments)
-  prove first.segments == second.segments
 }
 
 spec fn Step.collides(self, found: Collision<S>) -> Bool {

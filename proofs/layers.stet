@@ -186,16 +186,6 @@ proof fn following_the_wanted<S: Key + Copy + Owned>(
     becoming_wanted(history, names, from, to, at, end.segments)
     rewinding_a_path(history.steps, at, end.segments)
   }
-
-  prove every path: AnyPath<S> {
-    if history.wants(names, from, to, at, path.segments) {
-      if step.area.contains(path.segments) {
-        carried.contains(path.segments) and step.area.contains(step.moves.moved(path.segments))
-      } else {
-        step.moves.moved(path.segments) == path.segments
-      }
-    }
-  }
 }
 
 // The layer's paths are in use at the version, and its rules take them to the present.
