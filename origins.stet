@@ -1,4 +1,4 @@
-// Finds the old paths behind a new one.
+// Finds the old paths behind a new one, or behind each key of a map.
 
 part of renaming
 

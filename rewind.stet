@@ -57,6 +57,7 @@ pub fn History.names(self, path: [S]) -> Set<List<S>> {
   found
 }
 
+// Returns a version's used or reached paths.
 fn History.paths_at(self, version: Int, view: View) -> Branches<S> {
   proved require 0 <= version <= @steps.size
   claim @are_paths_at(result, version, view)

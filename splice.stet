@@ -30,7 +30,8 @@ fn Renaming.targets_for(
   claim has_rules_in(result, paths) and has_rules_at_roots(result, paths)
   claim @sends_on(paths, result, onward.entries)
 
-  // A path can only part from its parent by landing on one of onward's rules, or at a cut.
+  // A path can only part from its parent by landing on one of onward's rules, or at a cut. This
+  // doesn't call `cuts`, since each rule has its target at hand, and needn't be looked up again.
   var targets = Map<List<S>, List<S>>()
   @pull_back(onward.entries, edit targets, :only(paths, area))
 

@@ -3,7 +3,7 @@
 
 part of renaming
 
-// The step has kept what it found at this path, if going back from the next version can't tell.
+// The step has recorded what it found at this path, if going back from the next version can't tell.
 spec fn is_remembered<S: Key + Copy + Owned>(steps: [Step<S>], at: Int, path: [S]) -> Bool {
   0 <= at < steps.size
     and steps[at].dropped.contains(path)
